@@ -8,6 +8,8 @@ import ./grazing { Tolerance, grazes, is_grazed }
 // A pair of nails. It has no direction, so each pair can be written in only one way.
 pub data Thread { low: Int, high: Int } where 0 <= low < high
 
+pub fn Thread.ends_at(self, nail: Int) -> Bool { @low == nail or @high == nail }
+
 // How many threads are tried while a curve turns through half a circle.
 pub type Density = Int where 10 <= it <= 120
 
