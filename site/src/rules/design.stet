@@ -1,0 +1,92 @@
+// All that a crafter chooses. Everything else on the page is worked out from it.
+import json { Json }
+import ./color { Color }
+import ./curve { Curve }
+import ./fan { Density }
+import ./frame { Frame }
+import ./geometry { Point, Vector, clock_hand, frame_span, nearest_point, vector }
+import ./grazing { Tolerance }
+
+pub const most_motifs = 12
+
+pub type Copies = Int where 1 <= it <= 8
+pub type TenthsOfMillimeter = Int where 5 <= it <= 50
+
+// The copies are spread evenly around the middle of the frame.
+pub data Style is Json {
+  color: Color = :gold,
+  density: Density = 50,
+  copies: Copies = 1,
+  is_mirrored: Bool = false,
+}
+
+// A curve that was sketched once, and may appear several times.
+pub data Motif is Json { curve: Curve, style: Style = Style {} }
+
+pub data Design is Json {
+  frame: Frame = Frame {},
+  tolerance: TenthsOfMillimeter = 15,
+  motifs: List<Motif> = [],
+} where motifs.size <= most_motifs
+
+// One appearance of a motif. `motif` is its position in the design.
+pub data Trace { motif: Int, style: Style, path: List<Point> }
+
+// It's rounded down, so that it's never looser than what was asked for.
+pub fn Design.tolerance_in_units(self) -> Tolerance {
+  claim result * @frame.size * 100 <= @tolerance * frame_span < (result + 1) * @frame.size * 100
+
+  @tolerance * frame_span / (@frame.size * 100)
+}
+
+pub fn Design.traces(self) -> List<Trace> {
+  var traces = List<Trace>()
+  for index, motif in @motifs {
+    for path in motif.paths() {
+      traces.push(Trace { motif: index, style: motif.style, path })
+    }
+  }
+
+  traces
+}
+
+// The curve as it was sketched comes first, and then its reflection and its copies.
+fn Motif.paths(self) -> List<List<Point>> {
+  var original = @curve.path()
+
+  // A closed curve goes on a little past its start, so that it can be grazed there too.
+  if @curve.is_closed { original += [original[1], original[2]] }
+
+  var paths = List<List<Point>>()
+  for i in 0..@style.copies {
+    turns = F64(i) / F64(@style.copies)
+    paths.push(original.map(place => turned(place, turns)))
+    if @style.is_mirrored {
+      paths.push(original.map(place => turned(vector(-place.x, place.y), turns)))
+    }
+  }
+
+  paths
+}
+
+fn turned(place: Vector, turns: F64) -> Point {
+  nearest_point(place.rotate(clock_hand(turns + 0.25)))
+}
+
+pub fn Design.is_full(self) -> Bool { @motifs.size == most_motifs }
+
+pub fn Design.adding(self, motif: Motif) -> Design {
+  require not @is_full()
+
+  Design { ..self, motifs: @motifs + [motif] }
+}
+
+pub fn Design.replacing(self, index: Int, motif: Motif) -> Design {
+  var motifs = @motifs
+  motifs[index] = motif
+  Design { ..self, motifs }
+}
+
+pub fn Design.removing(self, index: Int) -> Design {
+  Design { ..self, motifs: @motifs[..index] + @motifs[index + 1..] }
+}

@@ -1,0 +1,20 @@
+// Designs that are simple enough to work out by hand.
+import ./color { Color }
+import ./curve { Curve }
+import ./design { Design, Motif, Style }
+import ./frame { Frame }
+import ./geometry { clock_hand, nearest_point }
+
+pub fn ring(radius: F64, color: Color) -> Motif {
+  handles = List.filled_by(12, i => nearest_point(clock_hand(F64(i) / 12.0) * radius))
+  Motif { curve: Curve { handles, is_closed: true }, style: Style { color, density: 120 } }
+}
+
+// On this frame of 48 nails, the jade ring is grazed by the 48 threads that skip 16 nails, which
+// make triangles. The gold ring is grazed by the 48 that skip 12, which make squares.
+pub fn two_rings() -> Design {
+  Design {
+    frame: Frame { nail_count: 48, size: 40 },
+    motifs: [ring(2121.0, :gold), ring(1500.0, :jade)],
+  }
+}
