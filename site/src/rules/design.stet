@@ -15,7 +15,7 @@ pub type TenthsOfMillimeter = Int where 5 <= it <= 50
 // The copies are spread evenly around the middle of the frame.
 pub data Style is Json {
   color: Color = :gold,
-  density: Density = 50,
+  density: Density = 80,
   copies: Copies = 1,
   is_mirrored: Bool = false,
 }
@@ -25,7 +25,7 @@ pub data Motif is Json { curve: Curve, style: Style = Style {} }
 
 pub data Design is Json {
   frame: Frame = Frame {},
-  tolerance: TenthsOfMillimeter = 15,
+  tolerance: TenthsOfMillimeter = 20,
   motifs: List<Motif> = [],
 } where motifs.size <= most_motifs
 

@@ -56,3 +56,11 @@ pub fn Frame.millimeters(self, units: F64) -> F64 { units * F64(@size * 10) / F6
 pub fn Frame.nail_spacing(self) -> F64 {
   @millimeters(geometry.path_length(@shape.outline()) / F64(@nail_count))
 }
+
+// The place that's this many units outward from a nail, square to the outline.
+pub fn outside_of(nails: [Point], nail: Int, units: F64) -> Vector {
+  before = nails[(nail + nails.size - 1) % nails.size].vector()
+  after = nails[(nail + 1) % nails.size].vector()
+  along = (after - before).normalize_or_zero()
+  nails[nail].vector() + vector(along.y, -along.x) * units
+}

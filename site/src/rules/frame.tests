@@ -22,3 +22,4 @@ test "every frame's nails are as far apart as it says" {
 }
 
 expect Frame { shape: :square, nail_count: 120, size: 30 }.nail_spacing() == 10.0
+expect outside_of(Frame { shape: :square }.nails(), 30, 100.0) == vector(0.0, -3100.0)

@@ -15,6 +15,7 @@ pub fn ring(radius: F64, color: Color) -> Motif {
 pub fn two_rings() -> Design {
   Design {
     frame: Frame { nail_count: 48, size: 40 },
+    tolerance: 15,
     motifs: [ring(2121.0, :gold), ring(1500.0, :jade)],
   }
 }

@@ -1,0 +1,22 @@
+.rim-edge, .rim { fill: none; stroke-linejoin: round; }
+.rim-edge { stroke: #3b2616; stroke-width: 720; }
+.rim { stroke: #5d3e26; stroke-width: 690; }
+.felt { fill: var(--felt); stroke: var(--felt); stroke-width: 160; stroke-linejoin: round; }
+
+.nails { fill: #d9d4c7; }
+
+.nail-numbers {
+  fill: #f0dcbc;
+  font-size: 108px;
+  font-weight: 600;
+  text-anchor: middle;
+}
+
+.nail-numbers text { dominant-baseline: central; }
+
+/* A little of the felt shows through each thread, so the picture is brightest where they crowd. */
+.threads {
+  fill: none;
+  stroke-opacity: 0.68;
+  stroke-width: var(--thread-width, 6);
+}

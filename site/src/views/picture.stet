@@ -1,0 +1,63 @@
+// The layers of the picture, to be drawn inside an <svg> whose units are the board's.
+import ../rules/frame { Frame, nail_number, outside_of }
+import ../rules/geometry { Point, Vector }
+import ../rules/winding { Step }
+
+// The picture reaches this far from the middle, to leave room for the numbers.
+pub const extent = 3440
+
+pub const view_box = "{-extent} {-extent} {2 * extent} {2 * extent}"
+
+pub fn svg_points(places: [Vector]) -> Text {
+  places.map(place => "{place.x.round()},{place.y.round()}").join(" ")
+}
+
+// A broad stroke along the outline makes a rim of even width, whatever the shape.
+pub view Backing(frame: Frame) {
+  live outline = svg_points(frame.shape.outline())
+
+  <polygon class="rim-edge" points={@outline}/>
+  <polygon class="rim" points={@outline}/>
+  <polygon class="felt" points={@outline}/>
+}
+
+pub view Nails(frame: Frame) {
+  <g class="nails">
+    for i, nail in frame.nails() key i { <circle cx={nail.x} cy={nail.y} r="15"/> }
+  </g>
+}
+
+// There's only room for some of the numbers.
+pub view NailNumbers(frame: Frame) {
+  live nails = frame.nails()
+  live interval = if frame.nail_count <= 120 { 5 } else { 10 }
+
+  <g class="nail-numbers" aria-hidden="true">
+    for nail in 0..@nails.size {
+      number = nail_number(nail)
+      if number == 1 or (number % @interval == 0 and number < @nails.size - @interval / 4) {
+        place = outside_of(@nails, nail, 205.0)
+        <text x={place.x.round()} y={place.y.round()}>"{number}"</text>
+      }
+    }
+  </g>
+}
+
+// Each step is drawn as it's listed, so the picture can't have a thread that the list hasn't.
+pub view Threads(nails: List<Point>, steps: List<Step>, count: Int) {
+  <g class="threads">
+    for i, step in steps[..count] key i {
+      if step.way == :across {
+        (from, to) = (nails[step.from], nails[step.to])
+        <line x1={from.x} y1={from.y} x2={to.x} y2={to.y} stroke={step.color.paint}/>
+      } else {
+        <polyline points={svg_points(detour(nails, step))} stroke={step.color.paint}/>
+      }
+    }
+  </g>
+}
+
+// The path of a step that goes around, which is drawn just outside the nails.
+pub fn detour(nails: [Point], step: Step) -> List<Vector> {
+  step.route(nails.size).map(nail => outside_of(nails, nail, 22.0))
+}
