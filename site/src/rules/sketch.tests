@@ -1,0 +1,39 @@
+import ./geometry { Point, clock_hand, vector }
+
+// Part of a circle of radius 1500, as an unsteady hand draws it.
+fn shaky_arc(turns: F64) -> List<Vector> {
+  List.filled_by(201, i => {
+    clock_hand(turns * F64(i) / 200.0) * (1500.0 + 25.0 * (F64(i) * 1.7).sin())
+  })
+}
+
+fn fitted(stroke: [Vector]) -> Curve { fit(stroke) else panic("the stroke was refused") }
+
+test "a shaky arc becomes a smooth one, with few handles" {
+  curve = fitted(shaky_arc(0.4))
+  expect not curve.is_closed and curve.handles.size <= 5
+  expect curve.handles[0] == Point { x: 0, y: -1500 }
+  for place in curve.path() { expect place.length().is_near(1500.0, 80.0) }
+}
+
+test "a loop is closed, whether it falls a little short or overshoots" {
+  curve = fitted(shaky_arc(each(0.98, 1.0, 1.12)))
+  expect curve.is_closed
+  expect path_length(curve.path()).is_near(9425.0, 300.0)
+}
+
+test "a wide C and a spiral stay open" {
+  expect not fitted(shaky_arc(0.9)).is_closed
+  spiral = List.filled_by(100, i => clock_hand(F64(i) / 90.0) * (2000.0 - 10.0 * F64(i)))
+  expect not fitted(spiral).is_closed
+}
+
+test "a dot or a twitch isn't a curve" {
+  expect fit([]) is none and fit([vector(5.0, 5.0)]) is none
+  expect fit([vector(0.0, 0.0), vector(390.0, 0.0)]) is none
+}
+
+test "any scribble that's long enough becomes a curve" (a: Point, b: Point, c: Point, d: Point) {
+  stroke = [a, b, c, d].map(point => point.vector())
+  expect (fit(stroke) is none) == (path_length(stroke) < 400.0)
+}
