@@ -90,3 +90,14 @@ pub fn Design.replacing(self, index: Int, motif: Motif) -> Design {
 pub fn Design.removing(self, index: Int) -> Design {
   Design { ..self, motifs: @motifs[..index] + @motifs[index + 1..] }
 }
+
+pub fn Design.bending(self, index: Int, handle: Int, offset: Vector) -> Design {
+  motif = @motifs[index]
+  place = motif.curve.handles[handle].vector() + offset
+  @replacing(index, Motif { ..motif, curve: motif.curve.with_handle(handle, place) })
+}
+
+pub fn Design.moving(self, index: Int, offset: Vector) -> Design {
+  motif = @motifs[index]
+  @replacing(index, Motif { ..motif, curve: motif.curve.moved(offset) })
+}
