@@ -53,7 +53,8 @@ body { background: var(--paper); }
   padding: 0.75rem 1.25rem;
 }
 
-.toolbar { --gap: 0.4rem; }
+.toolbar { --gap: 0.4rem; justify-content: space-between; }
+.toolbar .hint { flex: 1; margin: 0; color: var(--muted-foreground); text-align: center; }
 
 /* What's on the easel is the largest square that fits, so the drawing fills its element exactly. */
 .easel {
@@ -90,6 +91,7 @@ body { background: var(--paper); }
   .masthead { padding-inline: 0.75rem; }
   .workspace { display: block; }
   .stage { padding-inline: 0.75rem; }
+  .toolbar .hint { order: 1; flex-basis: 100%; }
   .easel { flex: none; height: min(100vw - 1.5rem, 70svh); }
   .panel { border-top: 1px solid var(--border); border-left: 0; }
   .panel > section { padding-inline: 0.75rem; }

@@ -1,4 +1,5 @@
 import site
+import widgets/toasts
 import widgets/tooltips
 import ./views/board { Board }
 import ./views/examples { Examples }
@@ -7,6 +8,8 @@ import ./views/toolbar { Toolbar }
 const config = site.Config { base: "./" }
 
 view Page() {
+  var shows_sketch = false
+
   <div class="page">
     <header class="masthead">
       <hgroup>
@@ -16,11 +19,12 @@ view Page() {
     </header>
     <main class="workspace">
       <div class="stage">
-        <Toolbar/>
-        <div class="easel"><Board/></div>
+        <Toolbar shows_sketch={edit @shows_sketch}/>
+        <div class="easel"><Board shows_sketch={@shows_sketch}/></div>
       </div>
       <aside class="panel"><Examples/></aside>
     </main>
+    <toasts.ToastList/>
     <tooltips.Tooltips/>
   </div>
 }

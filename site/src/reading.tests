@@ -12,3 +12,25 @@ pub fn open_with(design: Design) -> BrowserTab {
 }
 
 pub fn threads_drawn(tab: BrowserTab) -> Int { tab.count(css(".board .threads line")) }
+
+pub fn saved_design(tab: BrowserTab) -> Design {
+  json.decode<Design>(tab.stored(:local, "design") else panic("no design is saved"))
+}
+
+// Presses at the first place and moves through the rest, without letting go.
+pub fn begin_drag(tab: BrowserTab, places: [(Int, Int)]) {
+  for i, (x, y) in places {
+    tab.point_at(css(".board"), F64(x), F64(y))
+    if i == 0 { tab.pointer_down() }
+  }
+}
+
+pub fn drag(tab: BrowserTab, places: [(Int, Int)]) {
+  begin_drag(tab, places)
+  tab.pointer_up()
+}
+
+// The parabola y = x² / 2000 - 1000.
+pub fn arch() -> List<(Int, Int)> {
+  List.filled_by(11, i => (i * 320 - 1600, (i * 320 - 1600).pow(2) / 2000 - 1000))
+}

@@ -1,9 +1,26 @@
-// The frame that's drawn on.
+// The frame that's drawn on, with the guides that show over its threads.
+import ../rules/curve { Curve }
+import ../rules/geometry { Vector, vector }
+import ../state/hand
 import ../state/studio
-import ./picture
+import ./picture { svg_points }
 
-pub view Board() {
-  <svg class="board" viewBox={picture.view_box} role="group" aria-label="The frame">
+// A motif with fewer threads than this has no edge to see, so its curve is drawn as a guide.
+pub const fewest_clear_threads = 6
+
+const arrow_key_distance = 40.0
+
+pub view Board(shows_sketch: Bool) {
+  <svg
+    class="board drawable"
+    viewBox={picture.view_box}
+    role="group"
+    aria-label="The frame"
+    on.pointerdown={if event.button == 0 { hand.press(event.id, place_of(event), slack_of(event)) }}
+    on.pointermove={hand.move_to(event.id, place_of(event))}
+    on.pointerup={hand.release(event.id)}
+    on.pointercancel={hand.cancel(event.id)}
+  >
     <picture.Backing frame={studio.plan.frame}/>
     <picture.Threads
       nails={studio.plan.nails}
@@ -12,5 +29,70 @@ pub view Board() {
     />
     <picture.Nails frame={studio.plan.frame}/>
     <picture.NailNumbers frame={studio.plan.frame}/>
+    <Guides shows_all={shows_sketch}/>
+    if hand.gesture is some(gesture) and gesture.grip == :pencil {
+      <polyline class="stroke" points={svg_points(gesture.stroke)}/>
+    } else if hand.draft.motifs.is_empty() {
+      <Invitation/>
+    }
+    if studio.selected is some(motif) {
+      <Handles motif={motif} curve={hand.draft.motifs[motif].curve}/>
+    }
   </svg>
+}
+
+fn units_per_pixel(event: PointerEvent) -> F64 { F64(2 * picture.extent) / event.width }
+
+fn place_of(event: PointerEvent) -> Vector {
+  vector(event.x, event.y) * units_per_pixel(event) - F64(picture.extent)
+}
+
+fn slack_of(event: PointerEvent) -> F64 {
+  (if event.touch { 22.0 } else { 12.0 }) * units_per_pixel(event)
+}
+
+view Guides(shows_all: Bool) {
+  for i, fan in studio.plan.fans key i {
+    is_faint = studio.plan.thread_count_for(fan.trace.motif) < fewest_clear_threads
+    if shows_all or is_faint or studio.selected == fan.trace.motif {
+      <polyline class="guide" points={svg_points(fan.trace.path.map(point => point.vector()))}/>
+    }
+  }
+}
+
+view Handles(motif: Int, curve: Curve) {
+  <polyline class="selected-curve" points={svg_points(curve.path())}/>
+  for i, handle in curve.handles key i {
+    <circle
+      class="handle"
+      cx={handle.x}
+      cy={handle.y}
+      r="62"
+      tabindex="0"
+      role="button"
+      aria-label="Handle {i + 1}, which the arrow keys move"
+      on.keydown={
+        direction = arrow_direction(event.key) else return
+        event.prevent_default()
+        studio.change(studio.design.bending(motif, i, direction * arrow_key_distance))
+      }
+    />
+  }
+}
+
+fn arrow_direction(key: Str) -> Vector? {
+  match key {
+    "ArrowLeft" => vector(-1.0, 0.0)
+    "ArrowRight" => vector(1.0, 0.0)
+    "ArrowUp" => vector(0.0, -1.0)
+    "ArrowDown" => vector(0.0, 1.0)
+    else => none
+  }
+}
+
+view Invitation() {
+  <g class="invitation">
+    <path d="M-1700 500 C-1100 -1500 1100 -1500 1700 500"/>
+    <text y="450">"Draw a sweeping curve"</text>
+  </g>
 }

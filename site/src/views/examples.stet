@@ -8,7 +8,7 @@ pub view Examples() {
     <h2>"Start from an example"</h2>
     <div class="examples">
       for example in Example.all {
-        <button class="plain" on.click={studio.change(example.design())}>
+        <button class="plain" on.click={studio.start_from(example.design())}>
           <Thumbnail plan={Plan(example.design())}/>
           {example.label}
         </button>

@@ -1,7 +1,7 @@
 import icons { Icon }
 import ../state/studio
 
-pub view Toolbar() {
+pub view Toolbar(edit shows_sketch: Bool) {
   <div class="row toolbar">
     <button
       class="ghost icon"
@@ -25,5 +25,20 @@ pub view Toolbar() {
       <Icon name={icons.eraser}/>
       "Clear the frame"
     </button>
+    <p class="hint">{hint()}</p>
+    <label>
+      <input type="checkbox" role="switch" checked={edit @shows_sketch}/>
+      "Show sketch"
+    </label>
   </div>
+}
+
+fn hint() -> Str {
+  if studio.selected is not none {
+    "Drag a handle to bend the curve, or the line to move it."
+  } else if studio.design.motifs.is_empty() {
+    "Drag inside the frame to draw."
+  } else {
+    "Drag to draw a curve. Click one to reshape it."
+  }
 }

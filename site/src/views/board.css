@@ -1,0 +1,32 @@
+.drawable { cursor: crosshair; touch-action: none; user-select: none; }
+
+polyline, .invitation path {
+  fill: none;
+  stroke: white;
+  stroke-linecap: round;
+  stroke-linejoin: round;
+  vector-effect: non-scaling-stroke;
+}
+
+.stroke { stroke-width: 2.5; }
+.guide { stroke-width: 1.5; stroke-dasharray: 2 6; }
+.selected-curve { stroke-width: 2; }
+
+.handle {
+  fill: var(--felt);
+  stroke: white;
+  stroke-width: 2.5;
+  vector-effect: non-scaling-stroke;
+  cursor: grab;
+  outline: none;
+}
+
+.handle:hover, .handle:focus-visible { fill: white; stroke-width: 5; }
+
+.invitation { opacity: 0.7; }
+.invitation path { stroke-width: 2; stroke-dasharray: 2 9; }
+.invitation text { fill: white; font: italic 250px var(--font-heading); text-anchor: middle; }
+
+@media (max-width: 52rem) {
+  .handle { r: 120px; }
+}

@@ -1,0 +1,96 @@
+import test_tabs { css, open_blank_tab, open_tab }
+import ../reading { arch, begin_drag, drag, open_with, saved_design, threads_drawn }
+import ../rules/design { Design }
+import ../rules/samples { ring, two_rings }
+
+with test_tabs
+
+test "threads appear while a curve is drawn, and the curve lands where it was drawn" {
+  tab = open_with(Design {})
+  expect tab.is_visible("Draw a sweeping curve")
+  begin_drag(tab, arch())
+  while_drawing = threads_drawn(tab)
+  expect while_drawing > 30 and saved_design(tab).motifs.is_empty()
+  tab.pointer_up()
+  expect threads_drawn(tab) == while_drawing and not tab.is_visible("Draw a sweeping curve")
+  for place in saved_design(tab).motifs[0].curve.path() {
+    expect place.y.is_near(place.x * place.x / 2000.0 - 1000.0, 80.0)
+  }
+
+  tab.click("Undo")
+  expect threads_drawn(tab) == 0 and tab.is_disabled("Undo")
+}
+
+test "a stroke that's too short is explained, and adds nothing" {
+  tab = open_with(Design {})
+  drag(tab, [(0, 0), (200, 0)])
+  expect tab.is_visible("That was too short. Try a longer, sweeping curve.")
+  expect tab.is_disabled("Undo")
+}
+
+test "a thirteenth curve is explained, and adds nothing" {
+  tab = open_with(Design { ..two_rings(), motifs: List.filled(12, ring(1500.0, :jade)) })
+  drag(tab, arch())
+  expect tab.is_visible("A design has room for 12 curves. Delete one to draw another.")
+  expect threads_drawn(tab) == 48
+}
+
+test "a curve that gets no threads stays in view as a guide" {
+  tab = open_with(two_rings())
+  expect tab.count(css(".guide")) == 0
+  drag(tab, [(-3200, -2000), (-3200, -3200)])
+  expect tab.count(css(".guide")) == 1
+  tab.click("Show sketch")
+  expect tab.count(css(".guide")) == 3
+}
+
+test "a click selects a curve, whose handle can be dragged, and a click elsewhere lets it go" {
+  tab = open_with(two_rings())
+  drag(tab, [(1500, 0)])
+  expect tab.count(css(".handle")) == 12 and tab.is_disabled("Undo")
+  drag(tab, [(1500, 0), (1700, 0), (1900, 0)])
+  expect (saved_design(tab).motifs[1].curve.handles[3].x - 1900).abs() <= 15
+  drag(tab, [(0, 0)])
+  expect tab.count(css(".handle")) == 0
+  tab.click("Undo")
+  expect saved_design(tab) == two_rings()
+}
+
+test "the arrow keys move a handle" {
+  tab = open_with(two_rings())
+  drag(tab, [(1500, 0)])
+  tab.press_in("Handle 1, which the arrow keys move", "up")
+  tab.press("up")
+  tab.press("right")
+  handle = saved_design(tab).motifs[1].curve.handles[0]
+  expect (handle.x, handle.y) == (40, -1580)
+}
+
+test "a second finger doesn't disturb a stroke, and a canceled touch leaves nothing behind" {
+  tab = open_blank_tab()
+  tab.add_touch_screen()
+  tab.visit("/")
+  tab.click("Clear the frame")
+  for i, place in arch() {
+    (x, y) = (F64(place.0), F64(place.1))
+    if i == 0 { tab.finger_down(css(".board"), x, y) } else { tab.finger_move(css(".board"), x, y) }
+  }
+
+  drawn = threads_drawn(tab)
+  tab.finger_down(css(".board"), 200.0, 300.0, finger: 2)
+  tab.finger_move(css(".board"), 1500.0, 2000.0, finger: 2)
+  tab.finger_up(finger: 2)
+  expect drawn > 30 and threads_drawn(tab) == drawn
+  tab.cancel_touch()
+  expect threads_drawn(tab) == 0 and saved_design(tab).motifs.is_empty()
+}
+
+test "a drag ends harmlessly if another tab removes its curve" {
+  tab = open_with(two_rings())
+  other = open_tab("/")
+  drag(tab, [(1500, 0)])
+  begin_drag(tab, [(1500, 0), (1900, 0)])
+  other.click("Clear the frame")
+  tab.pointer_up()
+  expect threads_drawn(tab) == 0 and saved_design(tab).motifs.is_empty()
+}
