@@ -84,6 +84,7 @@ body { background: var(--paper); }
 }
 
 .panel > section + section { border-top: 1px solid var(--border); }
+.panel .segmented { display: grid; grid-auto-columns: 1fr; grid-auto-flow: column; width: auto; }
 .panel h2 { margin: 0; font-size: 1.05rem; }
 
 @media (max-width: 52rem) {

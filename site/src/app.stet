@@ -1,8 +1,11 @@
 import site
 import widgets/toasts
 import widgets/tooltips
+import ./state/studio
 import ./views/board { Board }
+import ./views/curves { Curves }
 import ./views/examples { Examples }
+import ./views/frame_settings { FrameSettings }
 import ./views/toolbar { Toolbar }
 
 const config = site.Config { base: "./" }
@@ -22,7 +25,11 @@ view Page() {
         <Toolbar shows_sketch={edit @shows_sketch}/>
         <div class="easel"><Board shows_sketch={@shows_sketch}/></div>
       </div>
-      <aside class="panel"><Examples/></aside>
+      <aside class="panel">
+        <Examples/>
+        <Curves/>
+        <FrameSettings design={studio.design}/>
+      </aside>
     </main>
     <toasts.ToastList/>
     <tooltips.Tooltips/>

@@ -83,6 +83,8 @@ fn motif(curve: Curve, color: Color, density: Density = 80, copies: Copies = 1) 
   Motif { curve, style: Style { color, density, copies } }
 }
 
+pub fn plain_arc() -> Curve { through([(-1800, 600), (0, -1000), (1800, 600)]) }
+
 fn through(handles: [(Int, Int)]) -> Curve {
   Curve { handles: handles.map(((x, y)) => Point { x, y }) }
 }

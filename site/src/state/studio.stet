@@ -2,8 +2,8 @@
 import storage
 import extra/undo
 
-import ../rules/design { Design, Style }
-import ../rules/gallery { Example }
+import ../rules/design { Design, Motif, Style }
+import ../rules/gallery { Example, plain_arc }
 import ../rules/plan { Plan }
 import ./hand
 
@@ -27,6 +27,12 @@ pub live selected: Int? = if @chosen is some(index) and index < @design.motifs.s
 // The style of the next curve to be drawn.
 pub var pen = Style { color: :sky }
 
+// The style that the controls show and change.
+pub live style = if @selected is some(index) { @design.motifs[index].style } else { @pen }
+
+// Whether a slider is partway through a change.
+var is_unsettled = false
+
 pub fn select(motif: Int?) {
   hand.let_go()
   @chosen = motif
@@ -37,6 +43,16 @@ pub fn change(next: Design) {
   @history.record(@design)
   show(next)
 }
+
+// All the changes from one pull of a slider make one step of the history.
+pub fn slide(next: Design) {
+  if next == @design { return }
+  if not @is_unsettled { @history.record(@design) }
+  show(next)
+  @is_unsettled = true
+}
+
+pub fn settle() { @is_unsettled = false }
 
 pub fn go_back() {
   var restored = copy @design
@@ -50,6 +66,7 @@ pub fn go_forward() {
 
 fn show(next: Design) {
   hand.let_go()
+  settle()
 
   // The selection is a position, which may now be another motif's.
   if next.motifs.size != @design.motifs.size { @chosen = none }
@@ -59,6 +76,7 @@ fn show(next: Design) {
 // Another tab has changed the design. If the history outlived that, Undo would erase its work.
 fn forget() {
   select(none)
+  settle()
   @history.clear()
 }
 
@@ -68,3 +86,22 @@ pub fn start_from(start: Design) {
 }
 
 pub fn clear() { change(Design { ..@design, motifs: [] }) }
+
+pub fn delete(motif: Int) { change(@design.removing(motif)) }
+
+// This is the way to begin a curve without a pointer.
+pub fn add_arc() {
+  if @design.is_full() { return }
+  change(@design.adding(Motif { curve: plain_arc(), style: @pen }))
+  select(@design.motifs.size - 1)
+}
+
+pub fn restyle(next: Style, is_sliding: Bool = false) {
+  index = @selected else {
+    @pen = next
+    return
+  }
+
+  restyled = @design.replacing(index, Motif { ..@design.motifs[index], style: next })
+  if is_sliding { slide(restyled) } else { change(restyled) }
+}

@@ -1,0 +1,24 @@
+.slider {
+  display: grid;
+  grid-template-columns: 4.6rem minmax(0, 1fr) 4.4rem;
+  align-items: center;
+  gap: 0.5rem;
+}
+
+.slider input { width: 100%; height: 1.5rem; min-height: 0; }
+
+.reading {
+  color: var(--muted-foreground);
+  font-variant-numeric: tabular-nums;
+  text-align: end;
+  white-space: nowrap;
+}
+
+.dot {
+  display: inline-block;
+  flex: none;
+  width: 0.8em;
+  height: 0.8em;
+  border-radius: 50%;
+  box-shadow: inset 0 0 0 1px #0004;
+}

@@ -1,0 +1,35 @@
+// Small controls that several panels use.
+import ../rules/color { Color }
+
+// `reading` is the value in words. `on.settle` says that the thumb has been let go.
+pub view Slider(
+  label: Str,
+  reading: Str,
+  amount: Int,
+  least: Int,
+  most: Int,
+  step: Int = 1,
+  on.slide: Int,
+  on.settle,
+) {
+  <div class="slider">
+    <span aria-hidden="true">{label}</span>
+    <input
+      type="range"
+      aria-label={label}
+      aria-valuetext={reading}
+      min={least}
+      max={most}
+      step={step}
+      value={amount}
+      on.input={on.slide(value)}
+      on.change={on.settle()}
+      on.blur={on.settle()}
+    />
+    <span class="reading">{reading}</span>
+  </div>
+}
+
+pub view Dot(color: Color) {
+  <span class="dot" style.background-color={color.paint}></span>
+}

@@ -1,0 +1,120 @@
+// The list of curves, and the style of the selected one or else of the next to be drawn.
+import icons { Icon }
+
+import ../rules/color { Color }
+import ../rules/design { Style }
+import ../state/studio
+import ./board { fewest_clear_threads }
+import ./controls { Dot, Slider }
+
+pub view Curves() {
+  <section>
+    <header class="row">
+      <h2>"Curves"</h2>
+      <button
+        class="ghost small end"
+        disabled={studio.design.is_full()}
+        on.click={studio.add_arc()}
+      >
+        <Icon name={icons.plus}/>
+        "Add an arc"
+      </button>
+    </header>
+    <ul class="curves" tabindex="-1">
+      for i, motif in studio.design.motifs key i { <CurveRow index={i} color={motif.style.color}/> }
+    </ul>
+    if studio.design.motifs.is_empty() {
+      <p class="muted">"None yet. Wide, open bends make the clearest edges."</p>
+    }
+    <StyleControls style={studio.style}/>
+  </section>
+}
+
+view CurveRow(index: Int, color: Color) {
+  live is_selected = studio.selected == index
+  live count = studio.plan.thread_count_for(index)
+
+  <li class.selected={@is_selected}>
+    <button
+      class="plain name"
+      aria-label="Curve {index + 1}"
+      aria-pressed={@is_selected}
+      on.click={studio.select(if @is_selected { none } else { index })}
+    >
+      <Dot color={color}/>
+      "Curve {index + 1}"
+    </button>
+    <span class="count">{@count.with_noun("thread", "threads")}</span>
+    <button
+      class="ghost icon small"
+      aria-label="Delete curve {index + 1}"
+      on.click={studio.delete(index)}
+    >
+      <Icon name={icons.x}/>
+    </button>
+    if @count < fewest_clear_threads {
+      <small class="warning">
+        "Too few to show. Bend it more, keep it inside the nails, or add nails."
+      </small>
+    }
+  </li>
+}
+
+view StyleControls(style: Style) {
+  <div class="style">
+    <h3>
+      if studio.selected is some(index) {
+        "Style of curve {index + 1}"
+      } else {
+        "Style of the next curve you draw"
+      }
+    </h3>
+    <div class="swatches" role="group" aria-label="Color">
+      for color in Color.all {
+        <button
+          class="plain"
+          aria-label={color.label}
+          data-tip={color.label}
+          aria-pressed={color == style.color}
+          style.background-color={color.paint}
+          on.click={studio.restyle(Style { ..style, color })}
+        ></button>
+      }
+      <label>
+        <input
+          type="checkbox"
+          role="switch"
+          checked={style.is_mirrored}
+          on.change={studio.restyle(Style { ..style, is_mirrored: checked })}
+        />
+        "Mirror"
+      </label>
+    </div>
+    <Slider
+      label="Density"
+      reading={describe_density(style.density)}
+      amount={style.density}
+      least={10}
+      most={120}
+      step={10}
+      on.slide={studio.restyle(Style { ..style, density: value }, is_sliding: true)}
+      on.settle={studio.settle()}
+    />
+    <Slider
+      label="Copies"
+      reading={if style.copies == 1 { "just one" } else { "{style.copies} around" }}
+      amount={style.copies}
+      least={1}
+      most={8}
+      on.slide={studio.restyle(Style { ..style, copies: value }, is_sliding: true)}
+      on.settle={studio.settle()}
+    />
+  </div>
+}
+
+table describe_density(density: Int) -> Str {
+  10..=30 => "airy"
+  31..=60 => "light"
+  61..=90 => "full"
+  else    => "dense"
+}

@@ -1,0 +1,52 @@
+import test_tabs { css }
+import ../reading { open_with, saved_design, threads_drawn }
+import ../rules/design { Design }
+import ../rules/samples { ring, two_rings }
+
+with test_tabs
+
+test "each curve is listed with its own threads, and can be deleted" {
+  tab = open_with(two_rings().adding(ring(3200.0, :rose)))
+  expect tab.texts(css(".curves .count")) == ["48 threads", "48 threads", "0 threads"]
+  expect tab.count(css(".curves .warning")) == 1
+  tab.click("Delete curve 1")
+  expect saved_design(tab).motifs.map(motif => motif.style.color) == [:jade, :rose]
+  expect threads_drawn(tab) == 48
+}
+
+test "deleting a curve doesn't leave another one selected in its place" {
+  tab = open_with(two_rings())
+  tab.click("Curve 1")
+  expect tab.is_visible("Style of curve 1")
+  tab.click("Delete curve 1")
+  expect tab.is_visible("Style of the next curve you draw")
+}
+
+test "a style goes to the selected curve, and to no other" {
+  tab = open_with(two_rings())
+  tab.click("Curve 2")
+  tab.click("Rose")
+  expect tab.count(css(".threads line[stroke='#ff77b0']")) == 48
+  tab.type("Density", "10")
+  [gold, rose] = saved_design(tab).motifs else panic("a curve was lost")
+  expect gold == two_rings().motifs[0] and rose.style.density == 10
+  expect tab.count(css(".threads line[stroke='#ff77b0']")) < 30
+}
+
+test "with nothing selected, a style goes to the next curve" {
+  tab = open_with(two_rings())
+  tab.click("Coral")
+  tab.click("Mirror")
+  tab.type("Copies", "3")
+  expect saved_design(tab) == two_rings()
+  tab.click("Add an arc")
+  style = saved_design(tab).motifs[2].style
+  expect (style.color, style.is_mirrored, style.copies) == (:coral, true, 3)
+  expect tab.count(css(".handle")) == 3 and tab.count(css(".guide")) == 6
+}
+
+test "no arc can be added to a full design" {
+  tab = open_with(Design { ..two_rings(), motifs: List.filled(11, ring(1500.0, :jade)) })
+  tab.click("Add an arc")
+  expect tab.is_disabled("Add an arc")
+}

@@ -1,0 +1,64 @@
+import ../rules/design { Design }
+import ../rules/frame { Frame, Shape }
+import ../state/studio
+import ./controls { Slider }
+
+// Below this many millimeters, it's hard to drive nails in or to get a thread between them.
+const tightest_spacing = 5.0
+
+pub view FrameSettings(design: Design) {
+  live frame = design.frame
+
+  <section>
+    <header class="row">
+      <h2>"Frame"</h2>
+      <small class="end muted spacing">"A nail every {@frame.nail_spacing().to_fixed(1)} mm"</small>
+    </header>
+    <div class="segmented" role="group" aria-label="Shape">
+      for shape in Shape.all {
+        <button
+          aria-pressed={shape == @frame.shape}
+          on.click={studio.change(Design { ..design, frame: Frame { ..@frame, shape } })}
+        >
+          {shape.label}
+        </button>
+      }
+    </div>
+    <Slider
+      label="Nails"
+      reading="{@frame.nail_count}"
+      amount={@frame.nail_count}
+      least={48}
+      most={360}
+      step={12}
+      on.slide={studio.slide(Design { ..design, frame: Frame { ..@frame, nail_count: value } })}
+      on.settle={studio.settle()}
+    />
+    <Slider
+      label="Size"
+      reading="{@frame.size} cm"
+      amount={@frame.size}
+      least={20}
+      most={120}
+      on.slide={studio.slide(Design { ..design, frame: Frame { ..@frame, size: value } })}
+      on.settle={studio.settle()}
+    />
+    <Slider
+      label="Tolerance"
+      reading="{design.tolerance / 10}.{design.tolerance % 10} mm"
+      amount={design.tolerance}
+      least={5}
+      most={50}
+      on.slide={studio.slide(Design { ..design, tolerance: value })}
+      on.settle={studio.settle()}
+    />
+    <small class="muted">
+      "A thread is used only if it grazes its curve within the tolerance."
+    </small>
+    if @frame.nail_spacing() < tightest_spacing {
+      <small class="warning">
+        "Nails this close are hard to wind. Use fewer, or a larger frame."
+      </small>
+    }
+  </section>
+}

@@ -1,0 +1,45 @@
+import test_tabs { css }
+import ../reading { open_with, saved_design, threads_drawn }
+import ../rules/design { Design }
+import ../rules/samples { ring, two_rings }
+
+with test_tabs
+
+test "the spacing follows the shape, the nails and the size" {
+  tab = open_with(two_rings())
+  expect tab.is_visible("A nail every 26.2 mm")
+  tab.click("Square")
+  tab.type("Nails", "120")
+  tab.type("Size", "30")
+  expect tab.is_visible("A nail every 10.0 mm") and tab.count(css(".board .nails circle")) == 120
+  warning = "Nails this close are hard to wind. Use fewer, or a larger frame."
+  expect not tab.is_visible(warning)
+  tab.type("Nails", "360")
+  expect tab.is_visible(warning)
+}
+
+test "the tolerance is in real millimeters" {
+  // The ring is 45 units from the nearest threads, which on a frame of 40 cm is 3 mm.
+  tab = open_with(Design { ..two_rings(), motifs: [ring(1545.0, :jade)] })
+  tab.type("Tolerance", "28")
+  expect tab.is_visible("2.8 mm") and threads_drawn(tab) == 0
+  tab.type("Tolerance", "32")
+  expect threads_drawn(tab) == 48
+}
+
+test "one pull of a slider is undone in one step" {
+  tab = open_with(two_rings())
+  tab.type("Size", "70")
+  slider = css("input[aria-label=Size]")
+  for x in [90.0, 60.0, 30.0, 1.0] {
+    tab.point_at(slider, x, 8.0)
+    if x == 90.0 { tab.pointer_down() }
+  }
+
+  tab.pointer_up()
+  expect saved_design(tab).frame.size == 20
+  tab.click("Undo")
+  expect saved_design(tab).frame.size == 70
+  tab.click("Undo")
+  expect saved_design(tab) == two_rings() and tab.value("Size") == "40"
+}
