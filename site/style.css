@@ -85,6 +85,16 @@ body { background: var(--paper); }
 
 .panel > section + section { border-top: 1px solid var(--border); }
 .panel .segmented { display: grid; grid-auto-columns: 1fr; grid-auto-flow: column; width: auto; }
+
+.panel > footer {
+  position: sticky;
+  bottom: 0;
+  margin-top: auto;
+  padding: 0.6rem 1.25rem;
+  border-top: 1px solid var(--border);
+  background: var(--panel);
+}
+
 .panel h2 { margin: 0; font-size: 1.05rem; }
 
 @media (max-width: 52rem) {

@@ -7,6 +7,7 @@ import ./views/curves { Curves }
 import ./views/examples { Examples }
 import ./views/frame_settings { FrameSettings }
 import ./views/toolbar { Toolbar }
+import ./views/totals { Totals }
 
 const config = site.Config { base: "./" }
 
@@ -29,6 +30,7 @@ view Page() {
         <Examples/>
         <Curves/>
         <FrameSettings design={studio.design}/>
+        <footer class="row"><Totals plan={studio.plan}/></footer>
       </aside>
     </main>
     <toasts.ToastList/>
