@@ -8,6 +8,7 @@ import ./views/examples { Examples }
 import ./views/frame_settings { FrameSettings }
 import ./views/toolbar { Toolbar }
 import ./views/totals { Totals }
+import ./views/transport { Transport }
 
 const config = site.Config { base: "./" }
 
@@ -25,6 +26,7 @@ view Page() {
       <div class="stage">
         <Toolbar shows_sketch={edit @shows_sketch}/>
         <div class="easel"><Board shows_sketch={@shows_sketch}/></div>
+        <Transport/>
       </div>
       <aside class="panel">
         <Examples/>

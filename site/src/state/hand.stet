@@ -4,6 +4,7 @@ import widgets/toasts
 import ../rules/design { most_motifs }
 import ../rules/geometry { Vector }
 import ../rules/gesture { Gesture }
+import ./player
 import ./studio
 
 pub var gesture: Gesture? = none
@@ -15,6 +16,7 @@ pub live draft = @gesture?.applied_to(studio.design, studio.pen) else studio.des
 
 pub fn press(id: Int, place: Vector, slack: F64) {
   if @gesture is not none and id != @pointer_id { return }
+  player.finish()
   @gesture = Gesture(studio.design, studio.selected, place, slack)
   @pointer_id = id
 }

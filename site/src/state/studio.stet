@@ -6,6 +6,7 @@ import ../rules/design { Design, Motif, Style }
 import ../rules/gallery { Example, plain_arc }
 import ../rules/plan { Plan }
 import ./hand
+import ./player
 
 live saved = storage.slot("design", Example.whirl.design(), on.outside_change: forget())
 
@@ -35,6 +36,7 @@ var is_unsettled = false
 
 pub fn select(motif: Int?) {
   hand.let_go()
+  player.finish()
   @chosen = motif
 }
 
@@ -66,6 +68,7 @@ pub fn go_forward() {
 
 fn show(next: Design) {
   hand.let_go()
+  player.finish()
   settle()
 
   // The selection is a position, which may now be another motif's.

@@ -2,6 +2,7 @@
 import ../rules/curve { Curve }
 import ../rules/geometry { Vector, vector }
 import ../state/hand
+import ../state/player
 import ../state/studio
 import ./picture { svg_points }
 
@@ -25,10 +26,13 @@ pub view Board(shows_sketch: Bool) {
     <picture.Threads
       nails={studio.plan.nails}
       steps={studio.plan.winding.steps}
-      count={studio.plan.steps().size}
+      count={player.steps_shown}
     />
     <picture.Nails frame={studio.plan.frame}/>
     <picture.NailNumbers frame={studio.plan.frame}/>
+    if studio.plan.steps().get(player.steps_shown) is some(step) {
+      <picture.NextStep nails={studio.plan.nails} step={step} fraction={player.fraction_of_next}/>
+    }
     <Guides shows_all={shows_sketch}/>
     if hand.gesture is some(gesture) and gesture.grip == :pencil {
       <polyline class="stroke" points={svg_points(gesture.stroke)}/>

@@ -20,3 +20,14 @@
   stroke-opacity: 0.68;
   stroke-width: var(--thread-width, 6);
 }
+
+.next-step polyline { fill: none; stroke-width: 28; stroke-linecap: round; stroke-linejoin: round; }
+.next-step .tip { fill: white; }
+
+.next-step text {
+  fill: var(--felt);
+  font-size: 160px;
+  font-weight: 700;
+  text-anchor: middle;
+  dominant-baseline: central;
+}

@@ -1,6 +1,6 @@
 // The layers of the picture, to be drawn inside an <svg> whose units are the board's.
 import ../rules/frame { Frame, nail_number, outside_of }
-import ../rules/geometry { Point, Vector }
+import ../rules/geometry { Point, Vector, divide }
 import ../rules/winding { Step }
 
 // The picture reaches this far from the middle, to leave room for the numbers.
@@ -51,13 +51,31 @@ pub view Threads(nails: List<Point>, steps: List<Step>, count: Int) {
         (from, to) = (nails[step.from], nails[step.to])
         <line x1={from.x} y1={from.y} x2={to.x} y2={to.y} stroke={step.color.paint}/>
       } else {
-        <polyline points={svg_points(detour(nails, step))} stroke={step.color.paint}/>
+        <polyline points={svg_points(path_of(step, nails))} stroke={step.color.paint}/>
       }
     }
   </g>
 }
 
-// The path of a step that goes around, which is drawn just outside the nails.
-pub fn detour(nails: [Point], step: Step) -> List<Vector> {
-  step.route(nails.size).map(nail => outside_of(nails, nail, 22.0))
+// A step that goes around is drawn just outside the nails.
+fn path_of(step: Step, nails: [Point]) -> List<Vector> {
+  outward = if step.way == :across { 0.0 } else { 22.0 }
+  step.route(nails.size).map(nail => outside_of(nails, nail, outward))
+}
+
+// The step that's being taken, with its thread pulled this fraction of the way.
+pub view NextStep(nails: List<Point>, step: Step, fraction: F64) {
+  live pulled = divide(path_of(step, nails), 60)[..=(fraction * 60.0).to_int_clamped(0, 60)].list()
+  live tip = @pulled[@pulled.size - 1]
+
+  <g class="next-step">
+    <polyline points={svg_points(@pulled)} stroke={step.color.paint}/>
+    <circle class="tip" cx={@tip.x.round()} cy={@tip.y.round()} r="36"/>
+    <NailTag place={outside_of(nails, step.to, 235.0)} nail={step.to} paint={step.color.paint}/>
+  </g>
+}
+
+view NailTag(place: Vector, nail: Int, paint: Literal) {
+  <circle cx={place.x.round()} cy={place.y.round()} r="175" fill={paint}/>
+  <text x={place.x.round()} y={place.y.round()}>"{nail_number(nail)}"</text>
 }

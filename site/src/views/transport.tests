@@ -1,0 +1,52 @@
+import test_tabs { css, wait }
+import ../reading { arch, begin_drag, open_with, threads_drawn }
+import ../rules/samples { two_rings }
+
+with test_tabs
+
+test "the preview plays from a bare frame to the whole picture, and can be paused" {
+  tab = open_with(two_rings())
+  tab.set_frame_rate(10)
+  tab.click("Watch it wind")
+  expect threads_drawn(tab) == 0
+  wait(4s)
+  tab.click("Pause")
+  paused_at = threads_drawn(tab)
+  wait(2s)
+  expect 5 < paused_at < 96 and threads_drawn(tab) == paused_at
+  tab.click("Watch it wind")
+  expect threads_drawn(tab) == paused_at
+  wait(10s)
+  expect threads_drawn(tab) == 96
+    and tab.is_visible("122 / 122")
+    and tab.is_visible("Watch it wind")
+  expect tab.count(css(".next-step")) == 0
+}
+
+test "the slider shows the first so many steps" {
+  tab = open_with(two_rings())
+  tab.type("Steps shown", "5")
+
+  // That's a triangle, a hop to the next nail, and one side of the next triangle.
+  expect threads_drawn(tab) == 4 and tab.count(css(".threads polyline")) == 1
+  expect tab.is_visible("5 / 122") and tab.count(css(".next-step")) == 1
+}
+
+test "changing the design stops the preview, and shows the whole of the new picture" {
+  tab = open_with(two_rings())
+  tab.type("Steps shown", "100")
+  tab.click("Watch it wind")
+  tab.click("Delete curve 1")
+  expect tab.is_visible("63 / 63") and tab.value("Steps shown") == "63"
+  tab.click("Undo")
+  expect tab.is_visible("122 / 122") and tab.value("Steps shown") == "122"
+  tab.click("Clear the frame")
+  expect tab.is_disabled("Watch it wind")
+}
+
+test "beginning to draw stops the preview" {
+  tab = open_with(two_rings())
+  tab.click("Watch it wind")
+  begin_drag(tab, arch())
+  expect threads_drawn(tab) >= 96 and not tab.is_visible("Pause")
+}
