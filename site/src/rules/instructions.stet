@@ -1,0 +1,58 @@
+// A winding in the words that a crafter follows.
+import ./color { Color }
+import ./frame { nail_number }
+import ./winding { Step, Way }
+
+// Here `from` and `to` are the numbers that are written on the frame.
+pub data Instruction {
+  key number: Int,
+  color: Color,
+  from: Int,
+  to: Int,
+  way: Way,
+  ties_on: Bool,
+  ties_off: Bool,
+}
+
+pub fn instructions(steps: [Step]) -> List<Instruction> {
+  // The list has every step, in order, and nothing else.
+  claim result.size == steps.size
+  claim every i, line in result {
+    line.number == i + 1
+      and (line.from, line.to) == (steps[i].from + 1, steps[i].to + 1)
+      and (line.color, line.way) == (steps[i].color, steps[i].way)
+  }
+
+  // Thread is tied on before it's used, and is cut only where its color ends.
+  claim result.is_empty() or (result[0].ties_on and result[result.size - 1].ties_off)
+  claim every i in 1..result.size {
+    result[i].ties_on == result[i - 1].ties_off
+      and result[i].ties_on == (result[i].color != result[i - 1].color)
+  }
+
+  List.filled_by(steps.size, i => Instruction {
+    number: i + 1,
+    color: steps[i].color,
+    from: nail_number(steps[i].from),
+    to: nail_number(steps[i].to),
+    way: steps[i].way,
+    ties_on: i == 0 or steps[i - 1].color != steps[i].color,
+    ties_off: i == steps.size - 1 or steps[i + 1].color != steps[i].color,
+  })
+}
+
+pub table describe(way: Way) -> Str {
+  :across           => "across"
+  :clockwise        => "around clockwise"
+  :counterclockwise => "around counterclockwise"
+}
+
+pub fn Instruction.sentence(self) -> Text { "{@from} {describe(@way)} to {@to}" }
+
+pub fn Instruction.note_before(self) -> Text? {
+  if @ties_on { "Tie on {@color.name} at nail {@from}." } else { none }
+}
+
+pub fn Instruction.note_after(self) -> Text? {
+  if @ties_off { "Tie off {@color.name} at nail {@to}." } else { none }
+}
