@@ -53,6 +53,9 @@ body { background: var(--paper); }
   padding: 0.75rem 1.25rem;
 }
 
+.stage button:not(.ghost) { background: var(--panel); box-shadow: 0 0 0 1px var(--border); }
+.stage button:not(.ghost, :disabled):hover { box-shadow: 0 0 0 1px var(--primary); }
+
 .toolbar { --gap: 0.4rem; justify-content: space-between; }
 .toolbar .hint { flex: 1; margin: 0; color: var(--muted-foreground); text-align: center; }
 
@@ -98,6 +101,7 @@ body { background: var(--paper); }
 .panel h2 { margin: 0; font-size: 1.05rem; }
 
 @media (max-width: 52rem) {
+  :root { --number-size: 140px; --thread-width: 9; }
   .page { display: block; height: auto; }
   .masthead { padding-inline: 0.75rem; }
   .workspace { display: block; }

@@ -1,41 +1,55 @@
 import site
+import widgets/tabs
 import widgets/toasts
 import widgets/tooltips
+
 import ./state/studio
-import ./views/board { Board }
-import ./views/curves { Curves }
-import ./views/examples { Examples }
-import ./views/frame_settings { FrameSettings }
-import ./views/toolbar { Toolbar }
-import ./views/totals { Totals }
-import ./views/transport { Transport }
+import ./views/drawing_table { DrawingTable }
+import ./views/workbench { Workbench }
 
 const config = site.Config { base: "./" }
 
-view Page() {
-  var shows_sketch = false
+table Screen | label: Str {
+  draw       | "Draw"
+  wind       | "Wind by hand"
+}
 
-  <div class="page">
+var screen = Screen.draw
+
+fn open(next: Screen) {
+  studio.select(none)
+  @screen = next
+}
+
+fn begin_winding() {
+  open(:wind)
+  Window.focus("next-step")
+}
+
+view Page() {
+  <main class="page">
     <header class="masthead">
       <hgroup>
         <h1>"Curves from Straight Thread"</h1>
         <p>"Draw a curve, and get the nail numbers to wind it."</p>
       </hgroup>
+      <tabs.Tabs
+        id="screens"
+        aria-label="Screens"
+        items={Screen.all}
+        selected={@screen}
+        on.select={open(value)}
+      >
+        view label(tab) { {tab.label} }
+      </tabs.Tabs>
     </header>
-    <main class="workspace">
-      <div class="stage">
-        <Toolbar shows_sketch={edit @shows_sketch}/>
-        <div class="easel"><Board shows_sketch={@shows_sketch}/></div>
-        <Transport/>
-      </div>
-      <aside class="panel">
-        <Examples/>
-        <Curves/>
-        <FrameSettings design={studio.design}/>
-        <footer class="row"><Totals plan={studio.plan}/></footer>
-      </aside>
-    </main>
+    <tabs.Panel id="screens" class="workspace">
+      match @screen {
+        :draw => <DrawingTable on.finish={begin_winding()}/>
+        :wind => <Workbench/>
+      }
+    </tabs.Panel>
     <toasts.ToastList/>
     <tooltips.Tooltips/>
-  </div>
+  </main>
 }

@@ -12,8 +12,7 @@ test "the first visit shows a finished picture" {
 
 test "the nails are numbered from one" {
   tab = open_with(two_rings())
-  expect tab.texts(css(".nail-numbers text"))
-    == ["1", "5", "10", "15", "20", "25", "30", "35", "40", "45"]
+  expect tab.texts(css(".nails text")) == ["1", "5", "10", "15", "20", "25", "30", "35", "40", "45"]
 }
 
 test "an example and a clearing can each be undone and redone" {

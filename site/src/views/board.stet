@@ -29,7 +29,6 @@ pub view Board(shows_sketch: Bool) {
       count={player.steps_shown}
     />
     <picture.Nails frame={studio.plan.frame}/>
-    <picture.NailNumbers frame={studio.plan.frame}/>
     if studio.plan.steps().get(player.steps_shown) is some(step) {
       <picture.NextStep nails={studio.plan.nails} step={step} fraction={player.fraction_of_next}/>
     }

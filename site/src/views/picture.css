@@ -3,16 +3,16 @@
 .rim { stroke: #5d3e26; stroke-width: 690; }
 .felt { fill: var(--felt); stroke: var(--felt); stroke-width: 160; stroke-linejoin: round; }
 
-.nails { fill: #d9d4c7; }
+.nails { fill: #b9b6b0; }
+.nails .labeled { fill: #ffe9bd; }
 
-.nail-numbers {
+.nails text {
   fill: #f0dcbc;
-  font-size: 108px;
+  font-size: var(--number-size, 108px);
   font-weight: 600;
   text-anchor: middle;
+  dominant-baseline: central;
 }
-
-.nail-numbers text { dominant-baseline: central; }
 
 /* A little of the felt shows through each thread, so the picture is brightest where they crowd. */
 .threads {

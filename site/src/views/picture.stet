@@ -21,26 +21,27 @@ pub view Backing(frame: Frame) {
   <polygon class="felt" points={@outline}/>
 }
 
+// There's only room for some of the numbers, and the nails that have one are made to stand out.
 pub view Nails(frame: Frame) {
-  <g class="nails">
-    for i, nail in frame.nails() key i { <circle cx={nail.x} cy={nail.y} r="15"/> }
-  </g>
-}
-
-// There's only room for some of the numbers.
-pub view NailNumbers(frame: Frame) {
   live nails = frame.nails()
-  live interval = if frame.nail_count <= 120 { 5 } else { 10 }
 
-  <g class="nail-numbers" aria-hidden="true">
-    for nail in 0..@nails.size {
-      number = nail_number(nail)
-      if number == 1 or (number % @interval == 0 and number < @nails.size - @interval / 4) {
-        place = outside_of(@nails, nail, 205.0)
-        <text x={place.x.round()} y={place.y.round()}>"{number}"</text>
+  <g class="nails">
+    for i, nail in @nails key i {
+      if is_labeled(nail_number(i), @nails.size) {
+        place = outside_of(@nails, i, 215.0)
+        <circle class="labeled" cx={nail.x} cy={nail.y} r="26"/>
+        <text x={place.x.round()} y={place.y.round()} aria-hidden="true">"{nail_number(i)}"</text>
+      } else {
+        <circle cx={nail.x} cy={nail.y} r="14"/>
       }
     }
   </g>
+}
+
+// The last few nails go without, since their numbers would run into the first's.
+fn is_labeled(number: Int, nail_count: Int) -> Bool {
+  interval = if nail_count <= 120 { 5 } else { 10 }
+  number == 1 or (number % interval == 0 and number < nail_count - interval / 4)
 }
 
 // Each step is drawn as it's listed, so the picture can't have a thread that the list hasn't.

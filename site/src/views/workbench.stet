@@ -1,0 +1,124 @@
+// The screen to keep beside the real frame, which gives one step at a time.
+import icons { Icon }
+import extra/zoomable { Zoomable }
+
+import ../rules/instructions { Instruction, describe }
+import ../rules/measure
+import ../rules/plan { Plan }
+import ../state/bookmark
+import ../state/studio
+import ./controls { Dot }
+import ./picture
+
+pub view Workbench() {
+  <div class="stage">
+    <div class="easel">
+      <Zoomable label="The frame so far">
+        <Progress plan={studio.plan} done={bookmark.steps_done}/>
+      </Zoomable>
+    </div>
+  </div>
+  <aside class="panel">
+    if bookmark.lines.is_empty() {
+      <section><p class="empty">"There's nothing to wind yet. Draw a curve first."</p></section>
+    } else {
+      <StepCard/>
+      <StepList/>
+      <footer><ToCut/></footer>
+    }
+  </aside>
+}
+
+view Progress(plan: Plan, done: Int) {
+  <svg class="board" viewBox={picture.view_box} role="img" aria-label="The first {done} steps">
+    <picture.Backing frame={plan.frame}/>
+    <g class="to-come">
+      <picture.Threads nails={plan.nails} steps={plan.winding.steps} count={plan.steps().size}/>
+    </g>
+    <g class="wound">
+      <picture.Threads nails={plan.nails} steps={plan.winding.steps} count={done}/>
+    </g>
+    <picture.Nails frame={plan.frame}/>
+    if plan.steps().get(done) is some(step) {
+      <picture.NextStep nails={plan.nails} step={step} fraction={1.0}/>
+    }
+  </svg>
+}
+
+view StepCard() {
+  live (done, total) = (bookmark.steps_done, bookmark.lines.size)
+
+  <section>
+    <div class="step-card" aria-live="polite" aria-atomic="true">
+      if bookmark.lines.get(@done) is some(line) {
+        <CurrentStep line={line} total={@total}/>
+      } else {
+        <p class="finished">"All wound. Hang it up!"</p>
+      }
+    </div>
+    <progress aria-label="Steps done" max={@total} value={@done}></progress>
+    <div class="step-buttons">
+      <button disabled={@done == 0} on.click={bookmark.retreat()}>
+        <Icon name={icons.arrow_left}/>
+        "Back"
+      </button>
+      <button
+        id="next-step"
+        class="primary"
+        disabled={@done == @total}
+        on.click={bookmark.advance()}
+      >
+        "Next step"
+        <Icon name={icons.arrow_right}/>
+      </button>
+    </div>
+  </section>
+}
+
+view CurrentStep(line: Instruction, total: Int) {
+  <p class="count"><Dot color={line.color}/>"{line.color.label}, step {line.number} of {total}"</p>
+  <p class="note">{line.note_before() else ""}</p>
+  <p class="move">
+    <span class="from">"{line.from}"</span>
+    <span class="way">" {describe(line.way)} to "</span>
+    <span class="to">"{line.to}"</span>
+  </p>
+  <p class="note">{line.note_after() else ""}</p>
+}
+
+view StepList() {
+  task keep_the_step_in_view {
+    restart on bookmark.steps_done
+
+    Window.scroll_to_row("steps", "{max(bookmark.steps_done - 1, 1)}", 0.0)
+  }
+
+  <ol id="steps" class="steps" aria-label="All the steps">
+    for line in bookmark.lines row_height 30 {
+      <li class.done={line.number <= bookmark.steps_done}>
+        if line.note_before() is some(note) { <p class="knot"><Dot color={line.color}/>{note}</p> }
+        <button
+          class="plain"
+          aria-label="Go to step {line.number}: {line.sentence()}"
+          aria-current={if line.number == bookmark.steps_done + 1 { "step" } else { none }}
+          on.click={bookmark.move_to(line.number - 1)}
+        >
+          <span class="ordinal">"{line.number}"</span>
+          <span class="sentence" class.detour={line.way != :across}>{line.sentence()}</span>
+        </button>
+        if line.note_after() is some(note) { <p class="knot"><Dot color={line.color}/>{note}</p> }
+      </li>
+    }
+  </ol>
+}
+
+view ToCut() {
+  <div class="to-cut">
+    <span class="muted">"Cut"</span>
+    <ul>
+      for skein in measure.skeins(studio.plan) key skein.color {
+        <li><Dot color={skein.color}/>"{skein.meters_to_cut} m {skein.color.name}"</li>
+      }
+    </ul>
+  </div>
+}

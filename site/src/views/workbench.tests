@@ -1,0 +1,82 @@
+import json
+import test_tabs { BrowserTab, css }
+import ../reading { open_with }
+import ../rules/design { Design }
+import ../rules/samples { two_rings }
+
+with test_tabs
+
+fn open_workbench() -> BrowserTab {
+  tab = open_with(two_rings())
+  tab.click("Get the steps")
+  tab
+}
+
+fn resume_after(tab: BrowserTab, steps: Int) {
+  tab.store(:local, "bookmark", "\{\"design\":{json.encode(two_rings())},\"steps_done\":{steps}}")
+}
+
+fn shown_step(tab: BrowserTab) -> Text { tab.texts(css(".step-card .count")).join("") }
+
+fn nails_of_move(tab: BrowserTab) -> List<Text> { tab.texts(css(".move .from, .move .to")) }
+
+test "the card, the list and the frame agree at each step" {
+  tab = open_workbench()
+  expect tab.is_disabled("Back") and tab.is_focused("Next step")
+  start = nails_of_move(tab)[0]
+  expect tab.texts(css(".step-card .note"))[0] == "Tie on jade at nail {start}."
+
+  var nail = start
+  for done, threads in [0, 1, 2, 3, 3, 4] {
+    [from, to] = nails_of_move(tab) else panic("the card shows no move")
+    expect shown_step(tab) == "Jade, step {done + 1} of 122" and from == nail
+    expect tab.texts(css("[aria-current=step] .sentence")) == tab.texts(css(".move"))
+    expect tab.texts(css(".next-step text")) == [to] and tab.count(css(".wound line")) == threads
+
+    // The first three steps make a triangle.
+    if done == 2 { expect to == start }
+    nail = to
+    tab.click("Next step")
+  }
+
+  tab.click("Back")
+  expect shown_step(tab) == "Jade, step 6 of 122"
+}
+
+test "it says when to change color, and when it's finished" {
+  tab = open_workbench()
+  resume_after(tab, 62)
+  nail = nails_of_move(tab)[1]
+  expect tab.texts(css(".step-card .note")).has("Tie off jade at nail {nail}.")
+  tab.click("Next step")
+  expect shown_step(tab) == "Gold, step 64 of 122"
+  expect tab.texts(css(".step-card .note")).has("Tie on gold at nail {nail}.")
+  resume_after(tab, 121)
+  tab.click("Next step")
+  expect tab.is_visible("All wound. Hang it up!") and tab.is_disabled("Next step")
+  expect tab.count(css(".wound line")) == 96
+}
+
+test "the place outlasts a reload, and a change of design that's undone" {
+  tab = open_workbench()
+  tab.click(css("button[aria-label^='Go to step 7:']"))
+  tab.reload()
+  tab.click("Delete curve 2")
+  tab.click("Wind by hand")
+  expect shown_step(tab) == "Gold, step 1 of 59"
+  tab.click("Draw")
+  tab.click("Undo")
+  tab.click("Wind by hand")
+  expect shown_step(tab) == "Jade, step 7 of 122"
+}
+
+test "it says how much of each color to cut" {
+  expect open_workbench().texts(css(".to-cut li")) == ["19 m jade", "15 m gold"]
+}
+
+test "an empty design says what to do" {
+  tab = open_with(Design {})
+  expect tab.is_disabled("Get the steps")
+  tab.click("Wind by hand")
+  expect tab.is_visible("There's nothing to wind yet. Draw a curve first.")
+}
