@@ -1,0 +1,68 @@
+// The files that a crafter takes to the workshop.
+import markup
+
+import ./frame { Frame, nail_number, outside_of }
+import ./geometry { Vector, frame_span }
+import ./instructions { instructions }
+import ./measure
+import ./plan { Plan }
+
+pub fn describe_frame(frame: Frame) -> Text {
+  "{frame.shape.label}, {frame.size} cm across, with {frame.nail_count} nails numbered clockwise"
+}
+
+pub const how_to_read =
+  "“Across” is a straight thread over the frame. “Around” runs along the outside of the nails."
+
+pub fn step_list(plan: Plan) -> Text {
+  var lines: List<Text> = [
+    "Curves from Straight Thread",
+    describe_frame(plan.frame),
+    how_to_read,
+    "",
+  ]
+  for skein in measure.skeins(plan) {
+    lines.push("Cut {skein.meters_to_cut} m of {skein.color.name}.")
+  }
+
+  for line in instructions(plan.steps()) {
+    if line.note_before() is some(note) { lines += ["", note] }
+    lines.push("{"{line.number}".pad_start(5)}.  {line.sentence()}")
+    if line.note_after() is some(note) { lines.push(note) }
+  }
+
+  lines.join("\n") + "\n"
+}
+
+const margin_millimeters = 15.0
+
+// A drawing at the frame's true size, to lay on the board and drive the nails through. Its units
+// are millimeters.
+pub fn nail_template(frame: Frame) -> Text {
+  scale = frame.millimeters(1.0)
+  side = frame.millimeters(F64(frame_span)) + 2.0 * margin_millimeters
+  nails = frame.nails()
+  marks = List.filled_by(nails.size, i => {
+    nail_mark(nail_number(i), nails[i].vector() * scale, outside_of(nails, i, 7.0 / scale) * scale)
+  })
+
+  type_size = min(frame.nail_spacing() * 0.8, 4.0)
+  drawing: Html = """
+    <svg xmlns="http://www.w3.org/2000/svg" width="{side}mm" height="{side}mm" viewBox="{-side / 2.0} {-side / 2.0} {side} {side}" font-family="sans-serif" font-size="{type_size.to_fixed(1)}" text-anchor="middle">
+    <path d="M-50 -2v4m0 -2h100m0 -2v4M0 -5v10" fill="none" stroke="black" stroke-width="0.3"/>
+    <text y="14" font-size="4">Print at full size, so that this line is 10 cm long.</text>
+    <text y="21" font-size="4">{describe_frame(frame)}</text>
+    {marks}
+    </svg>
+    """
+  drawing.text()
+}
+
+// The number is turned to point away from its nail, so that close ones don't overlap.
+fn nail_mark(number: Int, nail: Vector, label: Vector) -> Html {
+  degrees = (label.y - nail.y).atan2(label.x - nail.x).to_degrees().to_fixed(1)
+  """
+    <circle cx="{nail.x.to_fixed(2)}" cy="{nail.y.to_fixed(2)}" r="0.6"/><text dy="0.35em" transform="translate({label.x.to_fixed(2)} {label.y.to_fixed(2)}) rotate({degrees})">{number}</text>
+
+    """
+}
