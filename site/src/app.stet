@@ -1,3 +1,4 @@
+import icons { Icon }
 import site
 import widgets/tabs
 import widgets/toasts
@@ -5,6 +6,7 @@ import widgets/tooltips
 
 import ./state/studio
 import ./views/drawing_table { DrawingTable }
+import ./views/sheet { Sheet }
 import ./views/workbench { Workbench }
 
 const config = site.Config { base: "./" }
@@ -15,6 +17,7 @@ table Screen | label: Str {
 }
 
 var screen = Screen.draw
+var shows_sheet = false
 
 fn open(next: Screen) {
   studio.select(none)
@@ -42,6 +45,16 @@ view Page() {
       >
         view label(tab) { {tab.label} }
       </tabs.Tabs>
+      <div class="row extras">
+        <button
+          class="ghost"
+          disabled={studio.plan.steps().is_empty()}
+          on.click={@shows_sheet = true}
+        >
+          <Icon name={icons.printer}/>
+          <span>"Pattern sheet"</span>
+        </button>
+      </div>
     </header>
     <tabs.Panel id="screens" class="workspace">
       match @screen {
@@ -49,6 +62,9 @@ view Page() {
         :wind => <Workbench/>
       }
     </tabs.Panel>
+    if @shows_sheet {
+      <Sheet plan={studio.plan} on.close={@shows_sheet = false}/>
+    }
     <toasts.ToastList/>
     <tooltips.Tooltips/>
   </main>

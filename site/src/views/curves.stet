@@ -54,7 +54,7 @@ view CurveRow(index: Int, color: Color) {
     </button>
     if @count < fewest_clear_threads {
       <small class="warning">
-        "Too few to show. Bend it more, keep it inside the nails, or add nails."
+        "Too few to show. Bend it more inside the frame, add nails, or raise the tolerance."
       </small>
     }
   </li>

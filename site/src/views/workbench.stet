@@ -103,7 +103,7 @@ view StepList() {
           aria-current={if line.number == bookmark.steps_done + 1 { "step" } else { none }}
           on.click={bookmark.move_to(line.number - 1)}
         >
-          <span class="ordinal">"{line.number}"</span>
+          <span class="ordinal">"{line.number}."</span>
           <span class="sentence" class.detour={line.way != :across}>{line.sentence()}</span>
         </button>
         if line.note_after() is some(note) { <p class="knot"><Dot color={line.color}/>{note}</p> }

@@ -1,0 +1,102 @@
+// The whole pattern on one sheet, to print or to download.
+import fields
+import icons { Icon }
+import extra/data_table
+import widgets/dialog
+
+import ../rules/color { Color }
+import ../rules/handouts
+import ../rules/instructions { Instruction, instructions }
+import ../rules/measure { Skein }
+import ../rules/plan { Plan }
+import ./controls { Dot }
+import ./picture
+
+pub view Sheet(plan: Plan, on.close) {
+  live lines = instructions(plan.steps())
+  live skeins = measure.skeins(plan)
+
+  <dialog.Dialog class="pattern-sheet" aria-label="Pattern sheet" on.close={on.close()}>
+    <header class="row">
+      <h2>"Pattern sheet"</h2>
+      <Buttons plan={plan}/>
+      <button class="ghost icon close" aria-label="Close" on.click={on.close()}>
+        <Icon name={icons.x}/>
+      </button>
+    </header>
+    <div class="overview">
+      <svg viewBox={picture.view_box} role="img" aria-label="The finished picture">
+        <picture.Backing frame={plan.frame}/>
+        <picture.Threads nails={plan.nails} steps={plan.winding.steps} count={plan.steps().size}/>
+        <picture.Nails frame={plan.frame}/>
+      </svg>
+      <div class="stack">
+        <p><strong>"{handouts.describe_frame(plan.frame)}."</strong></p>
+        <ThreadTable skeins={@skeins}/>
+        <p class="muted">
+          "What to cut allows {measure.spare_millimeters_a_step} mm for each turn round a nail, "
+          "and {measure.spare_millimeters_for_knots / 10} cm for the knots."
+        </p>
+        <p>{handouts.how_to_read}</p>
+      </div>
+    </div>
+    for skein in @skeins key skein.color {
+      <ColorSteps color={skein.color} lines={@lines.filter(line => line.color == skein.color)}/>
+    }
+  </dialog.Dialog>
+}
+
+view Buttons(plan: Plan) {
+  <div class="row buttons end">
+    <button
+      on.click={download("nail-template.svg", "image/svg+xml", handouts.nail_template(plan.frame))}
+    >
+      <Icon name={icons.download}/>
+      "Nail template"
+    </button>
+    <button on.click={download("steps.txt", "text/plain;charset=utf-8", handouts.step_list(plan))}>
+      <Icon name={icons.download}/>
+      "Steps as text"
+    </button>
+    <button class="primary" on.click={Window.print()}><Icon name={icons.printer}/>"Print"</button>
+  </div>
+}
+
+fn download(name: Str, content_type: Str, text: Str) {
+  Files.download(Files.from_bytes(name, content_type, text.bytes))
+}
+
+data ThreadRow is fields.Fields { color: Text, steps: Int, length: Text, cut: Text }
+
+view ThreadTable(skeins: List<Skein>) {
+  live rows = skeins.map(skein => ThreadRow {
+    color: skein.color.label,
+    steps: skein.step_count,
+    length: "{skein.meters.to_fixed(1)} m",
+    cut: "{skein.meters_to_cut} m",
+  })
+
+  live columns = [
+    data_table.column("color", "Thread", sortable: false),
+    data_table.column("steps", "Steps", sortable: false),
+    data_table.column("length", "Nail to nail", sortable: false, numeric: true),
+    data_table.column("cut", "Cut", sortable: false, numeric: true),
+  ]
+  live table = data_table.table(@rows, row => row.color, @columns)
+
+  <data_table.Table table={@table} label="Thread to cut" cards={false}/>
+}
+
+view ColorSteps(color: Color, lines: List<Instruction>) {
+  <h3><Dot color={color}/>" {color.label}"</h3>
+  <ol>
+    for line in lines {
+      <li>
+        if line.note_before() is some(note) { <strong>{note}</strong> }
+        <span class="ordinal">"{line.number}."</span>
+        <span class="sentence" class.detour={line.way != :across}>{line.sentence()}</span>
+        if line.note_after() is some(note) { <strong>{note}</strong> }
+      </li>
+    }
+  </ol>
+}
