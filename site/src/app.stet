@@ -1,9 +1,11 @@
 import icons { Icon }
 import site
+import widgets/dialog
 import widgets/tabs
 import widgets/toasts
 import widgets/tooltips
 
+import ./state/sharing
 import ./state/studio
 import ./views/drawing_table { DrawingTable }
 import ./views/sheet { Sheet }
@@ -54,6 +56,10 @@ view Page() {
           <Icon name={icons.printer}/>
           <span>"Pattern sheet"</span>
         </button>
+        <button class="ghost" on.click={sharing.copy_link()}>
+          <Icon name={icons.link}/>
+          <span>"Copy link"</span>
+        </button>
       </div>
     </header>
     <tabs.Panel id="screens" class="workspace">
@@ -65,7 +71,20 @@ view Page() {
     if @shows_sheet {
       <Sheet plan={studio.plan} on.close={@shows_sheet = false}/>
     }
+    if sharing.offered is not none { <Offer/> }
     <toasts.ToastList/>
     <tooltips.Tooltips/>
   </main>
+}
+
+// This isn't dialog.confirm, which takes a link that's pasted into an open tab for a press of Back.
+view Offer() {
+  <dialog.AlertDialog class="confirm" aria-label="A shared design" on.close={sharing.decline()}>
+    <h2>"Open the shared design?"</h2>
+    <p>"It will take the place of yours. Undo brings yours back until you leave the page."</p>
+    <div class="confirm-buttons">
+      <button on.click={sharing.decline()}>"Keep mine"</button>
+      <button class="primary" on.click={sharing.accept()}>"Open it"</button>
+    </div>
+  </dialog.AlertDialog>
 }

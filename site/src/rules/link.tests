@@ -1,0 +1,21 @@
+import ./gallery { Example }
+
+test "a design comes back from its link" {
+  design = each(Example.all).design()
+  expect unpack(pack(design)) == design
+}
+
+test "a link that's cut short is refused" {
+  whole = pack(Example.heart.design())
+  expect unpack(whole.first_bytes(each(0, 1, 40, whole.size - 4))) is none
+}
+
+test "a link can't bring in what the page itself wouldn't allow" {
+  text = each(
+    `{"frame":{"nail_count":100000}}`,
+    `{"frame":{"size":0}}`,
+    `{"motifs":[{"curve":{"handles":[]}}]}`,
+    `{"motifs":[{"curve":{"handles":[{"x":0,"y":0},{"x":1,"y":1},{"x":9999,"y":0}]}}]}`,
+  )
+  expect unpack(codec.base64_url(text)) is none
+}
