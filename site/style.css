@@ -38,6 +38,8 @@ body { background: var(--paper); }
 .masthead h1 { margin: 0; font-size: 1.4rem; white-space: nowrap; }
 .masthead hgroup p { margin: 0; color: var(--muted-foreground); }
 
+.masthead .extras { --gap: 0; }
+
 .workspace {
   display: grid;
   grid-template-columns: minmax(0, 1fr) 24rem;
@@ -103,11 +105,12 @@ body { background: var(--paper); }
 @media (max-width: 52rem) {
   :root { --number-size: 140px; --thread-width: 9; }
   .page { display: block; height: auto; }
-  .masthead { padding-inline: 0.75rem; }
+  .masthead { justify-content: space-between; gap: 0; padding: 0.6rem 0.75rem 0.3rem; }
+  .masthead hgroup { flex-basis: 100%; }
   .workspace { display: block; }
   .stage { padding-inline: 0.75rem; }
   .toolbar .hint { order: 1; flex-basis: 100%; }
   .easel { flex: none; height: min(100vw - 1.5rem, 70svh); }
   .panel { border-top: 1px solid var(--border); border-left: 0; }
-  .panel > section { padding-inline: 0.75rem; }
+  .panel > section, .panel > footer { padding-inline: 0.75rem; }
 }

@@ -1,0 +1,54 @@
+// Which screen is showing, and what the keyboard does there.
+import widgets/shortcuts { Command }
+
+import ./bookmark
+import ./hand
+import ./player
+import ./studio
+
+pub table Screen | label: Str {
+  draw           | "Draw"
+  wind           | "Wind by hand"
+}
+
+pub var screen = Screen.draw
+
+pub fn open(next: Screen) {
+  studio.select(none)
+  @screen = next
+}
+
+pub type Action = undo | redo | delete | escape | play | next_step | previous_step
+
+pub const drawing_commands: List<Command<Action>> = [
+  Command { id: :undo, label: "Undo", keys: "mod+z" },
+  Command { id: :redo, label: "Redo", keys: "mod+shift+z" },
+  Command { id: :delete, label: "Delete the selected curve", keys: "backspace" },
+  Command { id: :escape, label: "Drop a stroke, or the selection", keys: "escape" },
+  Command { id: :play, label: "Play or pause the preview", keys: "p" },
+]
+
+pub const winding_commands: List<Command<Action>> = [
+  Command { id: :next_step, label: "Next step, when winding", keys: "n" },
+  Command { id: :previous_step, label: "Back a step, when winding", keys: "b" },
+]
+
+var listener = shortcuts.Listener()
+
+pub fn press(key: KeyEvent) {
+  commands = match @screen {
+    :draw => drawing_commands + [Command { id: Action.delete, label: "Delete", keys: "delete" }]
+    :wind => winding_commands
+  }
+
+  pressed = @listener.press(key, commands) else return
+  match pressed {
+    :undo => if hand.gesture is none { studio.go_back() } else { hand.let_go() }
+    :redo => studio.go_forward()
+    :delete => if studio.selected is some(motif) { studio.delete(motif) }
+    :escape => if hand.gesture is none { studio.select(none) } else { hand.let_go() }
+    :play => if hand.gesture is none { player.toggle() }
+    :next_step => bookmark.advance()
+    :previous_step => bookmark.retreat()
+  }
+}

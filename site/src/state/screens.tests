@@ -1,0 +1,47 @@
+import test_tabs { css }
+import ../reading { arch, begin_drag, open_with, saved_design, threads_drawn }
+import ../rules/samples { two_rings }
+
+with test_tabs
+
+test "a key deletes the selected curve, and keys undo and redo that" {
+  tab = open_with(two_rings())
+  key = each("backspace", "delete")
+  tab.press(key)
+  expect threads_drawn(tab) == 96
+  tab.click("Curve 1")
+  tab.press(key)
+  expect threads_drawn(tab) == 48
+  tab.press("ctrl+z")
+  expect threads_drawn(tab) == 96
+  tab.press("ctrl+shift+z")
+  expect threads_drawn(tab) == 48
+}
+
+test "Escape or Undo drops a stroke that's under way, and nothing else" {
+  tab = open_with(two_rings())
+  tab.click("Delete curve 1")
+  begin_drag(tab, arch())
+  expect tab.count(css(".stroke")) == 1
+  tab.press(each("escape", "ctrl+z"))
+  expect tab.count(css(".stroke")) == 0
+  tab.pointer_up()
+  expect saved_design(tab) == two_rings().removing(0)
+}
+
+test "while winding, keys step through the list and can't change the design" {
+  tab = open_with(two_rings())
+  tab.click("Delete curve 1")
+  tab.click("Get the steps")
+  for key in ["b", "n", "n", "enter", "b", "ctrl+z"] { tab.press(key) }
+  expect tab.is_visible("Jade, step 3 of 63")
+}
+
+test "the help lists the keys, and P plays the preview" {
+  tab = open_with(two_rings())
+  tab.click("How it works")
+  expect tab.is_visible("Play or pause the preview")
+  tab.click("Got it")
+  tab.press("p")
+  expect tab.is_visible("Pause")
+}
