@@ -51,6 +51,15 @@ pub fn Gesture.touched_motif(self, design: Design) -> Int? {
   traces[try nearest_within(gaps, @slack)].motif
 }
 
+// The position of the motif that's being changed. A new one comes after all the others.
+pub fn Gesture.motif_in_hand(self, design: Design) -> Int? {
+  if @is_tap() { return none }
+  match @grip {
+    :pencil => design.motifs.size
+    :handle(motif, _) | :curve(motif) => motif
+  }
+}
+
 // The design as it would be if the gesture ended now. A new curve is drawn in the style `pen`.
 pub fn Gesture.applied_to(self, design: Design, pen: Style) -> Design {
   if @is_tap() { return design }

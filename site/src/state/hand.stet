@@ -1,9 +1,10 @@
 // The gesture that's under way. It changes the design only when it's finished.
 import widgets/toasts
 
-import ../rules/design { most_motifs }
+import ../rules/design { Design, most_motifs }
 import ../rules/geometry { Vector }
 import ../rules/gesture { Gesture }
+import ../rules/plan { Plan }
 import ./player
 import ./studio
 
@@ -13,6 +14,23 @@ pub var gesture: Gesture? = none
 var pointer_id = 0
 
 pub live draft = @gesture?.applied_to(studio.design, studio.pen) else studio.design
+
+// The motif that's being drawn or dragged is planned and drawn apart from the rest, which stay
+// still. That keeps a gesture smooth however large the design is.
+pub live lifted: Int? = @gesture?.motif_in_hand(studio.design)
+
+pub live resting_plan = if @lifted is some(index) and index < studio.design.motifs.size {
+  Plan(studio.design.removing(index))
+} else {
+  studio.plan
+}
+
+pub live moving_plan: Plan? = if @lifted is some(index)
+    and @draft.motifs.get(index) is some(motif) {
+  Plan(Design { ..studio.design, motifs: [motif] })
+} else {
+  none
+}
 
 pub fn press(id: Int, place: Vector, slack: F64) {
   if @gesture is not none and id != @pointer_id { return }

@@ -11,9 +11,10 @@ import ./player
 live saved = storage.slot("design", Example.whirl.design(), on.outside_change: forget())
 
 pub live design = @saved.value
+pub live plan = Plan(@design)
 
-// The plan follows a gesture as it's made, before that has changed the design.
-pub live plan = Plan(hand.draft)
+// How many threads each motif has.
+pub live thread_counts = List.filled_by(@design.motifs.size, i => @plan.thread_count_for(i))
 
 pub var history = undo.History<Design>.new()
 

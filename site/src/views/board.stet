@@ -24,10 +24,13 @@ pub view Board(shows_sketch: Bool) {
   >
     <picture.Backing frame={studio.plan.frame}/>
     <picture.Threads
-      nails={studio.plan.nails}
-      steps={studio.plan.winding.steps}
-      count={player.steps_shown}
+      nails={hand.resting_plan.nails}
+      steps={hand.resting_plan.winding.steps}
+      count={min(player.steps_shown, hand.resting_plan.steps().size)}
     />
+    if hand.moving_plan is some(plan) {
+      <picture.Threads nails={plan.nails} steps={plan.winding.steps} count={plan.steps().size}/>
+    }
     <picture.Nails frame={studio.plan.frame}/>
     if studio.plan.steps().get(player.steps_shown) is some(step) {
       <picture.NextStep nails={studio.plan.nails} step={step} fraction={player.fraction_of_next}/>
@@ -56,7 +59,8 @@ fn slack_of(event: PointerEvent) -> F64 {
 
 view Guides(shows_all: Bool) {
   for i, fan in studio.plan.fans key i {
-    is_faint = studio.plan.thread_count_for(fan.trace.motif) < fewest_clear_threads
+    if hand.lifted == fan.trace.motif { continue }
+    is_faint = studio.thread_counts[fan.trace.motif] < fewest_clear_threads
     if shows_all or is_faint or studio.selected == fan.trace.motif {
       <polyline class="guide" points={svg_points(fan.trace.path.map(point => point.vector()))}/>
     }

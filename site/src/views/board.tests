@@ -56,6 +56,17 @@ test "a click selects a curve, whose handle can be dragged, and a click elsewher
   expect saved_design(tab) == two_rings()
 }
 
+test "a dragged curve's threads follow it, and leave none behind" {
+  tab = open_with(two_rings())
+  tab.click("Curve 2")
+  begin_drag(tab, [(388, -1449), (500, -1300), (700, -1100)])
+  jade = css(".board line[stroke='#4fdcb4']")
+  while_dragging = tab.count(jade)
+  expect while_dragging > 0 and while_dragging != 48 and threads_drawn(tab) == 48 + while_dragging
+  tab.pointer_up()
+  expect tab.count(jade) == while_dragging and threads_drawn(tab) == 48 + while_dragging
+}
+
 test "the arrow keys move a handle" {
   tab = open_with(two_rings())
   drag(tab, [(1500, 0)])

@@ -21,7 +21,9 @@ pub view Curves() {
       </button>
     </header>
     <ul class="curves" tabindex="-1">
-      for i, motif in studio.design.motifs key i { <CurveRow index={i} color={motif.style.color}/> }
+      for i, motif in studio.design.motifs key i {
+        <CurveRow index={i} color={motif.style.color} count={studio.thread_counts[i]}/>
+      }
     </ul>
     if studio.design.motifs.is_empty() {
       <p class="muted">"None yet. Wide, open bends make the clearest edges."</p>
@@ -30,9 +32,8 @@ pub view Curves() {
   </section>
 }
 
-view CurveRow(index: Int, color: Color) {
+view CurveRow(index: Int, color: Color, count: Int) {
   live is_selected = studio.selected == index
-  live count = studio.plan.thread_count_for(index)
 
   <li class.selected={@is_selected}>
     <button
@@ -44,7 +45,7 @@ view CurveRow(index: Int, color: Color) {
       <Dot color={color}/>
       "Curve {index + 1}"
     </button>
-    <span class="count">{@count.with_noun("thread", "threads")}</span>
+    <span class="count">{count.with_noun("thread", "threads")}</span>
     <button
       class="ghost icon small"
       aria-label="Delete curve {index + 1}"
@@ -52,7 +53,7 @@ view CurveRow(index: Int, color: Color) {
     >
       <Icon name={icons.x}/>
     </button>
-    if @count < fewest_clear_threads {
+    if count < fewest_clear_threads {
       <small class="warning">
         "Too few to show. Bend it more inside the frame, add nails, or raise the tolerance."
       </small>

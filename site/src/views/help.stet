@@ -4,6 +4,8 @@ import widgets/shortcuts
 import ../rules/handouts
 import ../state/screens
 
+const all_commands = screens.drawing_commands + screens.winding_commands
+
 pub view Help(on.close) {
   <dialog.Dialog aria-label="How it works" on.close={on.close()}>
     <div class="stack">
@@ -18,7 +20,7 @@ pub view Help(on.close) {
         "drive in the nails. Tie on at the first nail, and hook the thread round each nail in the "
         "list. {handouts.how_to_read}"
       </p>
-      <shortcuts.Sheet commands={screens.drawing_commands + screens.winding_commands}/>
+      <shortcuts.Sheet commands={all_commands}/>
       <button class="primary" on.click={on.close()}>"Got it"</button>
     </div>
   </dialog.Dialog>
