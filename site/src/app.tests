@@ -48,3 +48,26 @@ test "the page still works when nothing can be saved" {
   tab.click("Sails")
   expect tab.count(css(".board .nails circle")) == 336
 }
+
+test "a saved design that's damaged gives way to the first example" {
+  tab = open_tab("/")
+  first = threads_drawn(tab)
+  tab.store(:local, "design", `{"frame":{"nail_count":7}}`)
+  tab.reload()
+  expect threads_drawn(tab) == first
+}
+
+test "both screens fit a phone, with the whole frame and the next step in view" {
+  tab = open_tab("/")
+  tab.resize(360, 740)
+  expect not tab.overflows_horizontally(css("html"))
+  tab.click("Get the steps")
+  expect not tab.overflows_horizontally(css("html"))
+  (board, button) = (tab.bounding_box(css(".board")), tab.bounding_box("Next step"))
+  expect board.y >= 0.0 and board.height > 250.0 and button.y + button.height <= 740.0
+}
+
+test "no order of clicks and keys breaks the page" {
+  set_time_limit(120s)
+  open_with(two_rings()).run_random_steps(80)
+}

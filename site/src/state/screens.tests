@@ -45,3 +45,10 @@ test "the help lists the keys, and P plays the preview" {
   tab.press("p")
   expect tab.is_visible("Pause")
 }
+
+test "Undo's key works while a slider has the focus" {
+  tab = open_with(two_rings())
+  tab.type("Size", "90")
+  tab.press_in("Size", "ctrl+z")
+  expect saved_design(tab) == two_rings()
+}

@@ -1,3 +1,5 @@
+.viewer { flex: 1; min-height: 14rem; }
+.viewer svg { width: 100%; height: 100%; aspect-ratio: auto; }
 .to-come { opacity: 0.14; }
 
 .step-card { display: grid; align-content: center; min-height: 9rem; text-align: center; }
@@ -67,6 +69,10 @@ progress { width: 100%; }
 .to-cut li { display: flex; align-items: center; gap: 0.3rem; margin: 0; }
 
 @media (max-width: 52rem) {
-  .easel { height: min(100vw - 1.5rem, 42svh); }
+  .viewer { flex: none; height: min(100vw - 1.5rem, 42svh); }
+
+  /* The zoom buttons would cover some nails here, and a pinch does the same job. */
+  .viewer :global(button) { display: none; }
+
   .steps { flex: none; height: 20rem; }
 }

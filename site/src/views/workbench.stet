@@ -12,8 +12,8 @@ import ./picture
 
 pub view Workbench() {
   <div class="stage">
-    <div class="easel">
-      <Zoomable label="The frame so far">
+    <div class="viewer">
+      <Zoomable label="The frame so far" fills={true}>
         <Progress plan={studio.plan} done={bookmark.steps_done}/>
       </Zoomable>
     </div>
