@@ -13,6 +13,10 @@ test "the first visit shows a finished picture" {
 test "the nails are numbered from one" {
   tab = open_with(two_rings())
   expect tab.texts(css(".nails text")) == ["1", "5", "10", "15", "20", "25", "30", "35", "40", "45"]
+
+  // Of 48 nails, the 25th is at the very bottom.
+  number = css(".nails text", text: "25")
+  expect tab.attribute(number, "x") == "0" and tab.attribute(number, "y") == "3215"
 }
 
 test "an example and a clearing can each be undone and redone" {

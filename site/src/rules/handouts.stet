@@ -8,7 +8,7 @@ import ./measure
 import ./plan { Plan }
 
 pub fn describe_frame(frame: Frame) -> Text {
-  "{frame.shape.label}, {frame.size} cm across, with {frame.nail_count} nails numbered clockwise"
+  "{frame.shape.label}, {frame.size} cm at its widest, with {frame.nail_count} nails numbered clockwise"
 }
 
 pub const how_to_read =
@@ -58,9 +58,10 @@ pub fn nail_template(frame: Frame) -> Text {
   drawing.text()
 }
 
-// The number is turned to point away from its nail, so that close ones don't overlap.
+// The number is turned in line with its nail, so that close ones don't overlap. It's never upside
+// down, where a 6 would read as a 9.
 fn nail_mark(number: Int, nail: Vector, label: Vector) -> Html {
-  degrees = (label.y - nail.y).atan2(label.x - nail.x).to_degrees().to_fixed(1)
+  degrees = ((label.y - nail.y) / (label.x - nail.x)).atan().to_degrees().to_fixed(1)
   """
     <circle cx="{nail.x.to_fixed(2)}" cy="{nail.y.to_fixed(2)}" r="0.6"/><text dy="0.35em" transform="translate({label.x.to_fixed(2)} {label.y.to_fixed(2)}) rotate({degrees})">{number}</text>
 

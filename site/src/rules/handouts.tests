@@ -13,7 +13,7 @@ test "the template is true to size, and has every nail with its number" {
 
 test "the list says what to cut, and has each step between its knots" {
   lines = step_list(Plan(two_rings())).lines()
-  expect lines[1] == "Circle, 40 cm across, with 48 nails numbered clockwise"
+  expect lines[1] == "Circle, 40 cm at its widest, with 48 nails numbered clockwise"
   expect lines[4..7] == ["Cut 19 m of jade.", "Cut 15 m of gold.", ""]
   expect lines[7].starts_with("Tie on jade") and lines[8].starts_with("    1.  ")
   expect lines[71].starts_with("Tie off jade") and lines[73].starts_with("Tie on gold")

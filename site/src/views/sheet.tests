@@ -20,6 +20,12 @@ fn nail_place(tab: BrowserTab, nail: Int) -> (Text, Text) {
   (attribute(tab, selector, "cx"), attribute(tab, selector, "cy"))
 }
 
+// A corner is written as "x,y".
+fn is_just_beside(corner: Str, nail: (Text, Text)) -> Bool {
+  (x, some(y)) = corner.cut(',') else return false
+  (number(x) - number(nail.0)).abs() <= 25 and (number(y) - number(nail.1)).abs() <= 25
+}
+
 // Follows the printed list as a crafter would, and compares each thread with the preview's.
 test "the list is one unbroken winding, which reproduces the preview exactly" {
   set_time_limit(120s)
@@ -52,7 +58,11 @@ test "the list is one unbroken winding, which reproduces the preview exactly" {
         strung.add((color, min(from, to), max(from, to)))
       } else {
         gaps = (if words[2] == "clockwise" { to - from } else { from - to }).floor_mod(60)
-        expect attribute(tab, drawn, "points").words().list().size == gaps + 1
+        points = attribute(tab, drawn, "points")
+        corners = points.words().list()
+        expect corners.size == gaps + 1
+        expect is_just_beside(corners[0], nail_place(tab, from))
+        expect is_just_beside(corners[gaps], nail_place(tab, to))
       }
     }
   }
@@ -64,7 +74,7 @@ test "the list is one unbroken winding, which reproduces the preview exactly" {
 test "the sheet gives the frame, and each color's length" {
   tab = open_with(two_rings())
   tab.click("Pattern sheet")
-  expect tab.is_visible("Circle, 40 cm across, with 48 nails numbered clockwise.")
+  expect tab.is_visible("Circle, 40 cm at its widest, with 48 nails numbered clockwise.")
   expect tab.texts(css("tbody td"))
     == ["Jade", "63", "17.0 m", "19 m", "Gold", "59", "13.9 m", "15 m"]
   tab.click("Close")
