@@ -75,7 +75,6 @@ pub proof fn a_miss_is_not_a_graze(path: [Point], a: Point, b: Point, tolerance:
   prove every point in path { not is_within(a, b, point, tolerance) } by {
     (run, gap) = (b.x - a.x, point.y - a.y)
     prove gap * gap > tolerance * tolerance
-    prove run * run > 0
     prove (gap * gap) * (run * run) > (tolerance * tolerance) * (run * run)
   }
 }

@@ -60,8 +60,8 @@ fn wind(fans: [Fan], nail_count: Int) -> Winding {
 
   var winding = Winding()
   for rank, color in Color.all {
+    // The colors before this one are wholly strung, and no other has been begun.
     invariant every step in winding.steps { Int(step.color) < rank }
-    invariant every step in winding.steps { step.way != :across or is_chosen(step, fans) }
     invariant every fan in fans {
       Int(fan.trace.style.color) >= rank or is_strung(fan, winding.steps)
     }

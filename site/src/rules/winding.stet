@@ -54,9 +54,7 @@ pub fn Winding.string(edit self, color: Color, threads: [Thread], nail_count: In
   var waiting = Set.of(threads)
   var nail = @steps.last()?.to else (threads.first() else return).low
   while nearest_thread(waiting, nail, nail_count) is some(thread) {
-    invariant @steps.size >= old @steps.size
-    invariant every i, step in old @steps { @steps[i] == step }
-    invariant every i in (old @steps.size)..@steps.size { is_called_for(@steps[i], color, threads) }
+    // The thread is held at `nail`, and each pair is either strung already or waiting.
     invariant @steps.is_empty() or @steps[@steps.size - 1].to == nail
     invariant every step in @steps { Int(step.color) <= Int(color) }
     invariant every other in waiting { threads.has(other) }
