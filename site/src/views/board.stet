@@ -26,7 +26,7 @@ pub view Board(shows_sketch: Bool) {
     <picture.Threads
       nails={hand.resting_plan.nails}
       steps={hand.resting_plan.winding.steps}
-      count={min(player.steps_shown, hand.resting_plan.steps().size)}
+      count={if hand.lifted is none { player.steps_shown } else { hand.resting_plan.steps().size }}
     />
     if hand.moving_plan is some(plan) {
       <picture.Threads nails={plan.nails} steps={plan.winding.steps} count={plan.steps().size}/>

@@ -20,6 +20,13 @@ fn shown_step(tab: BrowserTab) -> Text { tab.texts(css(".step-card .count")).joi
 
 fn nails_of_move(tab: BrowserTab) -> List<Text> { tab.texts(css(".move .from, .move .to")) }
 
+// The number of the nail that the tag stands beside, going by its bearing on a circle of 48 nails.
+fn tagged_nail(tab: BrowserTab) -> Text {
+  [x, y] = ["x", "y"].filter_map(name => tab.attribute(css(".next-step text"), name)?.to_float())
+    else panic("there's no tag")
+  "{(x.atan2(-y).to_degrees() / 7.5).round().to_int_clamped().floor_mod(48) + 1}"
+}
+
 test "the card, the list and the frame agree at each step" {
   tab = open_workbench()
   expect tab.is_disabled("Back") and tab.is_focused("Next step")
@@ -32,6 +39,8 @@ test "the card, the list and the frame agree at each step" {
     expect shown_step(tab) == "Jade, step {done + 1} of 122" and from == nail
     expect tab.texts(css("[aria-current=step] .sentence")) == tab.texts(css(".move"))
     expect tab.texts(css(".next-step text")) == [to] and tab.count(css(".wound line")) == threads
+
+    expect tagged_nail(tab) == to
 
     // The first three steps make a triangle.
     if done == 2 { expect to == start }
