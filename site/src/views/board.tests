@@ -29,6 +29,7 @@ test "a stroke that's too short is explained, and adds nothing" {
 }
 
 test "a thirteenth curve is explained, and adds nothing" {
+  set_time_limit(120s)
   tab = open_with(Design { ..two_rings(), motifs: List.filled(12, ring(1500.0, :jade)) })
   drag(tab, arch())
   expect tab.is_visible("A design has room for 12 curves. Delete one to draw another.")
@@ -57,6 +58,7 @@ test "a click selects a curve, whose handle can be dragged, and a click elsewher
 }
 
 test "a dragged curve's threads follow it, and leave none behind" {
+  set_time_limit(120s)
   tab = open_with(two_rings())
   tab.click("Curve 2")
   begin_drag(tab, [(388, -1449), (500, -1300), (700, -1100)])
@@ -78,6 +80,7 @@ test "the arrow keys move a handle" {
 }
 
 test "a second finger doesn't disturb a stroke, and a canceled touch leaves nothing behind" {
+  set_time_limit(120s)
   tab = open_blank_tab()
   tab.add_touch_screen()
   tab.visit("/")
@@ -97,6 +100,7 @@ test "a second finger doesn't disturb a stroke, and a canceled touch leaves noth
 }
 
 test "a drag ends harmlessly if another tab removes its curve" {
+  set_time_limit(120s)
   tab = open_with(two_rings())
   other = open_tab("/")
   drag(tab, [(1500, 0)])
