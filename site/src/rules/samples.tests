@@ -1,8 +1,9 @@
-// Designs that are simple enough to work out by hand.
+// Designs that are simple enough to work out by hand, or small enough to read back in full.
 import ./color { Color }
 import ./curve { Curve }
 import ./design { Design, Motif, Style }
 import ./frame { Frame }
+import ./gallery { Example }
 import ./geometry { clock_hand, nearest_point }
 
 pub fn ring(radius: F64, color: Color) -> Motif {
@@ -18,4 +19,9 @@ pub fn two_rings() -> Design {
     tolerance: 15,
     motifs: [ring(2121.0, :gold), ring(1500.0, :jade)],
   }
+}
+
+pub fn coarse(example: Example) -> Design {
+  design = example.design()
+  Design { ..design, frame: Frame { ..design.frame, nail_count: 60 }, tolerance: 50 }
 }

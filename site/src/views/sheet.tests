@@ -1,74 +1,74 @@
-import test_tabs { BrowserTab, css }
+import test_tabs { css }
+import ../following { expect_threads, nails_drawn, printed_list }
 import ../reading { open_with }
 import ../rules/color { Color }
-import ../rules/design { Design }
-import ../rules/frame { Frame }
 import ../rules/gallery { Example }
-import ../rules/samples { two_rings }
+import ../rules/samples { coarse, two_rings }
 
 with test_tabs
 
-fn number(text: Str) -> Int { text.to_int() else panic("{text} isn't a number") }
-
-fn attribute(tab: BrowserTab, selector: Str, name: Str) -> Text {
-  tab.attribute(css(selector), name) else panic("{selector} has no {name}")
-}
-
-// Where the board draws the nail that has this number.
-fn nail_place(tab: BrowserTab, nail: Int) -> (Text, Text) {
-  selector = ".board .nails circle:nth-of-type({nail})"
-  (attribute(tab, selector, "cx"), attribute(tab, selector, "cy"))
-}
-
-// A corner is written as "x,y".
-fn is_just_beside(corner: Str, nail: (Text, Text)) -> Bool {
-  (x, some(y)) = corner.cut(',') else return false
-  (number(x) - number(nail.0)).abs() <= 25 and (number(y) - number(nail.1)).abs() <= 25
-}
-
-// Follows the printed list as a crafter would, and compares each thread with the preview's.
-test "the list is one unbroken winding, which reproduces the preview exactly" {
+test "the list is one unbroken winding, which reproduces the preview and the sheet's picture" {
   set_time_limit(120s)
-  design = each(Example.whirl, Example.eye, Example.sails).design()
-  tab = open_with(Design {
-    ..design,
-    frame: Frame { ..design.frame, nail_count: 60 },
-    tolerance: 50,
-  })
+  tab = open_with(coarse(each(Example.whirl, Example.eye, Example.sails)))
+  moves = printed_list(tab)
 
-  tab.click("Pattern sheet")
-
-  var holding: Int? = none, color = "", strung = Set<(Text, Int, Int)>(), count = 0
-  for row in 0..tab.count(css(".pattern-sheet ol")) {
-    list = ".pattern-sheet ol:nth-of-type({row + 1})"
-    color = tab.texts(css("{list} strong"))[0].words().list()[2]
-    for sentence in tab.texts(css("{list} .sentence")) {
-      words = sentence.words().list()
-      (from, to) = (number(words[0]), number(words[words.size - 1]))
-      expect holding is none or holding == from
-      holding = to
-      count += 1
-
-      drawn = ".board .threads > :nth-child({count})"
-      expect attribute(tab, drawn, "stroke") == Color.from_name(color)?.paint
-      if words[1] == "across" {
-        expect (attribute(tab, drawn, "x1"), attribute(tab, drawn, "y1")) == nail_place(tab, from)
-        expect (attribute(tab, drawn, "x2"), attribute(tab, drawn, "y2")) == nail_place(tab, to)
-        expect not strung.has((color, min(from, to), max(from, to)))
-        strung.add((color, min(from, to), max(from, to)))
-      } else {
-        gaps = (if words[2] == "clockwise" { to - from } else { from - to }).floor_mod(60)
-        points = attribute(tab, drawn, "points")
-        corners = points.words().list()
-        expect corners.size == gaps + 1
-        expect is_just_beside(corners[0], nail_place(tab, from))
-        expect is_just_beside(corners[gaps], nail_place(tab, to))
-      }
+  var strung = Set<(Color, Int, Int)>()
+  for i, move in moves {
+    expect i == 0 or moves[i - 1].to == move.from
+    if move.way == "across" {
+      pair = (move.color, min(move.from, move.to), max(move.from, move.to))
+      expect not strung.has(pair)
+      strung.add(pair)
     }
   }
 
   expect strung.size > 20 and strung.size == tab.count(css(".board .threads line"))
-  expect count == tab.count(css(".board .threads > *"))
+
+  nails = nails_drawn(tab, ".board")
+  expect_threads(tab, ".board", moves, nails)
+  tab.click("Pattern sheet")
+  expect nails_drawn(tab, ".pattern-sheet") == nails
+  expect_threads(tab, ".pattern-sheet", moves, nails)
+}
+
+test "the sheet and the text number the steps from one, and have a knot at each end of a color" {
+  tab = open_with(coarse(:whirl))
+  moves = printed_list(tab)
+  var expected = List<Text>()
+  for i, move in moves {
+    if i == 0 or moves[i - 1].color != move.color {
+      expected.push("Tie on {move.color.name} at nail {move.from}.")
+    }
+
+    expected += ["{i + 1}.", move.sentence()]
+    if moves.get(i + 1)?.color != move.color {
+      expected.push("Tie off {move.color.name} at nail {move.to}.")
+    }
+  }
+
+  tab.click("Pattern sheet")
+  expect tab.texts(css(".pattern-sheet h3")) == ["Jade", "Rose", "Gold"]
+  expect tab.texts(css(".pattern-sheet li > *")) == expected
+
+  tab.click("Steps as text")
+  text = tab.downloads()[0].text()
+  start = text.find_bytes("Tie on") else panic("the text has no knot")
+  expect text[start..].words().list().join(" ") == expected.join(" ")
+}
+
+test "on paper, every step is there, and none is cut off or hidden by another" {
+  set_time_limit(120s)
+  tab = open_with(two_rings())
+  tab.click("Pattern sheet")
+  tab.resize(720, 1000)
+  tab.set_printing(true)
+  sheet = tab.bounding_box(css(".pattern-sheet"))
+  steps = tab.bounding_boxes(css(".pattern-sheet .sentence"))
+  expect steps.size == 122 and not tab.overflows_horizontally(css("html"))
+  for i, step in steps {
+    expect step.y + step.height <= sheet.y + sheet.height
+    expect steps[..i].all(earlier => not earlier.overlaps(step))
+  }
 }
 
 test "the sheet gives the frame, and each color's length" {
