@@ -3,7 +3,7 @@
 // They go only by what the page shows, and use none of the code that words or draws a step.
 import test_tabs { BrowserTab, css }
 import ./rules/color { Color }
-import ./rules/geometry { Vector, distance, vector }
+import ./rules/geometry { Vector, distance, distance_to_path, path_length, vector }
 
 // One line of the list. Its nails are counted from one, and `way` is the word that's printed.
 pub data Move { color: Color, from: Int, to: Int, way: Text }
@@ -101,3 +101,28 @@ pub fn expect_threads(tab: BrowserTab, picture: Str, moves: [Move], nails: [Vect
     }
   }
 }
+
+// The thread that's being pulled sets out from the move's first nail and keeps to its way, and the
+// tag stands at its last nail. Returns how much of the way it's been pulled, from 0 to 1.
+pub fn expect_pulling(tab: BrowserTab, move: Move, nails: [Vector]) -> F64 {
+  passed = move.nails_passed(nails)
+  corners = corners_drawn(tab, ".next-step polyline")
+  expect attribute(tab, ".next-step polyline", "stroke") == move.color.paint
+  expect distance(corners[0], passed[0]) <= move.leeway()
+  expect corners.all(corner => distance_to_path(corner, passed) <= move.leeway())
+  expect place_drawn(tab, ".next-step .tip", "cx", "cy") == corners[corners.size - 1]
+
+  tag = place_drawn(tab, ".next-step text", "x", "y")
+  expect tab.texts(css(".next-step text")) == ["{move.to}"]
+  expect nails.min_by(nail => distance(nail, tag).round().to_int_clamped()) == nails[move.to - 1]
+  path_length(corners) / path_length(passed)
+}
+
+pub fn expect_pulled_all_the_way(tab: BrowserTab, move: Move, nails: [Vector]) {
+  expect expect_pulling(tab, move, nails).is_near(1.0, 0.1)
+  tip = place_drawn(tab, ".next-step .tip", "cx", "cy")
+  expect distance(tip, nails[move.to - 1]) <= move.leeway()
+}
+
+// A thread across is only rounded to whole units, and one that goes around is outside the nails.
+fn Move.leeway(self) -> F64 { if @way == "across" { 1.0 } else { 25.0 } }

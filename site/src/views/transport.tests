@@ -1,6 +1,7 @@
 import test_tabs { css, wait }
+import ../following { expect_pulling, expect_threads, nails_drawn, number, printed_list }
 import ../reading { arch, begin_drag, open_with, threads_drawn }
-import ../rules/samples { two_rings }
+import ../rules/samples { coarse, two_rings }
 
 with test_tabs
 
@@ -30,6 +31,47 @@ test "the slider shows the first so many steps" {
   // That's a triangle, a hop to the next nail, and one side of the next triangle.
   expect threads_drawn(tab) == 4 and tab.count(css(".threads polyline")) == 1
   expect tab.is_visible("5 / 122") and tab.count(css(".next-step")) == 1
+}
+
+test "at every frame, the preview has the list's steps so far, and is pulling the next one" {
+  set_time_limit(120s)
+  tab = open_with(coarse(:eye))
+  (moves, nails) = (printed_list(tab), nails_drawn(tab, ".board"))
+  tab.set_frame_rate(20)
+  tab.click("Watch it wind")
+
+  var reached = 0.0, farthest = Map<Text, F64>()
+  for _ in 0..400 {
+    if not tab.is_visible("Pause") { break }
+    done = number(tab.texts(css(".position"))[0].cut(' ').0)
+    expect tab.count(css(".board .threads > *")) == done
+    pulled = expect_pulling(tab, moves[done], nails)
+
+    // It never goes back, within a step or from one to another.
+    expect F64(done) + min(pulled, 1.0) >= reached
+    reached = F64(done) + min(pulled, 1.0)
+    edit most = farthest.get_or_insert(moves[done].way, 0.0)
+    most = max(most, pulled)
+    wait(50ms)
+  }
+
+  for way in ["across", "clockwise", "counterclockwise"] {
+    expect (farthest.get(way) else 0.0) > 0.8
+  }
+
+  expect reached > F64(moves.size - 1) and not tab.is_visible("Pause")
+  expect_threads(tab, ".board", moves, nails)
+}
+
+test "wherever the slider stops, the preview has the list's steps up to there" {
+  set_time_limit(120s)
+  tab = open_with(coarse(:eye))
+  (moves, nails) = (printed_list(tab), nails_drawn(tab, ".board"))
+  for done in [moves.size - 1, 0, moves.size / 2, 1] {
+    tab.type("Steps shown", "{done}")
+    expect_threads(tab, ".board", moves[..done], nails)
+    expect expect_pulling(tab, moves[done], nails) == 0.0
+  }
 }
 
 test "changing the design stops the preview, and shows the whole of the new picture" {

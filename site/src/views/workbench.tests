@@ -1,8 +1,9 @@
 import json
 import test_tabs { BrowserTab, css }
+import ../following { expect_pulled_all_the_way, expect_threads, nails_drawn, printed_list }
 import ../reading { open_with }
 import ../rules/design { Design }
-import ../rules/samples { two_rings }
+import ../rules/samples { coarse, two_rings }
 
 with test_tabs
 
@@ -50,6 +51,29 @@ test "the card, the list and the frame agree at each step" {
 
   tab.click("Back")
   expect shown_step(tab) == "Jade, step 6 of 122"
+}
+
+test "winding by hand gives every step of the printed list, in words and on the frame" {
+  set_time_limit(240s)
+  tab = open_with(coarse(:eye))
+  (moves, nails) = (printed_list(tab), nails_drawn(tab, ".board"))
+  expect Set.of(moves.map(move => move.way)).size == 3
+  tab.click("Get the steps")
+  expect nails_drawn(tab, ".board") == nails
+  expect_threads(tab, ".to-come", moves, nails)
+
+  for done, move in moves {
+    expect shown_step(tab) == "{move.color.label}, step {done + 1} of {moves.size}"
+    expect tab.texts(css(".move")) == [move.sentence()]
+    expect tab.texts(css("[aria-current=step] > *")) == ["{done + 1}.", move.sentence()]
+    expect_pulled_all_the_way(tab, move, nails)
+    expect tab.count(css(".wound .threads > *")) == done
+    if done == moves.size / 2 { expect_threads(tab, ".wound", moves[..done], nails) }
+    tab.click("Next step")
+  }
+
+  expect tab.is_visible("All wound. Hang it up!") and tab.count(css(".next-step")) == 0
+  expect_threads(tab, ".wound", moves, nails)
 }
 
 test "it says when to change color, and when it's finished" {
