@@ -1,0 +1,99 @@
+import test_tabs { BoundingBox, BrowserTab, css }
+import ../following { corners_drawn, nails_drawn, place_drawn, printed_list }
+import ../reading { open_with }
+import ../rules/color { Color }
+import ../rules/gallery { Example }
+import ../rules/geometry { distance, distance_to_path, path_length, vector }
+import ../rules/samples { coarse, two_rings }
+
+with test_tabs
+
+fn sketch_drawn(tab: BrowserTab) -> List<List<Vector>> {
+  List.filled_by(tab.count(css(".guide")), i => corners_drawn(tab, ".guide:nth-of-type({i + 1})"))
+}
+
+// Whether the curve turns back from the thread, or runs level, somewhere within the tolerance of
+// it.
+fn looks_grazed(curve: [Vector], from: Vector, to: Vector, tolerance: F64) -> Bool {
+  heights = curve.map(place => (to - from).cross(place - from))
+  for i in 1..curve.size - 1 {
+    turns_back = (heights[i] - heights[i - 1]) * (heights[i + 1] - heights[i]) <= 0.0
+    if turns_back and distance_to_path(curve[i], [from, to]) <= tolerance { return true }
+  }
+
+  false
+}
+
+test "Show sketch draws each ring whole, at its own radius" {
+  tab = open_with(two_rings())
+  tab.click("Show sketch")
+  [gold, jade] = sketch_drawn(tab) else panic("there should be two curves")
+  for (curve, radius) in [(gold, 2121.0), (jade, 1500.0)] {
+    expect curve.all(place => place.length().is_near(radius, 3.0))
+    expect path_length(curve).is_near(6.283 * radius, 120.0)
+  }
+}
+
+test "every listed thread grazes a curve of its color that Show sketch draws" {
+  set_time_limit(120s)
+  design = coarse(each(Example.heart, Example.star, Example.sails))
+  tab = open_with(design)
+  tab.click("Show sketch")
+  (curves, nails) = (sketch_drawn(tab), nails_drawn(tab, ".board"))
+
+  // They're the very curves that the proofs are about.
+  traces = design.traces()
+  expect curves == traces.map(trace => trace.path.map(point => point.vector()))
+
+  // That's 5 mm, on a frame whose 6000 units are 60 cm.
+  expect tab.is_visible("5.0 mm") and tab.is_visible("60 cm")
+  tolerance = 50.0
+
+  threads = printed_list(tab).filter(move => move.way == "across")
+  expect threads.size > 20
+  for move in threads {
+    expect List.filled_by(curves.size, i => i).any(i => {
+      traces[i].style.color == move.color
+        and looks_grazed(curves[i], nails[move.from - 1], nails[move.to - 1], tolerance)
+    })
+  }
+}
+
+test "the selected curve is drawn along its sketch, and through its handles" {
+  tab = open_with(coarse(:heart))
+  tab.click("Curve 1")
+  curve = corners_drawn(tab, ".selected-curve")
+  expect curve == sketch_drawn(tab)[0]
+
+  handles = List.filled_by(tab.count(css(".handle")), i => {
+    place_drawn(tab, ".handle:nth-of-type({i + 1})", "cx", "cy")
+  })
+
+  expect handles == coarse(:heart).motifs[0].curve.handles.map(handle => handle.vector())
+  expect handles.all(handle => distance_to_path(handle, curve) <= 3.0)
+}
+
+fn middle(box: BoundingBox) -> Vector { vector(box.x + box.width / 2.0, box.y + box.height / 2.0) }
+
+// The other tests read coordinates, so they'd miss a layer that a style had moved, scaled or
+// hidden.
+test "on the screen, the threads run between their nails and the sketch is to the same scale" {
+  set_time_limit(120s)
+  tab = open_with(two_rings())
+  threads = printed_list(tab).filter(move => move.way == "across")
+  tab.click("Show sketch")
+  nails = tab.bounding_boxes(css(".board .nails circle")).map(middle)
+  boxes = tab.bounding_boxes(css(".board .threads line"))
+  expect boxes.size == threads.size
+  for i, move in threads {
+    (from, to) = (nails[move.from - 1], nails[move.to - 1])
+    expect distance(middle(boxes[i]), (from + to) / 2.0) < 1.0
+    expect vector(boxes[i].width, boxes[i].height).length().is_near(distance(from, to), 2.0)
+  }
+
+  // The jade ring is half as wide as the frame.
+  jade = tab.bounding_boxes(css(".guide"))[1]
+  expect distance(middle(jade), (nails[0] + nails[24]) / 2.0) < 1.0
+  expect jade.width.is_near(distance(nails[0], nails[24]) / 2.0, 2.0)
+  expect jade.height.is_near(jade.width, 1.0)
+}
