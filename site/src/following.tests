@@ -51,7 +51,12 @@ pub fn printed_list(tab: BrowserTab) -> List<Move> {
     color = Color.from_name(knots[0].words().list()[2]) else panic("{knots[0]} names no color")
     for sentence in tab.texts(css("{list} .sentence")) {
       moves.push(match sentence.words().list() {
-        [from, "across", "to", to] => Move { color, from: number(from), to: number(to), way: "across" }
+        [from, "across", "to", to] => Move {
+          color,
+          from: number(from),
+          to: number(to),
+          way: "across",
+        }
         [from, "around", way, "to", to] => Move { color, from: number(from), to: number(to), way }
         else => panic("{sentence} isn't a step")
       })
@@ -125,4 +130,6 @@ pub fn expect_pulled_all_the_way(tab: BrowserTab, move: Move, nails: [Vector]) {
 }
 
 // A thread across is only rounded to whole units, and one that goes around is outside the nails.
-fn Move.leeway(self) -> F64 { if @way == "across" { 1.0 } else { 25.0 } }
+fn Move.leeway(self) -> F64 {
+  if @way == "across" { 1.0 } else { 25.0 }
+}

@@ -20,13 +20,36 @@ pub spec fn is_fit_for(thread: Thread, nails: [Point], path: [Point], tolerance:
   thread.high < nails.size and is_grazed(path, nails[thread.low], nails[thread.high], tolerance)
 }
 
+spec fn none_is_fit(threads: [Thread], nails: [Point], path: [Point], tolerance: Int) -> Bool {
+  every thread in threads { not is_fit_for(thread, nails, path, tolerance) }
+}
+
+spec fn has_one_of(threads: [Thread], wanted: [Thread]) -> Bool {
+  any thread in wanted { threads.has(thread) }
+}
+
 // The threads come in the order in which they touch the curve.
 pub fn fan(nails: [Point], path: [Point], tolerance: Tolerance, density: Density) -> List<Thread> {
   claim every thread in result { is_fit_for(thread, nails, path, tolerance) }
 
+  // No ruler goes without a thread if one of those near it grazes the curve.
+  claim every ruler in rulers(path, density) {
+    has_one_of(result, threads_near(ruler, nails))
+      or none_is_fit(threads_near(ruler, nails), nails, path, tolerance)
+  }
+
   var threads = List<Thread>()
-  for ruler in rulers(path, density) {
-    for thread in threads_near(ruler, nails) {
+  all_rulers = rulers(path, density)
+  for done, ruler in all_rulers {
+    invariant every earlier in all_rulers[..done] {
+      has_one_of(threads, threads_near(earlier, nails))
+        or none_is_fit(threads_near(earlier, nails), nails, path, tolerance)
+    }
+
+    near = threads_near(ruler, nails)
+    for tried, thread in near {
+      invariant has_one_of(threads, near) or none_is_fit(near[..tried], nails, path, tolerance)
+
       if threads.has(thread) { continue }
       if grazes(path, nails[thread.low], nails[thread.high], tolerance) {
         threads.push(thread)

@@ -19,6 +19,18 @@ test "a circle that falls between two such families gets threads only if the tol
   expect fan(nails, circle(1560.0), 65, 120).size == 60
 }
 
+// The thread from nail n to nail n + 20 touches that circle under nail n + 10.
+test "an arc of that circle gets each thread that touches it, from one end to the other" {
+  (first, last) = each((12, 18), (11, 40), (10, 49))
+  (start, sweep) = ((F64(first) - 0.5) / 60.0, F64(last - first + 1) / 60.0)
+  arc = List.filled_by(201, i => nearest_point(clock_hand(start + sweep * F64(i) / 200.0) * 1500.0))
+  touching =
+    List.filled_by(last - first + 1, i => Thread { low: first + i - 10, high: first + i + 10 })
+  nails = Frame { nail_count: 60 }.nails()
+  expect fan(nails, arc, 10, 120) == touching
+  expect fan(nails, arc.reversed(), 10, 120) == touching.reversed()
+}
+
 test "a lower density spreads fewer threads all the way round" {
   threads = fan(Frame {}.nails(), circle(1500.0), 20, 12)
   expect 24 <= threads.size <= 32

@@ -46,6 +46,12 @@ pub fn Plan.new(design: Design) -> Plan {
   claim result.tolerance == design.tolerance_in_units()
   claim result.fans.map(fan => fan.trace) == design.traces()
 
+  // Each curve gets the whole of its fan.
+  claim every found in result.fans {
+    found.threads
+      == fan(result.nails, found.trace.path, result.tolerance, found.trace.style.density)
+  }
+
   nails = design.frame.nails()
   tolerance = design.tolerance_in_units()
   fans = design.traces()

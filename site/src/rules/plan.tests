@@ -1,6 +1,9 @@
 import ./design { Motif, Style }
 import ./curve { Curve }
+import ./fan { Density }
 import ./frame { Shape }
+import ./gallery { Example }
+import ./geometry { clock_hand, distance_to_path, nearest_point, vector }
 import ./samples { ring, two_rings }
 
 test "each ring is strung with its own family of threads, in its own color" {
@@ -40,3 +43,55 @@ test "any curves stay on the frame's nails" (
 }
 
 expect Plan(Design {}).steps().is_empty()
+
+// A curve shows where some thread passes near it and runs its way. This finds the piece that's
+// worst served, and returns how many degrees its best thread is off. With none near, that's 90.
+fn widest_gap(plan: Plan, trace: Trace) -> F64 {
+  threads = plan.steps()
+    .filter(step => step.way == :across and step.color == trace.style.color)
+    .map(step => [plan.nails[step.from].vector(), plan.nails[step.to].vector()])
+
+  var widest = 0.0
+  for i in 1..trace.path.size {
+    (from, to) = (trace.path[i - 1].vector(), trace.path[i].vector())
+    var best = 90.0
+    for thread in threads {
+      if distance_to_path(to, thread) > 250.0 { continue }
+      run = thread[1] - thread[0]
+      best = min(best, run.cross(to - from).abs().atan2(run.dot(to - from).abs()).to_degrees())
+    }
+
+    widest = max(widest, best)
+  }
+
+  widest
+}
+
+type Bearing = Int where 0 <= it < 360
+type Reach = Int where 500 <= it <= 1600
+type Rise = Int where 400 <= it <= 1400
+
+// A density of 90 asks for a thread every 2 degrees. The other 4 allow for where the nails are, and
+// for the rounding of the curve.
+test "threads reach along the whole of any arch" (
+  shape: Shape,
+  density: Density,
+  bearing: Bearing,
+  left: Reach,
+  right: Reach,
+  rise: Rise,
+) {
+  handles = [(-left, 0), (0, -rise), (right, 0)].map(((x, y)) => {
+    nearest_point(vector(F64(x), F64(y)).rotate(clock_hand(F64(bearing) / 360.0)))
+  })
+
+  motif = Motif { curve: Curve { handles }, style: Style { density } }
+  plan = Plan(Design { frame: Frame { shape, nail_count: 360 }, tolerance: 50, motifs: [motif] })
+  expect widest_gap(plan, plan.fans[0].trace) <= 180.0 / F64(density) + 4.0
+}
+
+// The widest gap is about 7 degrees, at the tips of the star, which come very near the nails.
+test "threads reach along the whole of every curve of every example" {
+  plan = Plan(each(Example.all).design())
+  for fan in plan.fans { expect widest_gap(plan, fan.trace) <= 8.0 }
+}

@@ -16,6 +16,13 @@ test "a shaky arc becomes a smooth one, with few handles" {
   for place in curve.path() { expect place.length().is_near(1500.0, 80.0) }
 }
 
+test "the curve follows the whole of a stroke, to its very end" {
+  stroke = shaky_arc(each(0.1, 0.4, 0.9))
+  path = fitted(stroke).path()
+  expect distance(path[path.size - 1], stroke[stroke.size - 1]) <= 1.0
+  expect stroke.all(place => distance_to_path(place, path) <= 100.0)
+}
+
 test "a loop is closed, whether it falls a little short or overshoots" {
   curve = fitted(shaky_arc(each(0.98, 1.0, 1.12)))
   expect curve.is_closed

@@ -1,7 +1,6 @@
 import test_tabs { BoundingBox, BrowserTab, css }
 import ../following { corners_drawn, nails_drawn, place_drawn, printed_list }
 import ../reading { open_with }
-import ../rules/color { Color }
 import ../rules/gallery { Example }
 import ../rules/geometry { distance, distance_to_path, path_length, vector }
 import ../rules/samples { coarse, two_rings }
