@@ -12,6 +12,49 @@ test "a square and a hexagon have a nail on each corner" {
   expect hexagon[10] == Point { x: 2598, y: -1500 } and hexagon[30] == Point { x: 0, y: 3000 }
 }
 
+// Someone may have nailed a board from the template already, so no nail may ever move.
+fn each_nail_count() -> Int { 12 * each(4..=30) }
+
+test "a circle's nails are at equal angles" {
+  nails = Frame { nail_count: each_nail_count() }.nails()
+  for i, nail in nails {
+    angle = (360.0 * F64(i) / F64(nails.size)).to_radians()
+    expect geometry.distance(nail.vector(), vector(angle.sin(), -angle.cos()) * 3000.0) < 0.75
+  }
+}
+
+test "an oval is an ellipse that's 0.78 as high as it's wide, numbered clockwise from the top" {
+  nails = Frame { shape: :oval, nail_count: each_nail_count() }.nails()
+  expect [0, 1, 2, 3].map(quarter => nails[quarter * nails.size / 4]).map(nail => (nail.x, nail.y))
+    == [(0, -2340), (3000, 0), (0, 2340), (-3000, 0)]
+  for nail in nails {
+    expect vector(F64(nail.x) / 3000.0, F64(nail.y) / 2340.0).length().is_near(1.0, 0.0003)
+  }
+}
+
+test "a square's and a hexagon's nails divide each side equally" {
+  square: List<(F64, F64)> = [(-1.0, -1.0), (1.0, -1.0), (1.0, 1.0), (-1.0, 1.0)]
+  half = 0.75.sqrt()
+  hexagon: List<(F64, F64)> = [
+    (0.0, -1.0),
+    (half, -0.5),
+    (half, 0.5),
+    (0.0, 1.0),
+    (-half, 0.5),
+    (-half, -0.5),
+  ]
+  shape = each(Shape.square, Shape.hexagon)
+  corners = (if shape == :square { square } else { hexagon }).map(((x, y)) => vector(x, y) * 3000.0)
+
+  nails = Frame { shape, nail_count: each_nail_count() }.nails()
+  to_a_side = nails.size / corners.size
+  for i, nail in nails {
+    (from, to) = (corners[i / to_a_side], corners[(i / to_a_side + 1) % corners.size])
+    place = from + (to - from) * F64(i % to_a_side) / F64(to_a_side)
+    expect geometry.distance(nail.vector(), place) < 0.75
+  }
+}
+
 test "every frame's nails are as far apart as it says" {
   frame = Frame { shape: each(Shape.all), nail_count: each(48, 132, 360), size: each(20, 120) }
   nails = frame.nails()

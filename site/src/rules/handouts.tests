@@ -1,3 +1,4 @@
+import ./frame { Shape }
 import ./samples { two_rings }
 
 test "the template is true to size, and has every nail with its number" {
@@ -9,6 +10,37 @@ test "the template is true to size, and has every nail with its number" {
     and marks[0].ends_with(">1</text>")
   expect marks[31].starts_with(`<circle cx="150.00" cy="-140.00"`)
   expect marks[31].ends_with(`translate(157.00 -140.00) rotate(0.0)">32</text>`)
+}
+
+test "the template of an oval that's 50 cm wide is 39 cm high" {
+  template = nail_template(Frame { shape: :oval, nail_count: 48, size: 50 })
+  marks = template.lines().filter(line => line.starts_with("<circle"))
+  expect marks[0].starts_with(`<circle cx="0.00" cy="-195.00"`)
+  expect marks[12].starts_with(`<circle cx="250.00" cy="0.00"`)
+  expect marks[24].starts_with(`<circle cx="0.00" cy="195.00"`)
+}
+
+// The first two numbers in a mark that follow `opening`.
+fn place_after(mark: Str, opening: Str) -> Vector {
+  rest = (mark.cut_text(opening).1 else panic("there's no {opening}")).replace(`" cy="`, " ")
+  numbers =
+    rest.replace(`"`, " ").replace(")", " ").words().list().filter_map(word => word.to_float())
+  geometry.vector(numbers[0], numbers[1])
+}
+
+test "every template has each nail where the plan has it, beside its own number" {
+  frame = Frame { shape: each(Shape.all), nail_count: each(48, 360), size: each(20, 75, 120) }
+  nails = frame.nails().map(nail => nail.vector() * F64(frame.size) / 600.0)
+  marks = nail_template(frame).lines().filter(line => line.starts_with("<circle"))
+  expect marks.size == nails.size
+  for i, mark in marks {
+    expect geometry.distance(place_after(mark, `cx="`), nails[i]) < 0.01
+    expect mark.ends_with(">{i + 1}</text>")
+
+    label = place_after(mark, "translate(")
+    gap = geometry.distance(label, nails[i])
+    expect gap < 8.0 and nails.all(other => geometry.distance(label, other) >= gap)
+  }
 }
 
 test "the list says what to cut, and has each step between its knots" {
