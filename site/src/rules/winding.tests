@@ -28,6 +28,21 @@ test "the way around may pass the first nail" {
   expect steps.map(step => step.route(12)) == [[3, 11], [11, 0, 1], [1, 6], [6, 5, 4], [4, 10]]
 }
 
+// Any choice would do, but a saved place relies on its being the same one every day.
+test "ties go to the thread that's listed first, to its lower nail, and clockwise" {
+  // Nails 5 and 7 are equally near to 6.
+  expect moves(wound([(0, 6)], ivory: [(5, 9), (3, 7)]))[1] == "6 counterclockwise 5"
+  expect moves(wound([(0, 6)], ivory: [(3, 7), (5, 9)]))[1] == "6 clockwise 7"
+
+  // Both threads end at 6.
+  expect moves(wound([(0, 6)], ivory: [(6, 9), (2, 6)]))[1] == "6 across 9"
+
+  // Both of the thread's nails are equally near.
+  expect moves(wound([(0, 6)], ivory: [(4, 8)]))[1..] == ["6 counterclockwise 4", "4 across 8"]
+
+  expect shorter_way(2, 8, 12) == :clockwise and shorter_way(8, 2, 12) == :clockwise
+}
+
 test "a pair is strung once in each color that has it" {
   expect moves(wound([(0, 4), (4, 0)], ivory: [(0, 4)])) == ["0 across 4", "4 across 0"]
 }

@@ -1,5 +1,5 @@
 import json
-import test_tabs { BrowserTab, css }
+import test_tabs { BrowserTab, css, open_tab }
 import ../following { expect_pulled_all_the_way, expect_threads, nails_drawn, printed_list }
 import ../reading { open_with }
 import ../rules/design { Design }
@@ -101,6 +101,25 @@ test "the place outlasts a reload, and a change of design that's undone" {
   tab.click("Undo")
   tab.click("Wind by hand")
   expect shown_step(tab) == "Jade, step 7 of 122"
+}
+
+test "a place isn't carried into the winding of another frame, tolerance or style" {
+  set_time_limit(120s)
+  tab = open_with(two_rings())
+  resume_after(tab, 6)
+  tab.click("Curve 1")
+  (slider, amount) = each(("Nails", "96"), ("Size", "30"), ("Tolerance", "50"), ("Density", "10"))
+  tab.type(slider, amount)
+  tab.click("Wind by hand")
+  expect shown_step(tab).starts_with("Jade, step 1 of ")
+}
+
+test "two tabs keep one place between them" {
+  set_time_limit(120s)
+  (tab, other) = (open_workbench(), open_tab("/"))
+  other.click("Wind by hand")
+  for clicked in [tab, other, other, tab] { clicked.click("Next step") }
+  expect shown_step(tab) == "Jade, step 5 of 122" and shown_step(other) == shown_step(tab)
 }
 
 test "it says how much of each color to cut" {
