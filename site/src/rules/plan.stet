@@ -5,7 +5,7 @@ import ./fan { Thread, fan, is_fit_for }
 import ./frame { Frame }
 import ./geometry { Point }
 import ./grazing { Tolerance }
-import ./winding { Step, Winding, is_stringing }
+import ./winding { Step, Winding, fits_frame, is_stringing }
 
 pub data Fan { trace: Trace, threads: List<Thread> }
 
@@ -24,6 +24,8 @@ pub type Plan {
   claim every step in @winding.steps { step.way != :across or is_chosen(step, @fans) }
   // Whatever was chosen is strung.
   claim every fan in @fans { is_strung(fan, @winding.steps) }
+  // Every step is between nails that the frame has, and going around takes the shorter way.
+  claim every step in @winding.steps { fits_frame(step, @nails.size) }
 
 spec fn is_chosen(step: Step, fans: [Fan]) -> Bool {
   any fan in fans {
@@ -61,6 +63,11 @@ pub fn Plan.new(design: Design) -> Plan {
 }
 
 fn wind(fans: [Fan], nail_count: Int) -> Winding {
+  proved require every fan in fans {
+    every thread in fan.threads { thread.high < nail_count }
+  }
+
+  claim every step in result.steps { fits_frame(step, nail_count) }
   claim every step in result.steps { step.way != :across or is_chosen(step, fans) }
   claim every fan in fans { is_strung(fan, result.steps) }
 

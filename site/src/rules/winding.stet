@@ -20,6 +20,24 @@ spec fn is_leaving_thread_behind(detour: Step, later: Step) -> Bool {
     and (later.from == detour.from or later.to == detour.from)
 }
 
+// How many gaps between nails there are from one nail to another, going clockwise.
+spec fn gaps_clockwise(from: Int, to: Int, nail_count: Int) -> Int {
+  if from <= to { to - from } else { nail_count - from + to }
+}
+
+spec fn gaps_apart(a: Int, b: Int, nail_count: Int) -> Int {
+  min(gaps_clockwise(a, b, nail_count), gaps_clockwise(b, a, nail_count))
+}
+
+// The step names nails that the frame has, and never goes the long way around.
+pub spec fn fits_frame(step: Step, nail_count: Int) -> Bool {
+  0 <= step.from < nail_count and 0 <= step.to < nail_count and match step.way {
+    :across => true
+    :clockwise => gaps_clockwise(step.from, step.to, nail_count) * 2 <= nail_count
+    :counterclockwise => gaps_clockwise(step.to, step.from, nail_count) * 2 <= nail_count
+  }
+}
+
 pub type Winding { pub readonly steps: List<Step> }
   // Each step starts at the nail where the last one ended, even where the color changes.
   claim every i in 1..@steps.size { @steps[i].from == @steps[i - 1].to }
@@ -38,12 +56,22 @@ pub type Winding { pub readonly steps: List<Step> }
     every i in 0..j { Int(@steps[i].color) <= Int(later.color) }
   }
   claim every step in @steps { step.from != step.to }
+  // Going around always leads straight to a thread of the same color.
+  claim every i, step in @steps {
+    step.way == :across
+      or (i + 1 < @steps.size
+        and @steps[i + 1].way == :across
+        and @steps[i + 1].color == step.color)
+  }
 
 pub fn Winding.new() -> Winding { Winding { steps: [] } }
 
 // Adds the threads of the next color. A thread that's listed twice is strung once.
 pub fn Winding.string(edit self, color: Color, threads: [Thread], nail_count: Int) {
   proved require every step in @steps { Int(step.color) < Int(color) }
+  proved require every step in @steps { fits_frame(step, nail_count) }
+  proved require every thread in threads { thread.high < nail_count }
+  claim every step in @steps { fits_frame(step, nail_count) }
   claim @steps.size >= old @steps.size
   claim every i, step in old @steps { @steps[i] == step }
   claim every i in (old @steps.size)..@steps.size { is_called_for(@steps[i], color, threads) }
@@ -57,6 +85,8 @@ pub fn Winding.string(edit self, color: Color, threads: [Thread], nail_count: In
     // The thread is held at `nail`, and each pair is either strung already or waiting.
     invariant @steps.is_empty() or @steps[@steps.size - 1].to == nail
     invariant every step in @steps { Int(step.color) <= Int(color) }
+    invariant 0 <= nail < nail_count
+    invariant every step in @steps { fits_frame(step, nail_count) }
     invariant every other in waiting { threads.has(other) }
     invariant every other in waiting {
       every step in @steps { leaves_waiting(step, color, other) }
@@ -89,16 +119,32 @@ spec fn leaves_waiting(step: Step, color: Color, thread: Thread) -> Bool {
     and (step.color != color or step.way == :across or not thread.ends_at(step.from))
 }
 
-// The waiting thread that has an end nearest to this nail.
+spec fn gaps_to(thread: Thread, nail: Int, nail_count: Int) -> Int {
+  min(gaps_apart(nail, thread.low, nail_count), gaps_apart(nail, thread.high, nail_count))
+}
+
+// The waiting thread that has an end nearest to this nail. Saved places rely on how a tie goes.
 fn nearest_thread(waiting: Set<Thread>, nail: Int, nail_count: Int) -> Thread? {
+  proved require 0 <= nail < nail_count and every thread in waiting { thread.high < nail_count }
   claim (result is none) == waiting.is_empty()
   claim if result is some(thread) { waiting.has(thread) }
   claim if result is some(thread) and not thread.ends_at(nail) {
     every other in waiting { not other.ends_at(nail) }
   }
 
+  claim if result is some(thread) {
+    every other in waiting {
+      gaps_to(thread, nail, nail_count) <= gaps_to(other, nail, nail_count)
+    }
+  }
+
   var nearest: Thread? = none, nearest_gap = 0
   for thread in waiting {
+    invariant if nearest is some(best) { nearest_gap == gaps_to(best, nail, nail_count) }
+    invariant every other in waiting {
+      _rest.has(other) or (nearest is not none and nearest_gap <= gaps_to(other, nail, nail_count))
+    }
+
     if thread.ends_at(nail) { return thread }
     gap = min(gap_between(nail, thread.low, nail_count), gap_between(nail, thread.high, nail_count))
     if nearest is none or gap < nearest_gap { (nearest, nearest_gap) = (thread, gap) }
@@ -129,6 +175,8 @@ fn shorter_way(from: Int, to: Int, nail_count: Int) -> Way {
 
 // The nails that the thread lies against during a step, from the first to the last.
 pub fn Step.route(self, nail_count: Int) -> List<Int> {
+  claim if fits_frame(self, nail_count) { result.first() == @from and result.last() == @to }
+
   stride = match @way {
     :across => return [@from, @to]
     :clockwise => 1
