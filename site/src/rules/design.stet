@@ -39,10 +39,34 @@ pub fn Design.tolerance_in_units(self) -> Tolerance {
   @tolerance * frame_span / (@frame.size * 100)
 }
 
+spec fn appearances(style: Style) -> Int {
+  if style.is_mirrored { 2 * style.copies } else { style.copies }
+}
+
 pub fn Design.traces(self) -> List<Trace> {
+  // Each trace has its own motif's style, and each motif appears as often as its style says.
+  claim every trace in result {
+    0 <= trace.motif < @motifs.size and trace.style == @motifs[trace.motif].style
+  }
+
+  claim every index, motif in @motifs {
+    result.count(trace => trace.motif == index) == appearances(motif.style)
+  }
+
   var traces = List<Trace>()
   for index, motif in @motifs {
-    for path in motif.paths() {
+    invariant every other, earlier in @motifs {
+      traces.count(trace => trace.motif == other)
+        == if other < index { appearances(earlier.style) } else { 0 }
+    }
+
+    spec before = traces
+    for added, path in motif.paths() {
+      invariant every other in 0..@motifs.size {
+        traces.count(trace => trace.motif == other)
+          == before.count(trace => trace.motif == other) + if other == index { added } else { 0 }
+      }
+
       traces.push(Trace { motif: index, style: motif.style, path })
     }
   }
@@ -52,6 +76,8 @@ pub fn Design.traces(self) -> List<Trace> {
 
 // The curve as it was sketched comes first, and then its reflection and its copies.
 fn Motif.paths(self) -> List<List<Point>> {
+  claim result.size == appearances(@style)
+
   var original = @curve.path()
 
   // A closed curve goes on a little past its start, so that it can be grazed there too.

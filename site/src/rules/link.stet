@@ -11,3 +11,5 @@ pub fn unpack(text: Str) -> Design? {
   bytes = try codec.from_base64_exact(text, codec.base64_url_safe)
   json.try_decode<Design>(try bytes.utf8())
 }
+
+pub proof fn a_link_gives_back_its_design(design: Design) { claim unpack(pack(design)) == design }

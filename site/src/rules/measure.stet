@@ -13,6 +13,17 @@ pub const spare_millimeters_for_knots = 500
 pub data Skein { color: Color, step_count: Int, meters: F64, meters_to_cut: Int }
 
 pub fn skeins(plan: Plan) -> List<Skein> {
+  // The pattern sheet lists the steps skein by skein, so each color that's used has just one, and
+  // they're in the order of the winding.
+  claim every step in plan.steps() {
+    any skein in result { skein.color == step.color }
+  }
+
+  claim every i in 1..result.size { Int(result[i - 1].color) < Int(result[i].color) }
+  claim every skein in result {
+    0 < skein.step_count == plan.steps().count(step => step.color == skein.color)
+  }
+
   var found = List<Skein>()
   for color in Color.all {
     steps = plan.steps().filter(step => step.color == color)
@@ -46,9 +57,9 @@ fn length_of(steps: [Step], plan: Plan) -> F64 {
 }
 
 fn meters_to_cut(millimeters: Int, step_count: Size) -> Int {
-  // Rounding never leaves anyone short of thread.
-  claim result * 1000
-    >= millimeters + step_count * spare_millimeters_a_step + spare_millimeters_for_knots
+  // Rounding never leaves anyone short of thread, and wastes less than a meter.
+  spec needed = millimeters + step_count * spare_millimeters_a_step + spare_millimeters_for_knots
+  claim needed <= result * 1000 < needed + 1000
 
   (millimeters + step_count * spare_millimeters_a_step + spare_millimeters_for_knots).ceil_div(1000)
 }
