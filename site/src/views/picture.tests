@@ -1,6 +1,8 @@
 import test_tabs { BoundingBox, BrowserTab, css }
-import ../following { corners_drawn, nails_drawn, place_drawn, printed_list }
+import ../following { corners_drawn, nails_drawn, number, place_drawn, printed_list }
 import ../reading { open_with }
+import ../rules/design { Design }
+import ../rules/frame { Shape }
 import ../rules/gallery { Example }
 import ../rules/geometry { distance, distance_to_path, path_length, vector }
 import ../rules/samples { coarse, two_rings }
@@ -21,6 +23,22 @@ fn looks_grazed(curve: [Vector], from: Vector, to: Vector, tolerance: F64) -> Bo
   }
 
   false
+}
+
+test "every frame's nails are drawn where the plan has them, and each number is by its own nail" {
+  set_time_limit(120s)
+  frame = Frame { shape: each(Shape.all), nail_count: 132 }
+  tab = open_with(Design { frame })
+  nails = nails_drawn(tab, ".board")
+  expect nails == frame.nails().map(nail => nail.vector())
+
+  labels = tab.texts(css(".board .nails text"))
+  expect labels.size == 13
+  for i, label in labels {
+    place = place_drawn(tab, ".board .nails text:nth-of-type({i + 1})", "x", "y")
+    gap = distance(place, nails[number(label) - 1])
+    expect nails.all(other => distance(place, other) >= gap)
+  }
 }
 
 test "Show sketch draws each ring whole, at its own radius" {

@@ -2,6 +2,7 @@ import test_tabs { css }
 import ../following { expect_threads, nails_drawn, printed_list }
 import ../reading { open_with }
 import ../rules/color { Color }
+import ../rules/frame { Frame }
 import ../rules/gallery { Example }
 import ../rules/samples { coarse, two_rings }
 
@@ -32,7 +33,8 @@ test "the list is one unbroken winding, which reproduces the preview and the she
 }
 
 test "the sheet and the text number the steps from one, and have a knot at each end of a color" {
-  tab = open_with(coarse(:whirl))
+  set_time_limit(120s)
+  tab = open_with(Example.whirl.design())
   moves = printed_list(tab)
   var expected = List<Text>()
   for i, move in moves {
@@ -66,6 +68,7 @@ test "on paper, every step is there, and none is cut off or hidden by another" {
   steps = tab.bounding_boxes(css(".pattern-sheet .sentence"))
   expect steps.size == 122 and not tab.overflows_horizontally(css("html"))
   for i, step in steps {
+    expect step.x + step.width <= sheet.x + sheet.width
     expect step.y + step.height <= sheet.y + sheet.height
     expect steps[..i].all(earlier => not earlier.overlaps(step))
   }
@@ -79,6 +82,15 @@ test "the sheet gives the frame, and each color's length" {
     == ["Jade", "63", "17.0 m", "19 m", "Gold", "59", "13.9 m", "15 m"]
   tab.click("Close")
   expect tab.count(css(".pattern-sheet")) == 0
+}
+
+test "the template that's downloaded is of the frame that was chosen" {
+  tab = open_with(two_rings())
+  tab.click("Oval")
+  tab.click("Pattern sheet")
+  tab.click("Nail template")
+  expect tab.downloads()[0].text()
+    == handouts.nail_template(Frame { shape: :oval, nail_count: 48, size: 40 })
 }
 
 test "the downloads have the same steps as the sheet, and every nail" {

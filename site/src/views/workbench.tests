@@ -66,6 +66,19 @@ test "winding by hand gives every step of the printed list, in words and on the 
     expect shown_step(tab) == "{move.color.label}, step {done + 1} of {moves.size}"
     expect tab.texts(css(".move")) == [move.sentence()]
     expect tab.texts(css("[aria-current=step] > *")) == ["{done + 1}.", move.sentence()]
+
+    var knots = List<Text>()
+    if done == 0 or moves[done - 1].color != move.color {
+      knots.push("Tie on {move.color.name} at nail {move.from}.")
+    }
+
+    if moves.get(done + 1)?.color != move.color {
+      knots.push("Tie off {move.color.name} at nail {move.to}.")
+    }
+
+    expect tab.texts(css(".step-card .note")).filter(note => not note.is_empty()) == knots
+    expect tab.texts(css("li:has([aria-current=step]) .knot")) == knots
+
     expect_pulled_all_the_way(tab, move, nails)
     expect tab.count(css(".wound .threads > *")) == done
     if done == moves.size / 2 { expect_threads(tab, ".wound", moves[..done], nails) }
