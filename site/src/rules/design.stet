@@ -55,6 +55,7 @@ pub fn Design.traces(self) -> List<Trace> {
 
   var traces = List<Trace>()
   for index, motif in @motifs {
+    // The motifs before this one have all their traces, and the rest have none yet.
     invariant every other, earlier in @motifs {
       traces.count(trace => trace.motif == other)
         == if other < index { appearances(earlier.style) } else { 0 }

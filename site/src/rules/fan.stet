@@ -41,6 +41,7 @@ pub fn fan(nails: [Point], path: [Point], tolerance: Tolerance, density: Density
   var threads = List<Thread>()
   all_rulers = rulers(path, density)
   for done, ruler in all_rulers {
+    // Threads are only added, so a ruler that's been served stays served.
     invariant every earlier in all_rulers[..done] {
       has_one_of(threads, threads_near(earlier, nails))
         or none_is_fit(threads_near(earlier, nails), nails, path, tolerance)

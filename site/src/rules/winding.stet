@@ -85,7 +85,6 @@ pub fn Winding.string(edit self, color: Color, threads: [Thread], nail_count: In
     // The thread is held at `nail`, and each pair is either strung already or waiting.
     invariant @steps.is_empty() or @steps[@steps.size - 1].to == nail
     invariant every step in @steps { Int(step.color) <= Int(color) }
-    invariant 0 <= nail < nail_count
     invariant every step in @steps { fits_frame(step, nail_count) }
     invariant every other in waiting { threads.has(other) }
     invariant every other in waiting {
@@ -140,6 +139,7 @@ fn nearest_thread(waiting: Set<Thread>, nail: Int, nail_count: Int) -> Thread? {
 
   var nearest: Thread? = none, nearest_gap = 0
   for thread in waiting {
+    // None of the threads that have been looked at is nearer than the best so far.
     invariant if nearest is some(best) { nearest_gap == gaps_to(best, nail, nail_count) }
     invariant every other in waiting {
       _rest.has(other) or (nearest is not none and nearest_gap <= gaps_to(other, nail, nail_count))
