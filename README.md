@@ -24,16 +24,26 @@ has been tried only in Chromium.
 
 ## The rules
 
-These are proved, for every design:
+### Proved
+
+These hold for every design. They're about the steps as the page works them out, and stop short of
+how a step is drawn or worded. None says that the working out finishes without a panic.
 
 1. **Each step starts at the nail where the last one ended.** That holds where the color changes
    too, since the next color is tied on at the nail where the last was tied off.
 2. **A thread is chosen only if it grazes its curve within the tolerance.** Every thread that's
    strung across was chosen for a curve of its color, and every one that was chosen is strung.
 3. **No pair of nails is strung across twice in one color,** in either direction.
-4. The winding goes around the outside only from a nail that has nothing left to string in that
-   color, and it never returns to a color that it has left.
-5. The list has the winding's steps, in order, and no others.
+4. Every step is between two different nails that the frame has.
+5. The winding goes around the outside only from a nail that has nothing left to string in that
+   color. It takes the shorter way, and then strings a thread at once. It never returns to a color
+   that it has left.
+6. The list has the winding's steps, in order and numbered from one, and no others. Each color
+   that's used has one length to cut, with the right count of steps.
+7. Each curve gets a fan for each of its copies and mirror images, in its own style. Wherever the
+   page tries a few threads against a curve and one of them grazes it, the fan has one of those few.
+   Which places and threads it tries is only tested.
+8. A design that's packed into a link unpacks as the same design, in one version of the page.
 
 A thread *grazes* a curve where the curve comes within the tolerance of it, between its two nails,
 and turns back or runs level. Merely crossing doesn't count. The same thread may still cross the
@@ -41,19 +51,34 @@ curve somewhere else, as it must for a spiral or an S. The curve that's judged i
 that "Show sketch" draws, a path of short straight pieces, and not the raw stroke. Its points and
 the nails are rounded to a 6000th of the frame, which is 0.1 mm at 60 cm.
 
-These are only tested:
+### Only tested
 
-- **The list reproduces the preview exactly.** Both are drawn from the same steps, but no proof
-  covers what a page draws or how a step is worded. A test follows the printed list, and compares it
-  with the preview thread by thread.
-- That a curve gets a full fan of threads. The proofs would allow none.
-- Where the nails, the smoothed curve and its copies are.
-- The lengths. They're compared with ones worked out by hand, and it's proved only that rounding up
-  to whole meters never comes out short. The allowance for wraps and knots is an estimate, and
-  nobody has tried it with real thread.
-- That going around takes the shorter way. The winding heads for the nearest waiting thread, so it's
-  short, but not the shortest possible.
-- The controls, saving, links and downloads.
+- **The list reproduces the preview exactly.** Tests follow the printed list, and compare it thread
+  by thread with the finished picture, the animation, "Wind by hand" and the pattern sheet's
+  picture. They check the thread that's being pulled, the step numbers and the knots too, and the
+  list as text. The examples' thumbnails aren't read back.
+- **The same design gives the same steps on another day, and a frame's nails never move.** A saved
+  place, a link, a printed list and a nailed board all rely on that. site/src/lasting.tests records
+  the nails of every frame, and the steps of the six examples and of 48 other designs. If it fails,
+  mend the code and don't record it again. Nothing checks this at run time.
+- "Show sketch" draws the very curve that's judged. A test also judges each listed thread against
+  the drawn curve.
+- Threads reach along the whole of a curve. That's tried on the examples, on arcs worked out by
+  hand, and on generated arches with 360 nails. Few nails or a tight tolerance can rightly leave a
+  stretch bare.
+- Where the nails, the smoothed curve and its copies are, on the screen and for nails on the
+  template. The oval is 0.78 as high as it's wide.
+- The lengths. They're compared with ones worked out by hand, and it's proved only that the rounding
+  to whole meters never comes out short or a meter over. The allowance for wraps and knots is an
+  estimate, and nobody has tried it with real thread.
+- The order. It's proved that the search for the nearest waiting thread finds it, and only tested
+  that the winding heads for that thread's nearer end. So it's short, but not the shortest possible.
+- The controls, saving, opening links and downloads.
+
+### Checked at run time
+
+A design that comes from a link or from the browser's storage is checked against the page's limits
+as it's read. A link that fails is refused, and a saved design gives way to the first example.
 
 ## The code
 
@@ -62,6 +87,7 @@ These are only tested:
 | site/src/rules | Plain functions and their claims. Start at plan.stet, which joins grazing.stet, fan.stet and winding.stet |
 | site/src/state | The design and its history, the gesture, the preview, the bookmark, links and keys |
 | site/src/views | The screens, and their styles |
+| site/src/golden | The examples as the page has saved them, for lasting.tests |
 
 The page uses Stet's look, icons, tabs, dialogs, toasts, tooltips, shortcuts, undo, data_table and
 zoomable. It leaves out some parts where they might have fitted:
