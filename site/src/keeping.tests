@@ -1,6 +1,8 @@
 // Nothing that a crafter makes is lost, whether it's a design or their place in winding one.
-import test_tabs
+import test_tabs { BrowserTab, css, open_tab }
+import ./following { attribute, number }
 import ./reading { open_with }
+import ./rules/frame { Shape }
 import ./rules/samples { two_rings }
 
 with test_tabs
@@ -12,4 +14,47 @@ test "trying a step of another design doesn't lose the place in this one" {
   for button in ["Heart", "Get the steps", "Next step", "Draw", "Undo"] { tab.click(button) }
   tab.click("Get the steps")
   expect tab.is_visible("Jade, step 3 of 122")
+}
+
+type Winding = next | back | change_shape(Shape) | reload | change_tab
+
+fn steps_done(tab: BrowserTab) -> Int { number(attribute(tab, "progress", "value")) }
+
+// Each shape of frame makes a different design.
+test "a design's place moves only when that design is wound, in either tab" (
+  events: [Winding; 16],
+) {
+  set_time_limit(240s)
+  tabs = [open_with(two_rings()), open_tab("/")]
+  var in_use = 0, shape = Shape.circle, places = Map<Shape, Int>()
+  for tab in tabs { tab.click("Get the steps") }
+  for event in events {
+    tab = tabs[in_use]
+    match event {
+      :next => {
+        tab.click("Next step")
+        places.get_or_insert(shape, 0) += 1
+      }
+      :back => {
+        tab.press("b")
+        places[shape] = max((places.get(shape) else 0) - 1, 0)
+      }
+      :change_shape(next) => {
+        for button in ["Draw", next.label, "Get the steps"] { tab.click(button) }
+        shape = next
+      }
+      :reload => {
+        tab.reload()
+        tab.click("Get the steps")
+      }
+      :change_tab => in_use = 1 - in_use
+    }
+
+    expect steps_done(tabs[in_use]) == (places.get(shape) else 0)
+  }
+
+  for wound, place in places {
+    for button in ["Draw", wound.label, "Get the steps"] { tabs[0].click(button) }
+    expect steps_done(tabs[0]) == place
+  }
 }
