@@ -15,8 +15,8 @@ has been tried only in Chromium.
   "Add an arc" and move its handles with the arrow keys. A design has up to 12 curves.
 - **Choose a frame.** There are four shapes, from 20 to 120 cm, with 48 to 360 nails.
 - **Watch it wind** plays the steps in order.
-- **Wind by hand** gives one step at a time, in large numbers, and remembers your place in the
-  design that you last wound.
+- **Wind by hand** gives one step at a time, in large numbers, and remembers your place in each
+  design that you've wound.
 - **The pattern sheet** has the thread to cut and the whole list, to print. It also offers a nail
   template at true size, which is one large SVG and isn't cut into pages.
 - **Copy link** puts the whole design in an address. Nothing is sent anywhere, and your design is

@@ -1,4 +1,5 @@
 // Nothing that a crafter makes is lost, whether it's a design or their place in winding one.
+import random
 import test_tabs { BrowserTab, css, open_tab }
 import ./following { attribute, number }
 import ./reading { open_with }
@@ -16,21 +17,21 @@ test "trying a step of another design doesn't lose the place in this one" {
   expect tab.is_visible("Jade, step 3 of 122")
 }
 
-type Winding = next | back | change_shape(Shape) | reload | change_tab
+type Winding = next | back | change_shape | reload | change_tab
 
 fn steps_done(tab: BrowserTab) -> Int { number(attribute(tab, "progress", "value")) }
 
-// Each shape of frame makes a different design.
-test "a design's place moves only when that design is wound, in either tab" (
-  events: [Winding; 16],
-) {
+// Each shape of frame makes a different design. A session takes seconds, so there are only a few.
+test "a design's place moves only when that design is wound, in either tab" {
   set_time_limit(240s)
   tabs = [open_with(two_rings()), open_tab("/")]
   var in_use = 0, shape = Shape.circle, places = Map<Shape, Int>()
   for tab in tabs { tab.click("Get the steps") }
-  for event in events {
+
+  var rng = random.new(each(1..=3))
+  for _ in 0..30 {
     tab = tabs[in_use]
-    match event {
+    match Winding.all[rng.below(Winding.all.size)] {
       :next => {
         tab.click("Next step")
         places.get_or_insert(shape, 0) += 1
@@ -39,9 +40,9 @@ test "a design's place moves only when that design is wound, in either tab" (
         tab.press("b")
         places[shape] = max((places.get(shape) else 0) - 1, 0)
       }
-      :change_shape(next) => {
-        for button in ["Draw", next.label, "Get the steps"] { tab.click(button) }
-        shape = next
+      :change_shape => {
+        shape = Shape.all[rng.below(Shape.all.size)]
+        for button in ["Draw", shape.label, "Get the steps"] { tab.click(button) }
       }
       :reload => {
         tab.reload()

@@ -119,4 +119,10 @@ test "a place that was saved on another day leads to the same step" with test_ta
   tab.click("Wind by hand")
   expect tab.is_visible("Rose, step 300 of 547")
     and tab.texts(css(".move")) == ["224 across to 164"]
+
+  // It's still there once another design has been wound.
+  for button in ["Draw", "Heart", "Get the steps", "Next step"] { tab.click(button) }
+  tab.reload()
+  for button in ["Whirl", "Get the steps"] { tab.click(button) }
+  expect tab.is_visible("Rose, step 300 of 547")
 }

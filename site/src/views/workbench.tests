@@ -4,6 +4,7 @@ import ../following { expect_pulled_all_the_way, expect_threads, nails_drawn, pr
 import ../reading { open_with }
 import ../rules/design { Design }
 import ../rules/samples { coarse, two_rings }
+import ../rules/shelf { Piece, Shelf }
 
 with test_tabs
 
@@ -14,7 +15,8 @@ fn open_workbench() -> BrowserTab {
 }
 
 fn resume_after(tab: BrowserTab, steps: Int) {
-  tab.store(:local, "bookmark", "\{\"design\":{json.encode(two_rings())},\"steps_done\":{steps}}")
+  shelf = Shelf { pieces: [Piece { design: two_rings(), steps_done: steps }] }
+  tab.store(:local, "shelf", json.encode(shelf))
 }
 
 fn shown_step(tab: BrowserTab) -> Text { tab.texts(css(".step-card .count")).join("") }

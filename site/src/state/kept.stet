@@ -1,0 +1,15 @@
+// The shelf, as the browser keeps it.
+import storage
+
+import ../rules/design { Design }
+import ../rules/shelf { Piece, Shelf }
+
+// Earlier versions of the page kept just one piece. The shelf begins with that.
+live only_piece = storage.slot("bookmark", Piece {})
+live first_shelf = Shelf { pieces: if @only_piece.found is some(piece) { [piece] } else { [] } }
+
+live saved = storage.slot("shelf", @first_shelf)
+
+pub live shelf = @saved.value
+
+pub fn mark(design: Design, steps_done: Int) { @saved.change(it => it.mark(design, steps_done)) }
