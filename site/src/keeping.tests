@@ -2,8 +2,10 @@
 import random
 import test_tabs { BrowserTab, css, open_tab }
 import ./following { attribute, number }
-import ./reading { open_with }
+import ./reading { drag, open_with, saved_design }
+import ./rules/design { Design }
 import ./rules/frame { Shape }
+import ./rules/gallery { Example }
 import ./rules/samples { two_rings }
 
 with test_tabs
@@ -58,4 +60,32 @@ test "a design's place moves only when that design is wound, in either tab" {
     for button in ["Draw", wound.label, "Get the steps"] { tabs[0].click(button) }
     expect steps_done(tabs[0]) == place
   }
+}
+
+// The designs that the page offers on the next visit, beginning with the one that it opens with.
+fn designs_after_reload(tab: BrowserTab) -> List<Design> {
+  tab.reload()
+  var designs: List<Design> = [saved_design(tab)]
+  for row in 1..=tab.count(css(".kept li")) {
+    tab.click(css(".kept li:nth-child({row}) .open"))
+    designs.push(saved_design(tab))
+  }
+
+  designs
+}
+
+test "a design outlasts a look at an example" {
+  tab = open_with(two_rings())
+  tab.click("Heart")
+  expect designs_after_reload(tab) == [Example.heart.design(), two_rings()]
+}
+
+test "a piece that's partly wound outlasts a stray drag of its curve" {
+  set_time_limit(120s)
+  tab = open_with(two_rings())
+  for button in ["Get the steps", "Next step", "Draw", "Curve 2"] { tab.click(button) }
+  drag(tab, [(1500, 0), (1700, 0)])
+  expect designs_after_reload(tab)[1..] == [two_rings()]
+  tab.click("Get the steps")
+  expect tab.is_visible("Jade, step 2 of 122")
 }
