@@ -6,6 +6,7 @@ import ./reading { drag, open_with, saved_design }
 import ./rules/design { Design }
 import ./rules/frame { Shape }
 import ./rules/gallery { Example }
+import ./rules/link
 import ./rules/samples { two_rings }
 
 with test_tabs
@@ -88,4 +89,36 @@ test "a piece that's partly wound outlasts a stray drag of its curve" {
   expect designs_after_reload(tab)[1..] == [two_rings()]
   tab.click("Get the steps")
   expect tab.is_visible("Jade, step 2 of 122")
+}
+
+type Replacing = example | clear | link | link_in_another_tab | kept_design
+
+fn accept_link(tab: BrowserTab, design: Design) {
+  tab.visit("/#{link.pack(design)}")
+  tab.click("Open it")
+}
+
+test "a design is still there on the next visit, whatever has taken its place" {
+  set_time_limit(240s)
+  tab = open_with(two_rings())
+  var made = List<Design>()
+  for i, way in [each(Replacing.all), each(Replacing.all)] {
+    tab.click("Add an arc")
+    made.push(saved_design(tab))
+    shared = Design { ..two_rings(), tolerance: 30 + i }
+    match way {
+      :example => tab.click("Nautilus")
+      :clear => tab.click("Clear the frame")
+      :link => accept_link(tab, shared)
+      :link_in_another_tab => accept_link(open_tab("/"), shared)
+      :kept_design => {
+        if tab.count(css(".kept li")) == 0 { return }
+        tab.click(css(".kept .open"))
+      }
+    }
+
+    expect saved_design(tab) != made[i]
+  }
+
+  expect designs_after_reload(tab)[1..] == made
 }
