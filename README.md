@@ -17,6 +17,9 @@ has been tried only in Chromium.
 - **Watch it wind** plays the steps in order.
 - **Wind by hand** gives one step at a time, in large numbers, and remembers your place in each
   design that you've wound.
+- **Kept designs** has each design that you've begun to wind, and each of your own that gave way to
+  an example, a link, another kept design or "Clear the frame". They stay until you discard them. An
+  empty frame isn't kept, and other changes can be undone only until you leave the page.
 - **The pattern sheet** has the thread to cut and the whole list, to print. It also offers a nail
   template at true size, which is one large SVG and isn't cut into pages.
 - **Copy link** puts the whole design in an address. Nothing is sent anywhere, and your design is

@@ -4,6 +4,7 @@ import widgets/tabs
 import widgets/toasts
 import widgets/tooltips
 
+import ./state/kept
 import ./state/screens
 import ./state/sharing
 import ./views/drawing_table { DrawingTable }
@@ -11,6 +12,9 @@ import ./views/masthead { Masthead }
 import ./views/workbench { Workbench }
 
 const config = site.Config { base: "./" }
+
+// A kept design is discarded only once the crafter has agreed.
+claim before kept.discard(_) { dialog.confirm returned true }
 
 view Page() {
   <main class="page" on.keydown={screens.press(event)}>
@@ -22,6 +26,7 @@ view Page() {
       }
     </tabs.Panel>
     if sharing.offered is not none { <Offer/> }
+    <dialog.ConfirmDialog/>
     <toasts.ToastList/>
     <tooltips.Tooltips/>
   </main>
@@ -36,7 +41,7 @@ fn begin_winding() {
 view Offer() {
   <dialog.AlertDialog class="confirm" aria-label="A shared design" on.close={sharing.decline()}>
     <h2>"Open the shared design?"</h2>
-    <p>"It will take the place of yours. Undo brings yours back until you leave the page."</p>
+    <p>"It will take the place of yours, which you'll find under “Kept designs”."</p>
     <div class="confirm-buttons">
       <button on.click={sharing.decline()}>"Keep mine"</button>
       <button class="primary" on.click={sharing.accept()}>"Open it"</button>

@@ -26,6 +26,10 @@ pub fn Example.design(self) -> Design {
   }
 }
 
+pub fn is_own_work(design: Design) -> Bool {
+  not design.motifs.is_empty() and Example.all.all(example => example.design() != design)
+}
+
 fn heart() -> Design {
   half = through([(0, -750), (480, -1330), (1220, -1330), (1620, -600), (1150, 520), (0, 1650)])
   Design {

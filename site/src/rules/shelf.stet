@@ -28,3 +28,19 @@ pub fn Shelf.mark(edit self, design: Design, steps_done: Int) {
     @pieces.push(Piece { design, steps_done })
   }
 }
+
+pub fn Shelf.keep(edit self, design: Design) {
+  claim @place_in(design) == ((old self).place_in(design) else 0)
+  claim every other: Design {
+    other == design or @place_in(other) == (old self).place_in(other)
+  }
+
+  @mark(design, @place_in(design) else 0)
+}
+
+pub fn Shelf.discard(edit self, design: Design) {
+  claim @place_in(design) is none
+  claim every piece in old @pieces { piece.design == design or @pieces.has(piece) }
+
+  @pieces.retain(piece => piece.design != design)
+}

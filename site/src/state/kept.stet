@@ -13,3 +13,7 @@ live saved = storage.slot("shelf", @first_shelf)
 pub live shelf = @saved.value
 
 pub fn mark(design: Design, steps_done: Int) { @saved.change(it => it.mark(design, steps_done)) }
+
+pub fn keep(design: Design) { @saved.change(it => it.keep(design)) }
+
+pub fn discard(design: Design) { @saved.change(it => it.discard(design)) }

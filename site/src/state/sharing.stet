@@ -4,7 +4,7 @@ import router
 import widgets/toasts
 
 import ../rules/design { Design }
-import ../rules/gallery { Example }
+import ../rules/gallery { is_own_work }
 import ../rules/link
 import ./studio
 
@@ -35,10 +35,6 @@ task open_link {
 
   // If the link stayed in the address, each reload would open it again.
   router.replace("#")
-}
-
-fn is_own_work(design: Design) -> Bool {
-  not design.motifs.is_empty() and Example.all.all(example => example.design() != design)
 }
 
 pub fn accept() {

@@ -1,5 +1,6 @@
 import test_tabs { open_tab }
 import ../reading { open_with, saved_design, threads_drawn }
+import ../rules/gallery { Example }
 import ../rules/samples { two_rings }
 
 with test_tabs

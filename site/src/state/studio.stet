@@ -3,9 +3,10 @@ import storage
 import extra/undo
 
 import ../rules/design { Design, Motif, Style }
-import ../rules/gallery { Example, plain_arc }
+import ../rules/gallery { Example, is_own_work, plain_arc }
 import ../rules/plan { Plan }
 import ./hand
+import ./kept
 import ./player
 
 live saved = storage.slot("design", Example.whirl.design(), on.outside_change: forget())
@@ -84,12 +85,14 @@ fn forget() {
   @history.clear()
 }
 
+// The design that gives way is kept, since the history lasts only until the page is left.
 pub fn start_from(start: Design) {
+  if start != @design and is_own_work(@design) { kept.keep(@design) }
   select(none)
   change(start)
 }
 
-pub fn clear() { change(Design { ..@design, motifs: [] }) }
+pub fn clear() { start_from(Design { ..@design, motifs: [] }) }
 
 pub fn delete(motif: Int) { change(@design.removing(motif)) }
 

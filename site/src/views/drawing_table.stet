@@ -1,11 +1,13 @@
 // The screen on which a design is made.
 import icons { Icon }
 
+import ../state/kept
 import ../state/studio
 import ./board { Board }
 import ./curves { Curves }
 import ./examples { Examples }
 import ./frame_settings { FrameSettings }
+import ./kept_designs { KeptDesigns }
 import ./toolbar { Toolbar }
 import ./totals { Totals }
 import ./transport { Transport }
@@ -20,6 +22,7 @@ pub view DrawingTable(on.finish) {
   </div>
   <aside class="panel">
     <Examples/>
+    if not kept.shelf.pieces.is_empty() { <KeptDesigns/> }
     <Curves/>
     <FrameSettings design={studio.design}/>
     <footer class="row">
