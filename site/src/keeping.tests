@@ -122,3 +122,14 @@ test "a design is still there on the next visit, whatever has taken its place" {
 
   expect designs_after_reload(tab)[1..] == made
 }
+
+// A browser that's killed may lose its latest writes to :local, but gets back those to :unsent.
+test "the place outlasts a crash of the browser" {
+  set_time_limit(120s)
+  tab = open_tab("/")
+  for button in ["Heart", "Get the steps", "Next step", "Next step"] { tab.click(button) }
+  for key in tab.stored_keys(:local) { tab.store(:local, key, none, is_heard: false) }
+  tab.reload()
+  tab.click("Get the steps")
+  expect tab.is_visible("Rose, step 3 of 342")
+}
