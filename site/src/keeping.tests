@@ -133,3 +133,12 @@ test "the place outlasts a crash of the browser" {
   tab.click("Get the steps")
   expect tab.is_visible("Rose, step 3 of 342")
 }
+
+test "whatever is done, all that the page saves is in the area that outlasts a crash" {
+  set_time_limit(120s)
+  tab = open_tab("/")
+  for button in ["Oval", "Heart", "Get the steps", "Next step"] { tab.click(button) }
+  tab.run_random_steps(30)
+  expect tab.stored_keys(:local).filter(key => not key.starts_with("stet-")) == []
+  expect tab.stored_keys(:unsent).has("design") and tab.stored_keys(:unsent).has("shelf")
+}
