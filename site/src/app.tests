@@ -1,4 +1,4 @@
-import test_tabs { css, open_tab }
+import test_tabs { TabStorageArea, css, open_tab }
 import ./reading { open_with, threads_drawn }
 import ./rules/samples { two_rings }
 
@@ -56,7 +56,11 @@ test "the page still works when nothing can be saved" {
 test "a saved design that's damaged gives way to the first example" {
   tab = open_tab("/")
   first = threads_drawn(tab)
-  tab.store(:local, "design", `{"frame":{"nail_count":7}}`)
+  tab.store(
+    each(TabStorageArea.local, TabStorageArea.unsent),
+    "design",
+    `{"frame":{"nail_count":7}}`,
+  )
   tab.reload()
   expect threads_drawn(tab) == first
 }

@@ -126,3 +126,14 @@ test "a place that was saved on another day leads to the same step" with test_ta
   for button in ["Whirl", "Get the steps"] { tab.click(button) }
   expect tab.is_visible("Rose, step 300 of 547")
 }
+
+test "a design that an earlier version saved is opened, and doesn't come back over a newer one"
+    with test_tabs {
+  tab = open_blank_tab()
+  tab.store(:local, "design", saved_text("eye"))
+  tab.visit("/")
+  expect tab.is_visible("460 / 460")
+  tab.click("Whirl")
+  tab.reload()
+  expect tab.is_visible("547 / 547")
+}

@@ -6,7 +6,7 @@ import ./rules/design { Design }
 pub fn open_with(design: Design) -> BrowserTab {
   tab = open_blank_tab()
   tab.visit("/")
-  tab.store(:local, "design", json.encode(design))
+  tab.store(:unsent, "design", json.encode(design))
   tab.reload()
   tab
 }
@@ -14,7 +14,7 @@ pub fn open_with(design: Design) -> BrowserTab {
 pub fn threads_drawn(tab: BrowserTab) -> Int { tab.count(css(".board .threads line")) }
 
 pub fn saved_design(tab: BrowserTab) -> Design {
-  json.decode<Design>(tab.stored(:local, "design") else panic("no design is saved"))
+  json.decode<Design>(tab.stored(:unsent, "design") else panic("no design is saved"))
 }
 
 // Presses at the first place and moves through the rest, without letting go.

@@ -8,7 +8,7 @@ import ../rules/shelf { Piece, Shelf }
 live only_piece = storage.slot("bookmark", Piece {})
 live first_shelf = Shelf { pieces: if @only_piece.found is some(piece) { [piece] } else { [] } }
 
-live saved = storage.slot("shelf", @first_shelf)
+live saved = storage.slot("shelf", @first_shelf, area: :unsent)
 
 pub live shelf = @saved.value
 

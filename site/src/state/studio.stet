@@ -9,7 +9,9 @@ import ./hand
 import ./kept
 import ./player
 
-live saved = storage.slot("design", Example.whirl.design(), on.outside_change: forget())
+// Earlier versions of the page saved in :local, which can lose a minute's work in a crash.
+live earlier = storage.slot("design", Example.whirl.design())
+live saved = storage.slot("design", @earlier.value, area: :unsent, on.outside_change: forget())
 
 pub live design = @saved.value
 pub live plan = Plan(@design)

@@ -16,7 +16,7 @@ fn open_workbench() -> BrowserTab {
 
 fn resume_after(tab: BrowserTab, steps: Int) {
   shelf = Shelf { pieces: [Piece { design: two_rings(), steps_done: steps }] }
-  tab.store(:local, "shelf", json.encode(shelf))
+  tab.store(:unsent, "shelf", json.encode(shelf))
 }
 
 fn shown_step(tab: BrowserTab) -> Text { tab.texts(css(".step-card .count")).join("") }
