@@ -52,3 +52,11 @@ test "Undo's key works while a slider has the focus" {
   tab.press_in("Size", "ctrl+z")
   expect saved_design(tab) == two_rings()
 }
+
+test "holding N down takes one step" {
+  tab = open_with(two_rings())
+  tab.click("Get the steps")
+  tab.key_down("n")
+  for _ in 0..5 { tab.key_repeat("n") }
+  expect tab.is_visible("Jade, step 2 of 122")
+}
