@@ -60,3 +60,24 @@ test "holding N down takes one step" {
   for _ in 0..5 { tab.key_repeat("n") }
   expect tab.is_visible("Jade, step 2 of 122")
 }
+
+test "any key that's held down acts once, apart from Undo and Redo" {
+  set_time_limit(120s)
+  command = each(drawing_commands + winding_commands)
+  tab = open_with(two_rings())
+  for button in ["Oval", "Square", "Hexagon", "Circle", "Undo", "Undo", "Curve 1"] {
+    tab.click(button)
+  }
+
+  if winding_commands.has(command) {
+    for button in ["Get the steps", "Next step", "Next step"] { tab.click(button) }
+  }
+
+  keys = command.keys.replace("mod", "ctrl")
+  before = tab.screen()
+  for key in keys.split('+') { tab.key_down(key) }
+  once = tab.screen()
+  tab.key_repeat(keys.cut_last('+').1 else keys)
+  expect once != before
+  expect (tab.screen() != once) == (command.id is :undo | :redo)
+}
