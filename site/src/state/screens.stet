@@ -42,6 +42,7 @@ pub fn press(key: KeyEvent) {
   }
 
   pressed = @listener.press(key, commands) else return
+  if key.repeat and not (pressed is :undo | :redo) { return }
   match pressed {
     :undo => if hand.gesture is none { studio.go_back() } else { hand.let_go() }
     :redo => studio.go_forward()
