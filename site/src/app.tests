@@ -79,3 +79,11 @@ test "no order of clicks and keys breaks the page" {
   set_time_limit(120s)
   open_with(two_rings()).run_random_steps(80)
 }
+
+test "tabbing to a slider brings it out from under the totals" {
+  tab = open_tab("/")
+  tab.resize(1280, 620)
+  tab.press_in("Nails", "tab")
+  expect not tab.bounding_box(css("input[aria-label=Size]"))
+    .overlaps(tab.bounding_box(css("footer")))
+}
