@@ -87,3 +87,20 @@ test "tabbing to a slider brings it out from under the totals" {
   expect not tab.bounding_box(css("input[aria-label=Size]"))
     .overlaps(tab.bounding_box(css("footer")))
 }
+
+test "on either screen, no control that Tab reaches is under the panel's footer" {
+  set_time_limit(240s)
+  tab = open_with(two_rings())
+  tab.resize(900, each(300, 450, 600))
+  tab.click(each("Draw", "Wind by hand"))
+  var checked = 0
+  for _ in 0..40 {
+    tab.press("tab")
+    focused = css(".panel > :not(footer) :focus")
+    if tab.count(focused) == 0 { continue }
+    expect not tab.bounding_box(focused).overlaps(tab.bounding_box(css("footer")))
+    checked += 1
+  }
+
+  expect checked > 20
+}
