@@ -78,6 +78,7 @@ body { background: var(--paper); }
   flex-direction: column;
   min-height: 0;
   overflow-y: auto;
+  scroll-padding-bottom: 6rem; /* This keeps the focus clear of the footer. */
   border-left: 1px solid var(--border);
   background: var(--panel);
 }
