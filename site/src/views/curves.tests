@@ -50,3 +50,12 @@ test "no arc can be added to a full design" {
   tab.click("Add an arc")
   expect tab.is_disabled("Add an arc")
 }
+
+test "a ring can be made without a pointer" {
+  tab = open_with(Design {})
+  tab.press_in("Add an arc", "enter")
+  tab.press_in("Add a handle", "enter")
+  tab.press_in("Loop", "space")
+  curve = saved_design(tab).motifs[0].curve
+  expect curve.is_closed and curve.handles.size == 4
+}
