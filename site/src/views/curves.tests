@@ -1,6 +1,7 @@
 import test_tabs { css }
 import ../reading { open_with, saved_design, threads_drawn }
 import ../rules/design { Design }
+import ../rules/frame { Frame }
 import ../rules/samples { ring, two_rings }
 
 with test_tabs
@@ -58,4 +59,35 @@ test "a ring can be made without a pointer" {
   tab.press_in("Loop", "space")
   curve = saved_design(tab).motifs[0].curve
   expect curve.is_closed and curve.handles.size == 4
+}
+
+// A curve is just its handles, and whether it's closed.
+test "the keyboard reaches every count of handles, and places one as finely as a pointer can" {
+  set_time_limit(120s)
+  tab = open_with(Design { frame: Frame { nail_count: 48 } })
+  tab.press_in("Add an arc", "enter")
+  is_closed = each(false, true)
+  if is_closed { tab.press_in("Loop", "space") }
+
+  for count in 4..=24 {
+    tab.press_in("Add a handle", "enter")
+    curve = saved_design(tab).motifs[0].curve
+    expect Set.of(curve.handles).size == count and curve.is_closed == is_closed
+  }
+
+  expect tab.is_disabled("Add a handle")
+  for count in reverse 3..24 {
+    tab.press_in("Remove a handle", "enter")
+    expect tab.count(css(".handle")) == count
+  }
+
+  expect tab.is_disabled("Remove a handle")
+
+  // It began at (-1800, 600), and a pixel is about ten units.
+  for key in ["right", "shift+left", "shift+up"] {
+    tab.press_in("Handle 1, which the arrow keys move", key)
+  }
+
+  handle = saved_design(tab).motifs[0].curve.handles[0]
+  expect (handle.x, handle.y) == (-1765, 595)
 }
