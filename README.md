@@ -12,7 +12,8 @@ has been tried only in Chromium.
 
 - **Draw.** Drag inside the frame, and threads gather along your stroke as you go. Click a curve to
   bend it, move it, or give it another color, a mirror image or copies. Without a pointer, choose
-  "Add an arc" and move its handles with the arrow keys. A design has up to 12 curves.
+  "Add an arc" and move its handles with the arrow keys, holding Shift for small moves. A selected
+  curve can have from 3 to 24 handles, and be closed into a loop. A design has up to 12 curves.
 - **Choose a frame.** There are four shapes, from 20 to 120 cm, with 48 to 360 nails.
 - **Watch it wind** plays the steps in order.
 - **Wind by hand** gives one step at a time, in large numbers, and remembers your place in each

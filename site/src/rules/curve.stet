@@ -4,10 +4,11 @@
 import json { Json }
 import ./geometry { Point, Vector, distance, divide, nearest_point, path_length }
 
+pub const fewest_handles = 3
 pub const most_handles = 24
 
 pub data Curve is Json { handles: List<Point>, is_closed: Bool = false }
-  where 3 <= handles.size <= most_handles
+  where fewest_handles <= handles.size <= most_handles
 
 // A curve is drawn, and judged, as a path of straight pieces that are about this long.
 const piece_length = 50.0
@@ -16,10 +17,14 @@ const samples_between_handles = 24
 
 // Evenly spaced places along the curve. A closed curve's path ends where it began.
 pub fn Curve.path(self) -> List<Vector> {
+  samples = spline(@stops(), @is_closed)
+  divide(samples, (path_length(samples) / piece_length).to_int_clamped(8, 600))
+}
+
+fn Curve.stops(self) -> List<Vector> {
   var stops = @handles.map(handle => handle.vector())
   if @is_closed { stops.push(stops[0]) }
-  samples = spline(stops, @is_closed)
-  divide(samples, (path_length(samples) / piece_length).to_int_clamped(8, 600))
+  stops
 }
 
 fn spline(stops: [Vector], is_closed: Bool) -> List<Vector> {
@@ -76,6 +81,36 @@ pub fn Curve.with_handle(self, index: Int, place: Vector) -> Curve {
   var handles = @handles
   handles[index] = nearest_point(place)
   Curve { ..self, handles }
+}
+
+// The new handle is on the curve, halfway along the widest gap between the others.
+pub fn Curve.with_one_more_handle(self) -> Curve {
+  require @handles.size < most_handles
+
+  stops = @stops()
+  var widest = 0
+  for i in 1..stops.size - 1 {
+    if distance(stops[i], stops[i + 1]) > distance(stops[widest], stops[widest + 1]) { widest = i }
+  }
+
+  halfway = spline(stops, @is_closed)[(2 * widest + 1) * samples_between_handles / 2]
+  var handles = @handles
+  handles.insert(widest + 1, nearest_point(halfway))
+  Curve { ..self, handles }
+}
+
+// The handle that goes is the one whose neighbors are nearest to it. The first and last stay.
+pub fn Curve.with_one_less_handle(self) -> Curve {
+  require @handles.size > fewest_handles
+
+  stops = @stops()
+  var crowded = 1, least_room = F64.infinity()
+  for i in 1..@handles.size - 1 {
+    room = path_length(stops[i - 1..=i + 1])
+    if room < least_room { (crowded, least_room) = (i, room) }
+  }
+
+  Curve { ..self, handles: @handles[..crowded] + @handles[crowded + 1..] }
 }
 
 // The curve stops at the edge of the board, and keeps its shape.

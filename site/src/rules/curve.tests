@@ -32,3 +32,11 @@ test "a curve that's pushed against the edge of the board keeps its shape" {
   expect moved.handles.map(handle => (handle.x, handle.y))
     == [(1300, 100), (2300, -900), (3300, 100)]
 }
+
+test "a new handle is on the curve, in the widest gap, and the most crowded is the one to go" {
+  lopsided = arch().with_handle(2, vector(3000.0, 0.0))
+  more = lopsided.with_one_more_handle()
+  expect more.handles[..2] + more.handles[3..] == lopsided.handles
+  expect distance_to_path(more.handles[2].vector(), lopsided.path()) <= 2.0
+  expect more.with_one_less_handle().handles == more.handles[..1] + more.handles[2..]
+}

@@ -2,6 +2,7 @@
 import storage
 import extra/undo
 
+import ../rules/curve { Curve }
 import ../rules/design { Design, Motif, Style }
 import ../rules/gallery { Example, is_own_work, plain_arc }
 import ../rules/plan { Plan }
@@ -103,6 +104,10 @@ pub fn add_arc() {
   if @design.is_full() { return }
   change(@design.adding(Motif { curve: plain_arc(), style: @pen }))
   select(@design.motifs.size - 1)
+}
+
+pub fn reshape(motif: Int, curve: Curve) {
+  change(@design.replacing(motif, Motif { ..@design.motifs[motif], curve }))
 }
 
 pub fn restyle(next: Style, is_sliding: Bool = false) {

@@ -10,6 +10,7 @@ import ./picture { svg_points }
 pub const fewest_clear_threads = 6
 
 const arrow_key_distance = 40.0
+const shifted_arrow_key_distance = 5.0
 
 pub view Board(shows_sketch: Bool) {
   <svg
@@ -81,7 +82,8 @@ view Handles(motif: Int, curve: Curve) {
       on.keydown={
         direction = arrow_direction(event.key) else return
         event.prevent_default()
-        studio.change(studio.design.bending(motif, i, direction * arrow_key_distance))
+        units = if event.shift { shifted_arrow_key_distance } else { arrow_key_distance }
+        studio.change(studio.design.bending(motif, i, direction * units))
       }
     />
   }

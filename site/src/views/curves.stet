@@ -2,6 +2,7 @@
 import icons { Icon }
 
 import ../rules/color { Color }
+import ../rules/curve { Curve, fewest_handles, most_handles }
 import ../rules/design { Style }
 import ../state/studio
 import ./board { fewest_clear_threads }
@@ -29,6 +30,9 @@ pub view Curves() {
       <p class="muted">"None yet. Wide, open bends make the clearest edges."</p>
     }
     <StyleControls style={studio.style}/>
+    if studio.selected is some(motif) {
+      <HandleControls motif={motif} curve={studio.design.motifs[motif].curve}/>
+    }
   </section>
 }
 
@@ -59,6 +63,38 @@ view CurveRow(index: Int, color: Color, count: Int) {
       </small>
     }
   </li>
+}
+
+// With these and the arrow keys, any curve can be made without a pointer.
+view HandleControls(motif: Int, curve: Curve) {
+  <div class="row">
+    <button
+      class="icon small"
+      aria-label="Remove a handle"
+      disabled={curve.handles.size == fewest_handles}
+      on.click={studio.reshape(motif, curve.with_one_less_handle())}
+    >
+      <Icon name={icons.minus}/>
+    </button>
+    <span>"{curve.handles.size} handles"</span>
+    <button
+      class="icon small"
+      aria-label="Add a handle"
+      disabled={curve.handles.size == most_handles}
+      on.click={studio.reshape(motif, curve.with_one_more_handle())}
+    >
+      <Icon name={icons.plus}/>
+    </button>
+    <label class="end">
+      <input
+        type="checkbox"
+        role="switch"
+        checked={curve.is_closed}
+        on.change={studio.reshape(motif, Curve { ..curve, is_closed: checked })}
+      />
+      "Loop"
+    </label>
+  </div>
 }
 
 view StyleControls(style: Style) {
