@@ -44,3 +44,21 @@ test "any scribble that's long enough becomes a curve" (a: Point, b: Point, c: P
   stroke = [a, b, c, d].map(point => point.vector())
   expect (fit(stroke) is none) == (path_length(stroke) < 400.0)
 }
+
+fn coil(turns: F64, from: F64, to: F64) -> List<Vector> {
+  List.filled_by(
+    301,
+    i => clock_hand(turns * F64(i) / 300.0) * (from + (to - from) * F64(i) / 300.0),
+  )
+}
+
+// How far the curve gets from its stroke, or the stroke from its curve.
+fn widest_miss(stroke: [Vector]) -> F64 {
+  path = fitted(stroke).path()
+  var widest = 0.0
+  for place in stroke { widest = max(widest, distance_to_path(place, path)) }
+  for place in path { widest = max(widest, distance_to_path(place, stroke)) }
+  widest
+}
+
+test "a spiral keeps its inner turn" { expect widest_miss(coil(3.0, 2700.0, 300.0)) <= 100.0 }
