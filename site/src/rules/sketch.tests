@@ -62,3 +62,19 @@ fn widest_miss(stroke: [Vector]) -> F64 {
 }
 
 test "a spiral keeps its inner turn" { expect widest_miss(coil(3.0, 2700.0, 300.0)) <= 100.0 }
+
+type QuarterTurns = Int where 1 <= it <= 16
+type InnerRadius = Int where 300 <= it <= 1200
+type OuterRadius = Int where 2000 <= it <= 2900
+
+// A hundred units is a centimeter on a frame of 60 cm.
+test "any spiral of up to four turns is followed, from either end" (
+  quarters: QuarterTurns,
+  inner: InnerRadius,
+  outer: OuterRadius,
+  is_outward: Bool,
+) {
+  set_time_limit(120s)
+  stroke = coil(F64(quarters) / 4.0, F64(outer), F64(inner))
+  expect widest_miss(if is_outward { stroke.reversed() } else { stroke }) <= 100.0
+}
