@@ -155,6 +155,10 @@ fn nearest_thread(waiting: Set<Thread>, nail: Int, nail_count: Int) -> Thread? {
 
 // A thread's two nails, beginning with the one that's nearer to this nail.
 fn ends_from(thread: Thread, nail: Int, nail_count: Int) -> (Int, Int) {
+  proved require 0 <= nail < nail_count and thread.high < nail_count
+  claim result == (thread.low, thread.high) or result == (thread.high, thread.low)
+  claim gaps_apart(nail, result.0, nail_count) <= gaps_apart(nail, result.1, nail_count)
+
   is_low_nearer =
     gap_between(nail, thread.low, nail_count) <= gap_between(nail, thread.high, nail_count)
   if nail != thread.high and (nail == thread.low or is_low_nearer) {
