@@ -8,6 +8,18 @@ has been tried only in Chromium.
     stet test           # checks the code and runs its tests
     stet release        # writes the site to site/dist, which works from any folder
 
+## Open questions
+
+- **Does going around "when necessary" mean as seldom as possible?** The page goes around only from
+  a nail with nothing left to string. A cleverer order could save up to 38 of Whirl's 206 detours,
+  or 29 of Heart's 79. It would change every list, so it could apply only to new designs.
+- **Should the nail template be cut into pages?** It's one drawing, 63 cm square for a frame of
+  60 cm, so it needs a large printer or a program that tiles it.
+- **Should a saved place and a link record which winding they belong to?** Only tests keep a later
+  version from giving the same design other steps.
+- **Should saved work that can't be read get a warning?** It gives way without a word, though the
+  browser keeps its text. Only another version of the page, or an edit by hand, could cause that.
+
 ## Using it
 
 - **Draw.** Drag inside the frame, and threads gather along your stroke as you go. Click a curve to
@@ -48,6 +60,9 @@ how a step is drawn or worded. None says that the working out finishes without a
    page tries a few threads against a curve and one of them grazes it, the fan has one of those few.
    Which places and threads it tries is only tested.
 8. A design that's packed into a link unpacks as the same design, in one version of the page.
+9. Marking a place in one design, or keeping a design, never changes the place in another.
+   Discarding one leaves the rest, and the page does it only after a yes. That the page marks and
+   keeps when it should is only tested.
 
 A thread *grazes* a curve where the curve comes within the tolerance of it, between its two nails,
 and turns back or runs level. Merely crossing doesn't count. The same thread may still cross the
@@ -60,7 +75,7 @@ the nails are rounded to a 6000th of the frame, which is 0.1 mm at 60 cm.
 - **The list reproduces the preview exactly.** Tests follow the printed list, and compare it thread
   by thread with the finished picture, the animation, "Wind by hand" and the pattern sheet's
   picture. They check the thread that's being pulled, the step numbers and the knots too, and the
-  list as text. The examples' thumbnails aren't read back.
+  list as text, and the examples' thumbnails. The small pictures of kept designs aren't read back.
 - **The same design gives the same steps on another day, and a frame's nails never move.** A saved
   place, a link, a printed list and a nailed board all rely on that. site/src/lasting.tests records
   the nails of every frame, and the steps of the six examples and of 48 other designs. If it fails,
@@ -75,8 +90,13 @@ the nails are rounded to a 6000th of the frame, which is 0.1 mm at 60 cm.
 - The lengths. They're compared with ones worked out by hand, and it's proved only that the rounding
   to whole meters never comes out short or a meter over. The allowance for wraps and knots is an
   estimate, and nobody has tried it with real thread.
-- The order. It's proved that the search for the nearest waiting thread finds it, and only tested
-  that the winding heads for that thread's nearer end. So it's short, but not the shortest possible.
+- The order. It's proved that the search for the nearest waiting thread finds it, and that its
+  nearer end is picked. It's only tested that the winding goes by those two answers. So it's short,
+  but not the shortest possible.
+- A curve stays within a 60th of the frame of its stroke, for arcs and for spirals of up to four
+  turns. A longer scribble may be more than 24 handles can follow, and then it's simplified.
+- Designs and places outlast a reload, a second tab and a crash. The tests stand in for a crash by
+  erasing the storage that one can lose.
 - The controls, saving, opening links and downloads.
 
 ### Checked at run time
