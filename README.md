@@ -8,35 +8,47 @@ has been tried only in Chromium.
     stet test           # checks the code and runs its tests
     stet release        # writes the site to site/dist, which works from any folder
 
-## Open questions
-
-- **Does going around "when necessary" mean as seldom as possible?** The page goes around only from
-  a nail with nothing left to string. A cleverer order could save up to 38 of Whirl's 206 detours,
-  or 29 of Heart's 79. It would change every list, so it could apply only to new designs.
-- **Should the nail template be cut into pages?** It's one drawing, 63 cm square for a frame of
-  60 cm, so it needs a large printer or a program that tiles it.
-- **Should a saved place and a link record which winding they belong to?** Only tests keep a later
-  version from giving the same design other steps.
-- **Should saved work that can't be read get a warning?** It gives way without a word, though the
-  browser keeps its text. Only another version of the page, or an edit by hand, could cause that.
-
 ## Using it
 
 - **Draw.** Drag inside the frame, and threads gather along your stroke as you go. Click a curve to
   bend it, move it, or give it another color, a mirror image or copies. Without a pointer, choose
   "Add an arc" and move its handles with the arrow keys, holding Shift for small moves. A selected
   curve can have from 3 to 24 handles, and be closed into a loop. A design has up to 12 curves.
-- **Choose a frame.** There are four shapes, from 20 to 120 cm, with 48 to 360 nails.
+- **Choose a frame.** There are five shapes, from 20 to 120 cm, with any number of nails from 48 to
+  360. Slide the count and the sizes, or type them. What's typed takes effect on Enter or on leaving
+  the field, as one step of Undo. Anything but a whole number in range is refused, with the range.
 - **Watch it wind** plays the steps in order.
 - **Wind by hand** gives one step at a time, in large numbers, and remembers your place in each
   design that you've wound.
 - **Kept designs** has each design that you've begun to wind, and each of your own that gave way to
   an example, a link, another kept design or "Clear the frame". They stay until you discard them. An
   empty frame isn't kept, and other changes can be undone only until you leave the page.
-- **The pattern sheet** has the thread to cut and the whole list, to print. It also offers a nail
-  template at true size, which is one large SVG and isn't cut into pages.
+- **The pattern sheet** has the board in words, the thread to cut and the whole list, to print. It
+  also offers the nail template at true size, as one large SVG or on pages of A4 or Letter.
 - **Copy link** puts the whole design in an address. Nothing is sent anywhere, and your design is
   kept in your browser.
+
+### The frame
+
+- **A rectangle** has a width and a height, and nail 1 is its top left corner. It starts as wide as
+  the previous size and two thirds as high, to the nearest cm and at least 20. Its size is its longer
+  side, which the curves scale with, and which the next shape takes.
+- **Spacing.** A circle's or an oval's nails are evenly spaced. The other shapes have a nail on each
+  corner, and each side is evenly spaced. Each side starts with one gap, and each further gap goes to
+  the side whose nails are farthest apart. Ties go to the first side clockwise from nail 1, then its
+  opposite, then the second, and so on. No thread is strung across along a side.
+- **"A nail every"** gives the least and the greatest spacing, or one figure if they're the same to
+  0.1 mm. The warning about close nails goes by the least.
+- **The board in words** is its width and height to 0.1 cm, where nail 1 is, and any corner nails.
+
+### The template on pages
+
+- A guide page comes first. It maps the pages, says how to print and join them, and gives the board
+  in words and two long distances to check.
+- The pages form a grid, without those that the frame doesn't reach. Nothing is within 10 mm of the
+  paper's edge. Each page gives its row and column, which way is up and a 10 cm line.
+- Neighbors overlap by at least 15 mm, and share two marks. Nothing covers a nail or its number.
+- Joined, they show every nail with its whole number, within 0.2 mm of where the large SVG has it.
 
 ## The rules
 
