@@ -58,3 +58,22 @@ test "each thread passes close to its curve" (a: Point, b: Point, c: Point, shap
     expect path.any(point => geometry.distance_to_path(point.vector(), line) <= 20.001)
   }
 }
+
+// Every pair of nails on one side, corners included, is refused.
+fn expect_no_thread_along_a_side(frame: Frame) {
+  (nails, ends) = (frame.nails(), frame.corners() + [frame.nail_count])
+  for side in 1..ends.size {
+    for later in ends[side - 1]..=ends[side] {
+      for a in ends[side - 1]..later {
+        b = later % nails.size
+        expect runs_along_the_frame(nails, a, b) and runs_along_the_frame(nails, b, a)
+      }
+    }
+  }
+}
+
+test "with any count, no thread can run along a side" {
+  set_time_limit(120s)
+  shape = each(Shape.square, Shape.hexagon)
+  expect_no_thread_along_a_side(Frame { shape, nail_count: each(48..=360) })
+}

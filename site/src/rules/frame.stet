@@ -1,6 +1,7 @@
 // A frame, and where its nails are. The code counts nails from 0, and people count them from 1.
 import json { Json }
 import ./geometry { Point, Vector, clock_hand, divide, frame_span, nearest_point, vector }
+import ./spacing { share_gaps }
 
 pub table Shape | label: Str {
   circle        | "Circle"
@@ -11,8 +12,7 @@ pub table Shape | label: Str {
 
 pub Shape is Json
 
-// A multiple of twelve puts a nail on each corner of the square and of the hexagon.
-pub type NailCount = Int where 48 <= it <= 360 and it % 12 == 0
+pub type NailCount = Int where 48 <= it <= 360
 pub type Centimeters = Int where 20 <= it <= 120
 
 // `size` is measured from nail to nail, across the frame at its widest.
@@ -42,19 +42,68 @@ fn ring(corners: Int, radii: Vector) -> List<Vector> {
   List.filled_by(corners + 1, i => clock_hand(F64(i) / F64(corners)) * radii)
 }
 
-// The nails are evenly spaced along the outline.
+// In millimeters, clockwise from the first nail. A circle and an oval have no sides.
+fn Frame.side_lengths(self) -> List<Int> {
+  match @shape {
+    :circle | :oval => []
+    :square => List.filled(4, @size * 10)
+    :hexagon => List.filled(6, @size * 5)
+  }
+}
+
+// How many gaps between nails each side has.
+fn Frame.gaps(self) -> List<Int> {
+  lengths = @side_lengths()
+  if lengths.is_empty() { [] } else { share_gaps(lengths, @nail_count) }
+}
+
+// The nails that stand on corners.
+pub fn Frame.corners(self) -> List<Int> {
+  gaps = @gaps()
+  List.filled_by(gaps.size, side => gaps[..side].sum())
+}
+
 pub fn Frame.nails(self) -> List<Point> {
   claim result.size == @nail_count
 
-  places = divide(@shape.outline(), @nail_count)
+  // Hexagons with a multiple of twelve nails are older than the rule for sides. It would put their
+  // nails in the same places, but round a few of them the other way, and that would change steps.
+  is_divided_whole = @shape is :circle | :oval or (@shape == :hexagon and @nail_count % 12 == 0)
+  places = if is_divided_whole { divide(@shape.outline(), @nail_count) } else { @along_sides() }
   List.filled_by(@nail_count, nail => nearest_point(places[nail]))
+}
+
+// The corners are rounded first, so that no nail depends on the last digit of a browser's sine.
+fn Frame.along_sides(self) -> List<Vector> {
+  corners = @shape.outline().map(corner => nearest_point(corner).vector())
+  var places = List<Vector>()
+  for side, gaps in @gaps() {
+    run = corners[side + 1] - corners[side]
+    places += List.filled_by(gaps, i => corners[side] + run * F64(i) / F64(gaps))
+  }
+
+  places
 }
 
 pub fn Frame.millimeters(self, units: F64) -> F64 { units * F64(@size * 10) / F64(frame_span) }
 
-// The distance from one nail to the next, in millimeters.
-pub fn Frame.nail_spacing(self) -> F64 {
-  @millimeters(geometry.path_length(@shape.outline()) / F64(@nail_count))
+// The distances from one nail to the next, in millimeters.
+pub data Spacing { least: F64, greatest: F64 }
+
+pub fn Frame.nail_spacing(self) -> Spacing {
+  lengths = @side_lengths()
+  if lengths.is_empty() {
+    even = @millimeters(geometry.path_length(@shape.outline()) / F64(@nail_count))
+    return Spacing { least: even, greatest: even }
+  }
+
+  var least = F64.infinity(), greatest = 0.0
+  for side, gaps in @gaps() {
+    spacing = F64(lengths[side]) / F64(gaps)
+    (least, greatest) = (min(least, spacing), max(greatest, spacing))
+  }
+
+  Spacing { least, greatest }
 }
 
 // The place that's this many units outward from a nail, square to the outline.

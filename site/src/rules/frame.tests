@@ -16,7 +16,7 @@ test "a square and a hexagon have a nail on each corner" {
 fn each_nail_count() -> Int { 12 * each(4..=30) }
 
 test "a circle's nails are at equal angles" {
-  nails = Frame { nail_count: each_nail_count() }.nails()
+  nails = Frame { nail_count: each(48..=360) }.nails()
   for i, nail in nails {
     angle = (360.0 * F64(i) / F64(nails.size)).to_radians()
     expect geometry.distance(nail.vector(), vector(angle.sin(), -angle.cos()) * 3000.0) < 0.75
@@ -60,9 +60,58 @@ test "every frame's nails are as far apart as it says" {
   nails = frame.nails()
   for i, nail in nails {
     gap = geometry.distance(nail.vector(), nails[(i + 1) % nails.size].vector())
-    expect frame.millimeters(gap).is_near(frame.nail_spacing(), frame.millimeters(2.0))
+    expect frame.millimeters(gap).is_near(frame.nail_spacing().least, frame.millimeters(2.0))
   }
 }
 
-expect Frame { shape: :square, nail_count: 120, size: 30 }.nail_spacing() == 10.0
+expect Frame { shape: :square, nail_count: 120, size: 30 }.nail_spacing()
+  == Spacing { least: 10.0, greatest: 10.0 }
+
 expect outside_of(Frame { shape: :square }.nails(), 30, 100.0) == vector(0.0, -3100.0)
+
+fn corner_numbers(frame: Frame) -> List<Int> { frame.corners().map(nail_number) }
+
+test corner_numbers {
+  Frame { shape: :square, nail_count: 250 }  => [1, 64, 126, 189]
+  Frame { shape: :hexagon, nail_count: 100 } => [1, 18, 35, 51, 68, 85]
+  Frame { shape: :oval, nail_count: 101 }    => []
+}
+
+// `corners` are where the frame's corners should be.
+fn expect_even_sides(frame: Frame, corners: [Vector]) {
+  (nails, ends) = (frame.nails(), frame.corners() + [frame.nail_count])
+  expect ends.size == corners.size + 1
+  var least = F64.infinity(), greatest = 0.0
+  for side, corner in corners {
+    stride = (corners[(side + 1) % corners.size] - corner) / F64(ends[side + 1] - ends[side])
+    for i, nail in nails[ends[side]..ends[side + 1]] {
+      expect geometry.distance(nail.vector(), corner + stride * F64(i)) < 1.0
+    }
+
+    (least, greatest) = (min(least, stride.length()), max(greatest, stride.length()))
+  }
+
+  expect frame.nail_spacing().least.is_near(frame.millimeters(least), 1e-6)
+  expect frame.nail_spacing().greatest.is_near(frame.millimeters(greatest), 1e-6)
+}
+
+fn box(x: F64, y: F64) -> List<Vector> {
+  [vector(-x, -y), vector(x, -y), vector(x, y), vector(-x, y)]
+}
+
+test "with any count, each corner has a nail, and each side is evenly spaced" {
+  nail_count = each(48..=360)
+  expect_even_sides(Frame { shape: :square, nail_count }, box(3000.0, 3000.0))
+  hexagon = List.filled_by(6, i => clock_hand(F64(i) / 6.0) * 3000.0)
+  expect_even_sides(Frame { shape: :hexagon, nail_count }, hexagon)
+}
+
+test "with any count, an oval's nails are evenly spaced" {
+  frame = Frame { shape: :oval, nail_count: each(48..=360) }
+  (nails, spacing) = (frame.nails(), frame.nail_spacing())
+  expect spacing.least == spacing.greatest
+  for i, nail in nails {
+    gap = geometry.distance(nail.vector(), nails[(i + 1) % nails.size].vector())
+    expect frame.millimeters(gap).is_near(spacing.least, 0.2)
+  }
+}

@@ -46,7 +46,7 @@ pub fn nail_template(frame: Frame) -> Text {
     nail_mark(nail_number(i), nails[i].vector() * scale, outside_of(nails, i, 7.0 / scale) * scale)
   })
 
-  type_size = min(frame.nail_spacing() * 0.8, 4.0)
+  type_size = min(frame.nail_spacing().least * 0.8, 4.0)
   drawing: Html = """
     <svg xmlns="http://www.w3.org/2000/svg" width="{side}mm" height="{side}mm" viewBox="{-side / 2.0} {-side / 2.0} {side} {side}" font-family="sans-serif" font-size="{type_size.to_fixed(1)}" text-anchor="middle">
     <path d="M-50 -2v4m0 -2h100m0 -2v4M0 -5v10" fill="none" stroke="black" stroke-width="0.3"/>

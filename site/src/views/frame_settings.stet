@@ -1,5 +1,5 @@
 import ../rules/design { Design }
-import ../rules/frame { Frame, Shape }
+import ../rules/frame { Frame, Shape, Spacing }
 import ../state/studio
 import ./controls { Slider }
 
@@ -12,7 +12,7 @@ pub view FrameSettings(design: Design) {
   <section>
     <header class="row">
       <h2>"Frame"</h2>
-      <small class="end muted spacing">"A nail every {@frame.nail_spacing().to_fixed(1)} mm"</small>
+      <small class="end muted spacing">{describe_spacing(@frame.nail_spacing())}</small>
     </header>
     <div class="segmented" role="group" aria-label="Shape">
       for shape in Shape.all {
@@ -30,7 +30,6 @@ pub view FrameSettings(design: Design) {
       amount={@frame.nail_count}
       least={48}
       most={360}
-      step={12}
       on.slide={studio.slide(Design { ..design, frame: Frame { ..@frame, nail_count: value } })}
       on.settle={studio.settle()}
     />
@@ -55,10 +54,19 @@ pub view FrameSettings(design: Design) {
     <small class="muted">
       "A thread is used only if it grazes its curve within the tolerance."
     </small>
-    if @frame.nail_spacing() < tightest_spacing {
+    if @frame.nail_spacing().least < tightest_spacing {
       <small class="warning">
         "Nails this close are hard to wind. Use fewer, or a larger frame."
       </small>
     }
   </section>
+}
+
+fn describe_spacing(spacing: Spacing) -> Text {
+  (least, greatest) = (spacing.least.to_fixed(1), spacing.greatest.to_fixed(1))
+  if least == greatest {
+    "A nail every {least} mm"
+  } else {
+    "A nail every {least} to {greatest} mm"
+  }
 }

@@ -43,3 +43,14 @@ test "one pull of a slider is undone in one step" {
   tab.click("Undo")
   expect saved_design(tab) == two_rings() and tab.value("Size") == "40"
 }
+
+test "where sides differ, the spacing is a range, and the warning goes by the least" {
+  tab = open_with(two_rings())
+  tab.click("Square")
+  tab.type("Size", "30")
+  tab.type("Nails", "240")
+  expect tab.is_visible("A nail every 5.0 mm") and tab.count(css(".warning")) == 0
+  tab.type("Nails", "241")
+  expect tab.is_visible("A nail every 4.9 to 5.0 mm") and tab.count(css(".warning")) == 1
+  expect tab.count(css(".board .nails circle")) == 241
+}
