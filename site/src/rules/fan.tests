@@ -1,6 +1,7 @@
 import ./curve { Curve }
-import ./frame { Frame, Shape }
+import ./frame { Frame, NailCount, Shape, Sides }
 import ./geometry { clock_hand, nearest_point }
+import ./samples { rectangle }
 
 fn circle(radius: F64) -> List<Point> {
   List.filled_by(203, i => nearest_point(clock_hand(F64(i) / 200.0) * radius))
@@ -51,7 +52,7 @@ test "no thread runs along a side of a square, through its nails" {
 }
 
 test "each thread passes close to its curve" (a: Point, b: Point, c: Point, shape: Shape) {
-  nails = Frame { shape, nail_count: 120 }.nails()
+  nails = Frame { nail_count: 120 }.with_shape(shape).nails()
   path = Curve { handles: [a, b, c] }.path().map(nearest_point)
   for thread in fan(nails, path, 20, 20) {
     line = [nails[thread.low].vector(), nails[thread.high].vector()]
@@ -76,4 +77,8 @@ test "with any count, no thread can run along a side" {
   set_time_limit(120s)
   shape = each(Shape.square, Shape.hexagon)
   expect_no_thread_along_a_side(Frame { shape, nail_count: each(48..=360) })
+}
+
+test "on any rectangle, no thread can run along a side" (sides: Sides, nail_count: NailCount) {
+  expect_no_thread_along_a_side(rectangle(sides.width, sides.height, nail_count))
 }

@@ -7,6 +7,7 @@ pub table Shape | label: Str {
   circle        | "Circle"
   oval          | "Oval"
   square        | "Square"
+  rectangle     | "Rectangle"
   hexagon       | "Hexagon"
 }
 
@@ -15,25 +16,71 @@ pub Shape is Json
 pub type NailCount = Int where 48 <= it <= 360
 pub type Centimeters = Int where 20 <= it <= 120
 
-// `size` is measured from nail to nail, across the frame at its widest.
+pub data Sides is Json { width: Centimeters, height: Centimeters }
+
+// `size` is measured from nail to nail, across the frame at its widest, or along a rectangle's
+// longer side. Only a rectangle has `sides`. A saved place goes with its whole design, so the same
+// board mustn't have two spellings.
 pub data Frame is Json {
   shape: Shape = :circle,
   nail_count: NailCount = 240,
   size: Centimeters = 60,
+  sides: Sides? = none,
+}
+  where if sides is some(both) {
+    shape == :rectangle and size == max(both.width, both.height)
+  } else {
+    shape != :rectangle
+  }
+
+pub fn Frame.with_sides(self, sides: Sides) -> Frame {
+  Frame { ..self, shape: :rectangle, size: max(sides.width, sides.height), sides }
+}
+
+pub fn Frame.with_shape(self, shape: Shape) -> Frame {
+  claim result.shape == shape and result.size == @size and result.nail_count == @nail_count
+  claim if shape == @shape { result == self }
+
+  // A new rectangle is two thirds as high as it's wide, to the nearest centimeter and at least 20.
+  claim if shape != @shape and result.sides is some(sides) {
+    sides.width == @size
+      and if @size < 30 { sides.height == 20 } else { (3 * sides.height - 2 * @size).abs() <= 1 }
+  }
+
+  if shape == @shape { return self }
+  if shape != :rectangle { return Frame { ..self, shape, sides: none } }
+  @with_sides(Sides { width: @size, height: max((2 * @size + 1) / 3, 20) })
+}
+
+// Trying other shapes and coming back never costs a crafter their place in a winding.
+pub proof fn a_shape_leaves_no_trace(frame: Frame, tried: Shape) {
+  require frame.shape != :rectangle
+  claim frame.with_shape(tried).with_shape(frame.shape) == frame
 }
 
 const radius = F64(frame_span) / 2.0
 
 pub fn nail_number(nail: Int) -> Int { nail + 1 }
 
+fn Frame.rectangle(self) -> Sides { @sides else panic("only a rectangle has sides") }
+
+// How far the outline reaches from the middle, to each side and to the top and the bottom.
+pub fn Frame.extent(self) -> Vector {
+  match @shape {
+    :circle | :square => vector(radius, radius)
+    :oval => vector(radius, radius * 0.78)
+    :rectangle => vector(F64(@rectangle().width), F64(@rectangle().height)) * radius / F64(@size)
+    :hexagon => vector(radius * 0.75.sqrt(), radius)
+  }
+}
+
 // The line that the nails stand on. It runs clockwise from the first nail, and back to it.
-pub fn Shape.outline(self) -> List<Vector> {
-  match self {
-    :circle => ring(720, vector(radius, radius))
-    :oval => ring(720, vector(radius, radius * 0.78))
+pub fn Frame.outline(self) -> List<Vector> {
+  match @shape {
+    :circle | :oval => ring(720, @extent())
     :hexagon => ring(6, vector(radius, radius))
-    :square => [(-1.0, -1.0), (1.0, -1.0), (1.0, 1.0), (-1.0, 1.0), (-1.0, -1.0)].map(
-      ((x, y)) => vector(x, y) * radius
+    :square | :rectangle => [(-1.0, -1.0), (1.0, -1.0), (1.0, 1.0), (-1.0, 1.0), (-1.0, -1.0)].map(
+      ((x, y)) => vector(x, y) * @extent()
     )
   }
 }
@@ -47,6 +94,10 @@ fn Frame.side_lengths(self) -> List<Int> {
   match @shape {
     :circle | :oval => []
     :square => List.filled(4, @size * 10)
+    :rectangle => {
+      (width, height) = (@rectangle().width * 10, @rectangle().height * 10)
+      [width, height, width, height]
+    }
     :hexagon => List.filled(6, @size * 5)
   }
 }
@@ -69,13 +120,13 @@ pub fn Frame.nails(self) -> List<Point> {
   // Hexagons with a multiple of twelve nails are older than the rule for sides. It would put their
   // nails in the same places, but round a few of them the other way, and that would change steps.
   is_divided_whole = @shape is :circle | :oval or (@shape == :hexagon and @nail_count % 12 == 0)
-  places = if is_divided_whole { divide(@shape.outline(), @nail_count) } else { @along_sides() }
+  places = if is_divided_whole { divide(@outline(), @nail_count) } else { @along_sides() }
   List.filled_by(@nail_count, nail => nearest_point(places[nail]))
 }
 
 // The corners are rounded first, so that no nail depends on the last digit of a browser's sine.
 fn Frame.along_sides(self) -> List<Vector> {
-  corners = @shape.outline().map(corner => nearest_point(corner).vector())
+  corners = @outline().map(corner => nearest_point(corner).vector())
   var places = List<Vector>()
   for side, gaps in @gaps() {
     run = corners[side + 1] - corners[side]
@@ -93,7 +144,7 @@ pub data Spacing { least: F64, greatest: F64 }
 pub fn Frame.nail_spacing(self) -> Spacing {
   lengths = @side_lengths()
   if lengths.is_empty() {
-    even = @millimeters(geometry.path_length(@shape.outline()) / F64(@nail_count))
+    even = @millimeters(geometry.path_length(@outline()) / F64(@nail_count))
     return Spacing { least: even, greatest: even }
   }
 

@@ -1,3 +1,5 @@
+import ./samples { rectangle }
+
 test "a circle's nails run clockwise from the top" {
   nails = Frame { nail_count: 48 }.nails()
   expect nails[0] == Point { x: 0, y: -3000 }
@@ -56,7 +58,8 @@ test "a square's and a hexagon's nails divide each side equally" {
 }
 
 test "every frame's nails are as far apart as it says" {
-  frame = Frame { shape: each(Shape.all), nail_count: each(48, 132, 360), size: each(20, 120) }
+  shape = each(Shape.circle, Shape.oval, Shape.square, Shape.hexagon)
+  frame = Frame { shape, nail_count: each(48, 132, 360), size: each(20, 120) }
   nails = frame.nails()
   for i, nail in nails {
     gap = geometry.distance(nail.vector(), nails[(i + 1) % nails.size].vector())
@@ -72,6 +75,9 @@ expect outside_of(Frame { shape: :square }.nails(), 30, 100.0) == vector(0.0, -3
 fn corner_numbers(frame: Frame) -> List<Int> { frame.corners().map(nail_number) }
 
 test corner_numbers {
+  rectangle(60, 40, 200)                     => [1, 61, 101, 161]
+  rectangle(50, 70, 101)                     => [1, 22, 52, 73]
+  rectangle(120, 20, 48)                     => [1, 21, 25, 45]
   Frame { shape: :square, nail_count: 250 }  => [1, 64, 126, 189]
   Frame { shape: :hexagon, nail_count: 100 } => [1, 18, 35, 51, 68, 85]
   Frame { shape: :oval, nail_count: 101 }    => []
@@ -115,3 +121,28 @@ test "with any count, an oval's nails are evenly spaced" {
     expect frame.millimeters(gap).is_near(spacing.least, 0.2)
   }
 }
+
+test "any rectangle has its corners from the top left, and even sides" (
+  sides: Sides,
+  nail_count: NailCount,
+) {
+  half = vector(F64(sides.width), F64(sides.height)) * 3000.0 / F64(max(sides.width, sides.height))
+  expect_even_sides(rectangle(sides.width, sides.height, nail_count), box(half.x, half.y))
+}
+
+expect rectangle(60, 40, 200).nails()[30] == Point { x: 0, y: -2000 }
+
+fn first_rectangle(size: Centimeters) -> (Int, Int) {
+  sides = Frame { size }.with_shape(:rectangle).rectangle()
+  (sides.width, sides.height)
+}
+
+test first_rectangle {
+  20 => (20, 20)
+  31 => (31, 21)
+  50 => (50, 33)
+  60 => (60, 40)
+  61 => (61, 41)
+}
+
+expect rectangle(30, 90, 77).with_shape(:oval) == Frame { shape: :oval, nail_count: 77, size: 90 }

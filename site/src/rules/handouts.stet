@@ -1,8 +1,8 @@
 // The files that a crafter takes to the workshop.
 import markup
 
-import ./frame { Frame, nail_number, outside_of }
-import ./geometry { Vector, frame_span }
+import ./frame { Frame, Sides, nail_number, outside_of }
+import ./geometry { Vector }
 import ./instructions { instructions }
 import ./measure
 import ./plan { Plan }
@@ -40,7 +40,9 @@ const margin_millimeters = 15.0
 // are millimeters.
 pub fn nail_template(frame: Frame) -> Text {
   scale = frame.millimeters(1.0)
-  side = frame.millimeters(F64(frame_span)) + 2.0 * margin_millimeters
+  sides = frame.sides else Sides { width: frame.size, height: frame.size }
+  width = F64(sides.width * 10) + 2.0 * margin_millimeters
+  height = F64(sides.height * 10) + 2.0 * margin_millimeters
   nails = frame.nails()
   marks = List.filled_by(nails.size, i => {
     nail_mark(nail_number(i), nails[i].vector() * scale, outside_of(nails, i, 7.0 / scale) * scale)
@@ -48,7 +50,7 @@ pub fn nail_template(frame: Frame) -> Text {
 
   type_size = min(frame.nail_spacing().least * 0.8, 4.0)
   drawing: Html = """
-    <svg xmlns="http://www.w3.org/2000/svg" width="{side}mm" height="{side}mm" viewBox="{-side / 2.0} {-side / 2.0} {side} {side}" font-family="sans-serif" font-size="{type_size.to_fixed(1)}" text-anchor="middle">
+    <svg xmlns="http://www.w3.org/2000/svg" width="{width}mm" height="{height}mm" viewBox="{-width / 2.0} {-height / 2.0} {width} {height}" font-family="sans-serif" font-size="{type_size.to_fixed(1)}" text-anchor="middle">
     <path d="M-50 -2v4m0 -2h100m0 -2v4M0 -5v10" fill="none" stroke="black" stroke-width="0.3"/>
     <text y="14" font-size="4">Print at full size, so that this line is 10 cm long.</text>
     <text y="21" font-size="4">{describe_frame(frame)}</text>

@@ -1,5 +1,5 @@
 import ./frame { Shape }
-import ./samples { two_rings }
+import ./samples { rectangle, two_rings }
 
 test "the template is true to size, and has every nail with its number" {
   template = nail_template(Frame { shape: :square, nail_count: 120, size: 30 })
@@ -20,6 +20,14 @@ test "the template of an oval that's 50 cm wide is 39 cm high" {
   expect marks[24].starts_with(`<circle cx="0.00" cy="195.00"`)
 }
 
+test "a rectangle's template is as wide and as high as its board" {
+  template = nail_template(rectangle(20, 120, 48))
+  expect template.contains(`width="230mm" height="1230mm" viewBox="-115 -615 230 1230"`)
+  marks = template.lines().filter(line => line.starts_with("<circle"))
+  expect marks[0].starts_with(`<circle cx="-100.00" cy="-600.00"`)
+  expect marks[24].starts_with(`<circle cx="100.00" cy="600.00"`)
+}
+
 // The first two numbers in a mark that follow `opening`.
 fn place_after(mark: Str, opening: Str) -> Vector {
   rest = (mark.cut_text(opening).1 else panic("there's no {opening}")).replace(`" cy="`, " ")
@@ -29,7 +37,8 @@ fn place_after(mark: Str, opening: Str) -> Vector {
 }
 
 test "every template has each nail where the plan has it, beside its own number" {
-  frame = Frame { shape: each(Shape.all), nail_count: each(48, 360), size: each(20, 75, 120) }
+  frame =
+    Frame { nail_count: each(48, 101, 360), size: each(20, 75, 120) }.with_shape(each(Shape.all))
   nails = frame.nails().map(nail => nail.vector() * F64(frame.size) / 600.0)
   marks = nail_template(frame).lines().filter(line => line.starts_with("<circle"))
   expect marks.size == nails.size

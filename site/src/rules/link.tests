@@ -14,6 +14,10 @@ test "a link can't bring in what the page itself wouldn't allow" {
   text = each(
     `{"frame":{"nail_count":100000}}`,
     `{"frame":{"size":0}}`,
+    `{"frame":{"shape":"rectangle"}}`,
+    `{"frame":{"shape":"rectangle","sides":{"width":60,"height":19}}}`,
+    `{"frame":{"shape":"rectangle","size":60,"sides":{"width":90,"height":40}}}`,
+    `{"frame":{"shape":"circle","sides":{"width":60,"height":40}}}`,
     `{"motifs":[{"curve":{"handles":[]}}]}`,
     `{"motifs":[{"curve":{"handles":[{"x":0,"y":0},{"x":1,"y":1},{"x":9999,"y":0}]}}]}`,
   )

@@ -1,10 +1,10 @@
 import ./design { Motif, Style }
 import ./curve { Curve }
 import ./fan { Density }
-import ./frame { Shape }
+import ./frame { NailCount, Shape, Sides }
 import ./gallery { Example }
 import ./geometry { clock_hand, distance_to_path, nearest_point, vector }
-import ./samples { ring, two_rings }
+import ./samples { rectangle, ring, two_rings }
 
 test "each ring is strung with its own family of threads, in its own color" {
   plan = Plan(two_rings())
@@ -38,7 +38,12 @@ test "any curves stay on the frame's nails" (
     style: Style { color, density: 10, copies: 2 },
   }
 
-  plan = Plan(Design { frame: Frame { shape, nail_count: 48 }, tolerance: 50, motifs: [motif] })
+  plan = Plan(Design {
+    frame: Frame { nail_count: 48 }.with_shape(shape),
+    tolerance: 50,
+    motifs: [motif],
+  })
+
   expect plan.steps().all(step => 0 <= step.from < 48 and 0 <= step.to < 48)
 }
 
@@ -86,7 +91,12 @@ test "threads reach along the whole of any arch" (
   })
 
   motif = Motif { curve: Curve { handles }, style: Style { density } }
-  plan = Plan(Design { frame: Frame { shape, nail_count: 360 }, tolerance: 50, motifs: [motif] })
+  plan = Plan(Design {
+    frame: Frame { nail_count: 360 }.with_shape(shape),
+    tolerance: 50,
+    motifs: [motif],
+  })
+
   expect widest_gap(plan, plan.fans[0].trace) <= 180.0 / F64(density) + 4.0
 }
 
@@ -94,4 +104,33 @@ test "threads reach along the whole of any arch" (
 test "threads reach along the whole of every curve of every example" {
   plan = Plan(each(Example.all).design())
   for fan in plan.fans { expect widest_gap(plan, fan.trace) <= 8.0 }
+}
+
+test "Sails has the same steps on a rectangle that's as high as it's wide" {
+  sails = Example.sails.design()
+  steps = Plan(Design { ..sails, frame: rectangle(60, 60, 336) }).winding.steps
+  expect steps.size == 404 and steps == Plan(sails).winding.steps
+}
+
+// This works in millimeters from the rectangle's own sides, and not in the board's units.
+test "on any rectangle, each thread is within the tolerance of a curve that isn't stretched" (
+  sides: Sides,
+  nail_count: NailCount,
+) {
+  // The ring is a tenth as wide as the longer side, so it fits the thinnest frame.
+  frame = rectangle(sides.width, sides.height, nail_count)
+  plan = Plan(Design { frame, tolerance: 50, motifs: [ring(300.0, :jade)] })
+  longer = F64(10 * max(sides.width, sides.height))
+  millimeters = longer / F64(-2 * min(plan.nails[0].x, plan.nails[0].y))
+  curve = plan.fans[0].trace.path.map(point => point.vector() * millimeters)
+
+  // Its handles and then its points are rounded, each by up to 0.15 mm.
+  expect curve.all(place => place.length().is_near(longer / 20.0, 0.3))
+
+  // With few nails, the ring can fall between two families of threads.
+  expect nail_count < 240 or plan.thread_count() > 0
+  for step in plan.steps().filter(step => step.way == :across) {
+    thread = [step.from, step.to].map(nail => plan.nails[nail].vector() * millimeters)
+    expect curve.any(place => distance_to_path(place, thread) <= 5.000001)
+  }
 }

@@ -2,7 +2,7 @@
 import ./color { Color }
 import ./curve { Curve }
 import ./design { Design, Motif, Style }
-import ./frame { Frame }
+import ./frame { Centimeters, Frame, NailCount, Sides }
 import ./gallery { Example }
 import ./geometry { clock_hand, nearest_point }
 
@@ -24,4 +24,8 @@ pub fn two_rings() -> Design {
 pub fn coarse(example: Example) -> Design {
   design = example.design()
   Design { ..design, frame: Frame { ..design.frame, nail_count: 60 }, tolerance: 50 }
+}
+
+pub fn rectangle(width: Centimeters, height: Centimeters, nail_count: NailCount) -> Frame {
+  Frame { nail_count }.with_sides(Sides { width, height })
 }

@@ -20,7 +20,7 @@ pub view Examples() {
 // A fan is one element here, since a thumbnail is too small to show where threads overlap.
 view Thumbnail(plan: Plan) {
   <svg viewBox="-3050 -3050 6100 6100" aria-hidden="true">
-    <polygon points={picture.svg_points(plan.frame.shape.outline())}/>
+    <polygon points={picture.svg_points(plan.frame.outline())}/>
     for i, fan in plan.fans key i {
       lines = fan.threads.map(thread => {
         (from, to) = (plan.nails[thread.low], plan.nails[thread.high])

@@ -1,5 +1,5 @@
 import ../rules/design { Design }
-import ../rules/frame { Frame, Shape, Spacing }
+import ../rules/frame { Frame, Shape, Sides, Spacing }
 import ../state/studio
 import ./controls { Slider }
 
@@ -18,7 +18,7 @@ pub view FrameSettings(design: Design) {
       for shape in Shape.all {
         <button
           aria-pressed={shape == @frame.shape}
-          on.click={studio.change(Design { ..design, frame: Frame { ..@frame, shape } })}
+          on.click={studio.change(Design { ..design, frame: @frame.with_shape(shape) })}
         >
           {shape.label}
         </button>
@@ -30,18 +30,27 @@ pub view FrameSettings(design: Design) {
       amount={@frame.nail_count}
       least={48}
       most={360}
-      on.slide={studio.slide(Design { ..design, frame: Frame { ..@frame, nail_count: value } })}
+      on.slide={slide_to(Frame { ..@frame, nail_count: value })}
       on.settle={studio.settle()}
     />
-    <Slider
-      label="Size"
-      reading="{@frame.size} cm"
-      amount={@frame.size}
-      least={20}
-      most={120}
-      on.slide={studio.slide(Design { ..design, frame: Frame { ..@frame, size: value } })}
-      on.settle={studio.settle()}
-    />
+    if @frame.sides is some(sides) {
+      <Length
+        label="Width"
+        amount={sides.width}
+        on.slide={slide_to(@frame.with_sides(Sides { ..sides, width: value }))}
+      />
+      <Length
+        label="Height"
+        amount={sides.height}
+        on.slide={slide_to(@frame.with_sides(Sides { ..sides, height: value }))}
+      />
+    } else {
+      <Length
+        label="Size"
+        amount={@frame.size}
+        on.slide={slide_to(Frame { ..@frame, size: value })}
+      />
+    }
     <Slider
       label="Tolerance"
       reading="{design.tolerance / 10}.{design.tolerance % 10} mm"
@@ -60,6 +69,20 @@ pub view FrameSettings(design: Design) {
       </small>
     }
   </section>
+}
+
+fn slide_to(frame: Frame) { studio.slide(Design { ..studio.design, frame }) }
+
+view Length(label: Str, amount: Int, on.slide: Int) {
+  <Slider
+    label={label}
+    reading="{amount} cm"
+    amount={amount}
+    least={20}
+    most={120}
+    on.slide={on.slide(value)}
+    on.settle={studio.settle()}
+  />
 }
 
 fn describe_spacing(spacing: Spacing) -> Text {

@@ -56,7 +56,7 @@ action ask_to_discard(number: Int, design: Design) {
 // It has the curves and no threads, since planning every kept design would slow the page.
 view Sketch(design: Design) {
   <svg viewBox="-3050 -3050 6100 6100" aria-hidden="true">
-    <polygon points={svg_points(design.frame.shape.outline())}/>
+    <polygon points={svg_points(design.frame.outline())}/>
     for i, trace in design.traces() key i {
       places = trace.path.map(point => point.vector())
       <polyline points={svg_points(places)} stroke={trace.style.color.paint}/>

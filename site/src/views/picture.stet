@@ -14,7 +14,7 @@ pub fn svg_points(places: [Vector]) -> Text {
 
 // A broad stroke along the outline makes a rim of even width, whatever the shape.
 pub view Backing(frame: Frame) {
-  live outline = svg_points(frame.shape.outline())
+  live outline = svg_points(frame.outline())
 
   <polygon class="rim-edge" points={@outline}/>
   <polygon class="rim" points={@outline}/>

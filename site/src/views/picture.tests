@@ -27,7 +27,7 @@ fn looks_grazed(curve: [Vector], from: Vector, to: Vector, tolerance: F64) -> Bo
 
 test "every frame's nails are drawn where the plan has them, and each number is by its own nail" {
   set_time_limit(120s)
-  frame = Frame { shape: each(Shape.all), nail_count: 132 }
+  frame = Frame { nail_count: 132 }.with_shape(each(Shape.all))
   tab = open_with(Design { frame })
   nails = nails_drawn(tab, ".board")
   expect nails == frame.nails().map(nail => nail.vector())

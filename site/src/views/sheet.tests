@@ -2,15 +2,18 @@ import test_tabs { css }
 import ../following { expect_threads, nails_drawn, printed_list }
 import ../reading { open_with }
 import ../rules/color { Color }
+import ../rules/design { Design }
 import ../rules/frame { Frame }
 import ../rules/gallery { Example }
-import ../rules/samples { coarse, two_rings }
+import ../rules/samples { coarse, rectangle, two_rings }
 
 with test_tabs
 
 test "the list is one unbroken winding, which reproduces the preview and the sheet's picture" {
   set_time_limit(120s)
-  tab = open_with(coarse(each(Example.whirl, Example.eye, Example.sails)))
+  thin = Design { ..coarse(:whirl), frame: rectangle(20, 50, 61) }
+  uneven = Design { ..coarse(:heart), frame: Frame { shape: :hexagon, nail_count: 55 } }
+  tab = open_with(each(coarse(:whirl), coarse(:eye), coarse(:sails), thin, uneven))
   moves = printed_list(tab)
 
   var strung = Set<(Color, Int, Int)>()
