@@ -87,7 +87,15 @@ fn motif(curve: Curve, color: Color, density: Density = 80, copies: Copies = 1) 
   Motif { curve, style: Style { color, density, copies } }
 }
 
-pub fn plain_arc() -> Curve { through([(-1800, 600), (0, -1000), (1800, 600)]) }
+// How much smaller the plain arc has to be, to fit. That's 1 for any frame but a thin rectangle.
+pub fn arc_scale(frame: Frame) -> F64 {
+  min(1.0, min(frame.extent().x / 2000.0, frame.extent().y / 1200.0))
+}
+
+pub fn plain_arc(frame: Frame) -> Curve {
+  arc = through([(-1800, 600), (0, -1000), (1800, 600)])
+  Curve { handles: arc.handles.map(handle => nearest_point(handle.vector() * arc_scale(frame))) }
+}
 
 fn through(handles: [(Int, Int)]) -> Curve {
   Curve { handles: handles.map(((x, y)) => Point { x, y }) }

@@ -102,7 +102,7 @@ pub fn delete(motif: Int) { change(@design.removing(motif)) }
 // This is the way to begin a curve without a pointer.
 pub fn add_arc() {
   if @design.is_full() { return }
-  change(@design.adding(Motif { curve: plain_arc(), style: @pen }))
+  change(@design.adding(Motif { curve: plain_arc(@design.frame), style: @pen }))
   select(@design.motifs.size - 1)
 }
 

@@ -8,6 +8,7 @@ polyline, .invitation path {
   vector-effect: non-scaling-stroke;
 }
 
+.shadowed { filter: drop-shadow(0 0 8px var(--felt)) drop-shadow(0 0 8px var(--felt)); }
 .stroke { stroke-width: 2.5; }
 .guide { stroke-width: 1.5; stroke-dasharray: 2 6; }
 .selected-curve { stroke-width: 2; }

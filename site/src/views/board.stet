@@ -1,5 +1,6 @@
 // The frame that's drawn on, with the guides that show over its threads.
 import ../rules/curve { Curve }
+import ../rules/gallery { arc_scale }
 import ../rules/geometry { Vector, vector }
 import ../state/hand
 import ../state/player
@@ -36,15 +37,18 @@ pub view Board(shows_sketch: Bool) {
     if studio.plan.steps().get(player.steps_shown) is some(step) {
       <picture.NextStep nails={studio.plan.nails} step={step} fraction={player.fraction_of_next}/>
     }
-    <Guides shows_all={shows_sketch}/>
-    if hand.gesture is some(gesture) and gesture.grip == :pencil {
-      <polyline class="stroke" points={svg_points(gesture.stroke)}/>
-    } else if hand.draft.motifs.is_empty() {
-      <Invitation/>
-    }
-    if studio.selected is some(motif) {
-      <Handles motif={motif} curve={hand.draft.motifs[motif].curve}/>
-    }
+    // A rectangle leaves much of the board bare, and white lines need a shadow to show there.
+    <g class.shadowed={studio.plan.frame.shape == :rectangle}>
+      <Guides shows_all={shows_sketch}/>
+      if hand.gesture is some(gesture) and gesture.grip == :pencil {
+        <polyline class="stroke" points={svg_points(gesture.stroke)}/>
+      } else if hand.draft.motifs.is_empty() and arc_scale(studio.plan.frame) == 1.0 {
+        <Invitation/>
+      }
+      if studio.selected is some(motif) {
+        <Handles motif={motif} curve={hand.draft.motifs[motif].curve}/>
+      }
+    </g>
   </svg>
 }
 

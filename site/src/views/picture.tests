@@ -1,11 +1,11 @@
 import test_tabs { BoundingBox, BrowserTab, css }
 import ../following { corners_drawn, nails_drawn, number, place_drawn, printed_list }
-import ../reading { open_with }
+import ../reading { open_with, saved_design, threads_drawn }
 import ../rules/design { Design }
 import ../rules/frame { Shape }
 import ../rules/gallery { Example }
 import ../rules/geometry { distance, distance_to_path, path_length, vector }
-import ../rules/samples { coarse, two_rings }
+import ../rules/samples { coarse, rectangle, two_rings }
 
 with test_tabs
 
@@ -113,4 +113,33 @@ test "on the screen, the threads run between their nails and the sketch is to th
   expect distance(middle(jade), (nails[0] + nails[24]) / 2.0) < 1.0
   expect jade.width.is_near(distance(nails[0], nails[24]) / 2.0, 2.0)
   expect jade.height.is_near(jade.width, 1.0)
+}
+
+test "a thin rectangle's numbers are all in the picture, and none runs into another" {
+  set_time_limit(120s)
+  (width, height) = each((120, 20), (20, 120))
+  tab = open_with(Design { frame: rectangle(width, height, each(117, 353, 360)) })
+
+  // A phone has the largest numbers.
+  tab.resize(390, 800)
+  board = tab.bounding_box(css(".board"))
+  numbers = tab.bounding_boxes(css(".board .nails text"))
+  for i, box in numbers {
+    expect box.x >= board.x and box.x + box.width <= board.x + board.width
+    expect box.y >= board.y and box.y + box.height <= board.y + board.height
+    expect numbers[..i].all(earlier => not earlier.overlaps(box))
+  }
+}
+
+test "a thin rectangle has no room for the invitation, and a new arc is made to fit it" {
+  expect open_with(Design { frame: rectangle(60, 40, 200) }).count(css(".invitation")) == 1
+  (width, height) = each((120, 20), (20, 120))
+  tab = open_with(Design { frame: rectangle(width, height, 360) })
+  expect tab.count(css(".invitation")) == 0
+  tab.click("Add an arc")
+  for handle in saved_design(tab).motifs[0].curve.handles {
+    expect handle.x.abs() < width * 25 and handle.y.abs() < height * 25
+  }
+
+  expect threads_drawn(tab) > 20
 }
