@@ -83,7 +83,7 @@ test "no order of clicks and keys breaks the page" {
 test "tabbing to a slider brings it out from under the totals" {
   tab = open_tab("/")
   tab.resize(1280, 620)
-  tab.press_in("Nails", "tab")
+  tab.press_in("Number of nails", "tab")
   expect not tab.bounding_box(css("input[aria-label=Size]"))
     .overlaps(tab.bounding_box(css("footer")))
 }

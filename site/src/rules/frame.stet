@@ -62,7 +62,7 @@ const radius = F64(frame_span) / 2.0
 
 pub fn nail_number(nail: Int) -> Int { nail + 1 }
 
-fn Frame.rectangle(self) -> Sides { @sides else panic("only a rectangle has sides") }
+pub fn Frame.rectangle(self) -> Sides { @sides else panic("only a rectangle has sides") }
 
 // How far the outline reaches from the middle, to each side and to the top and the bottom.
 pub fn Frame.extent(self) -> Vector {

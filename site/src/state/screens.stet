@@ -53,3 +53,11 @@ pub fn press(key: KeyEvent) {
     :previous_step => bookmark.retreat()
   }
 }
+
+// A field keeps Undo's keys for its own text. Once that has taken effect, they're the design's
+// again.
+pub fn press_in_settled_field(key: KeyEvent) {
+  if (key.ctrl or key.meta) and key.key is "z" | "Z" {
+    press(KeyEvent { ..key, in_text_field: false })
+  }
+}

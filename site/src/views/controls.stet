@@ -1,7 +1,8 @@
 // Small controls that several panels use.
 import ../rules/color { Color }
 
-// `reading` is the value in words. `on.settle` says that the thumb has been let go.
+// `reading` is the value in words, which is shown unless there's a `field` to take its place.
+// `on.settle` says that the thumb has been let go.
 pub view Slider(
   label: Str,
   reading: Str,
@@ -9,6 +10,7 @@ pub view Slider(
   least: Int,
   most: Int,
   step: Int = 1,
+  field: view() = view() { {reading} },
   on.slide: Int,
   on.settle,
 ) {
@@ -26,7 +28,7 @@ pub view Slider(
       on.change={on.settle()}
       on.blur={on.settle()}
     />
-    <span class="reading">{reading}</span>
+    <span class="reading">field()</span>
   </div>
 }
 

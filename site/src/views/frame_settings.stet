@@ -1,5 +1,7 @@
 import ../rules/design { Design }
-import ../rules/frame { Frame, Shape, Sides, Spacing }
+import ../rules/dimension { Dimension }
+import ../rules/frame { Shape, Spacing }
+import ../state/screens
 import ../state/studio
 import ./controls { Slider }
 
@@ -24,32 +26,12 @@ pub view FrameSettings(design: Design) {
         </button>
       }
     </div>
-    <Slider
-      label="Nails"
-      reading="{@frame.nail_count}"
-      amount={@frame.nail_count}
-      least={48}
-      most={360}
-      on.slide={slide_to(Frame { ..@frame, nail_count: value })}
-      on.settle={studio.settle()}
-    />
+    <Setting dimension={:nails} amount={@frame.nail_count}/>
     if @frame.sides is some(sides) {
-      <Length
-        label="Width"
-        amount={sides.width}
-        on.slide={slide_to(@frame.with_sides(Sides { ..sides, width: value }))}
-      />
-      <Length
-        label="Height"
-        amount={sides.height}
-        on.slide={slide_to(@frame.with_sides(Sides { ..sides, height: value }))}
-      />
+      <Setting dimension={:width} amount={sides.width}/>
+      <Setting dimension={:height} amount={sides.height}/>
     } else {
-      <Length
-        label="Size"
-        amount={@frame.size}
-        on.slide={slide_to(Frame { ..@frame, size: value })}
-      />
+      <Setting dimension={:size} amount={@frame.size}/>
     }
     <Slider
       label="Tolerance"
@@ -71,18 +53,49 @@ pub view FrameSettings(design: Design) {
   </section>
 }
 
-fn slide_to(frame: Frame) { studio.slide(Design { ..studio.design, frame }) }
+fn resized(dimension: Dimension, amount: Int) -> Design {
+  Design { ..studio.design, frame: dimension.set(studio.design.frame, amount) }
+}
 
-view Length(label: Str, amount: Int, on.slide: Int) {
+view Setting(dimension: Dimension, amount: Int) {
+  var is_refused = false
+
+  task forget_the_refusal {
+    restart on amount
+
+    @is_refused = false
+  }
+
+  fn enter(text: Str) {
+    typed = dimension.parse(text)
+    @is_refused = typed is none
+    if typed is some(number) { studio.change(resized(dimension, number)) }
+  }
+
   <Slider
-    label={label}
-    reading="{amount} cm"
+    label={dimension.label}
+    reading="{amount}{dimension.unit}"
     amount={amount}
-    least={20}
-    most={120}
-    on.slide={on.slide(value)}
+    least={dimension.least}
+    most={dimension.most}
+    on.slide={studio.slide(resized(dimension, value))}
     on.settle={studio.settle()}
-  />
+  >
+    view field() {
+      <input
+        inputmode="numeric"
+        autocomplete="off"
+        aria-label={dimension.field_name}
+        value="{amount}"
+        on.change={enter(value)}
+        on.keydown={if value == "{amount}" { screens.press_in_settled_field(event) }}
+      />
+      <span class="unit" aria-hidden="true">{dimension.unit}</span>
+    }
+  </Slider>
+  if @is_refused {
+    <small class="danger" role="alert">{dimension.refusal()}</small>
+  }
 }
 
 fn describe_spacing(spacing: Spacing) -> Text {

@@ -1,7 +1,8 @@
 import test_tabs { css, open_tab }
-import ../following { printed_list }
+import ../following { nails_drawn, printed_list }
 import ../reading { open_with, saved_design, threads_drawn }
 import ../rules/design { Design }
+import ../rules/geometry { vector }
 import ../rules/samples { rectangle, ring, two_rings }
 
 with test_tabs
@@ -91,4 +92,62 @@ test "trying a rectangle doesn't lose the place on the circle" {
   for button in ["Circle", "Wind by hand"] { tab.click(button) }
   expect tab.is_visible("Jade, step 4 of 547")
   expect tab.texts(css(".move")) == ["133 around counterclockwise to 132"]
+}
+
+test "a typed count takes effect on Enter or on leaving the field, as one step of Undo" {
+  set_time_limit(120s)
+  tab = open_with(Design {})
+  tab.type("Number of nails", "250")
+  expect tab.value("Nails") == "240"
+  tab.press(each("enter", "tab"))
+  expect tab.value("Nails") == "250" and tab.is_visible("A nail every 7.5 mm")
+  nails = nails_drawn(tab, ".board")
+  expect nails[125] - nails[0] == vector(0.0, 6000.0)
+
+  for text in ["47", "361", "200.5", "many", ""] {
+    tab.type("Number of nails", text)
+    tab.press("enter")
+    expect tab.is_visible("Nails must be a whole number from 48 to 360.")
+    expect tab.value("Number of nails") == "250" and saved_design(tab).frame.nail_count == 250
+  }
+
+  tab.click("Undo")
+  expect tab.value("Number of nails") == "240" and tab.is_disabled("Undo")
+  expect not tab.is_visible("Nails must be a whole number from 48 to 360.")
+}
+
+test "each size can be typed, and is refused outside its range" {
+  tab = open_with(Design {})
+  tab.type("Size in cm", "90")
+  tab.click("Rectangle")
+  tab.type("Width in cm", "45")
+  tab.type("Height in cm", "121")
+  tab.press("tab")
+  expect saved_design(tab).frame == rectangle(45, 60, 240)
+  expect tab.texts(css(".danger")) == ["Height must be a whole number from 20 to 120 cm."]
+  tab.type("Height in cm", "120")
+  tab.press("enter")
+  expect saved_design(tab).frame == rectangle(45, 120, 240) and tab.count(css(".danger")) == 0
+}
+
+test "keys in a field leave the curves alone, but Undo's works once the value has taken effect" {
+  tab = open_with(two_rings())
+  tab.click("Curve 1")
+  for key in ["backspace", "delete", "p"] { tab.press_in("Size in cm", key) }
+  expect saved_design(tab) == two_rings() and not tab.is_visible("Pause")
+  for size in ["50", "70"] {
+    tab.type("Size in cm", size)
+    tab.press("enter")
+  }
+
+  tab.press("ctrl+z")
+  expect saved_design(tab).frame.size == 50 and tab.value("Size in cm") == "50"
+  tab.press("ctrl+shift+z")
+  expect saved_design(tab).frame.size == 70
+}
+
+test "the five shapes and the fields fit a small phone" {
+  tab = open_with(Design { frame: rectangle(50, 70, 101) })
+  tab.resize(320, 640)
+  expect not tab.overflows_horizontally(css(".panel"))
 }

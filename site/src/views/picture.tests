@@ -63,7 +63,7 @@ test "every listed thread grazes a curve of its color that Show sketch draws" {
   expect curves == traces.map(trace => trace.path.map(point => point.vector()))
 
   // That's 5 mm, on a frame whose 6000 units are 60 cm.
-  expect tab.is_visible("5.0 mm") and tab.is_visible("60 cm")
+  expect tab.is_visible("5.0 mm") and tab.value("Size in cm") == "60"
   tolerance = 50.0
 
   threads = printed_list(tab).filter(move => move.way == "across")
