@@ -8,7 +8,20 @@ import ./measure
 import ./plan { Plan }
 
 pub fn describe_frame(frame: Frame) -> Text {
-  "{frame.shape.label}, {frame.size} cm at its widest, with {frame.nail_count} nails numbered clockwise"
+  across = frame.extent() * frame.millimeters(2.0) / 10.0
+  "{frame.shape.label}, {across.x.to_fixed(1)} cm wide and {across.y.to_fixed(1)} cm high, "
+    + "with {frame.nail_count} nails numbered clockwise"
+}
+
+pub fn describe_landmarks(frame: Frame) -> Text {
+  first = match frame.shape {
+    :circle | :oval | :hexagon => "Nail 1 is at the top."
+    :square | :rectangle => "Nail 1 is at the top left corner."
+  }
+
+  numbers = frame.corners().map(nail => "{nail_number(nail)}")
+  last = numbers.last() else return first
+  "{first} The corners are nails {numbers[..numbers.size - 1].join(", ")} and {last}."
 }
 
 pub const how_to_read =
@@ -18,6 +31,7 @@ pub fn step_list(plan: Plan) -> Text {
   var lines: List<Text> = [
     "Curves from Straight Thread",
     describe_frame(plan.frame),
+    describe_landmarks(plan.frame),
     how_to_read,
     "",
   ]

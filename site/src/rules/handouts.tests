@@ -54,9 +54,20 @@ test "every template has each nail where the plan has it, beside its own number"
 
 test "the list says what to cut, and has each step between its knots" {
   lines = step_list(Plan(two_rings())).lines()
-  expect lines[1] == "Circle, 40 cm at its widest, with 48 nails numbered clockwise"
-  expect lines[4..7] == ["Cut 19 m of jade.", "Cut 15 m of gold.", ""]
-  expect lines[7].starts_with("Tie on jade") and lines[8].starts_with("    1.  ")
-  expect lines[71].starts_with("Tie off jade") and lines[73].starts_with("Tie on gold")
-  expect lines[132].starts_with("  122.  ") and lines[133].starts_with("Tie off gold")
+  expect lines[1] == "Circle, 40.0 cm wide and 40.0 cm high, with 48 nails numbered clockwise"
+  expect lines[2] == "Nail 1 is at the top."
+  expect lines[5..8] == ["Cut 19 m of jade.", "Cut 15 m of gold.", ""]
+  expect lines[8].starts_with("Tie on jade") and lines[9].starts_with("    1.  ")
+  expect lines[72].starts_with("Tie off jade") and lines[74].starts_with("Tie on gold")
+  expect lines[133].starts_with("  122.  ") and lines[134].starts_with("Tie off gold")
+}
+
+test describe_frame {
+  Frame { shape: :oval } => "Oval, 60.0 cm wide and 46.8 cm high, with 240 nails numbered clockwise"
+  rectangle(50, 70, 101) => "Rectangle, 50.0 cm wide and 70.0 cm high, with 101 nails numbered clockwise"
+}
+
+test describe_landmarks {
+  Frame { shape: :oval } => "Nail 1 is at the top."
+  rectangle(50, 70, 101) => "Nail 1 is at the top left corner. The corners are nails 1, 22, 52 and 73."
 }

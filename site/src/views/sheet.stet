@@ -32,6 +32,7 @@ pub view Sheet(plan: Plan, on.close) {
       </svg>
       <div class="stack">
         <p><strong>"{handouts.describe_frame(plan.frame)}."</strong></p>
+        <p>{handouts.describe_landmarks(plan.frame)}</p>
         <ThreadTable skeins={@skeins}/>
         <p class="muted">
           "What to cut allows {measure.spare_millimeters_a_step} mm for each turn round a nail, "

@@ -80,11 +80,21 @@ test "on paper, every step is there, and none is cut off or hidden by another" {
 test "the sheet gives the frame, and each color's length" {
   tab = open_with(two_rings())
   tab.click("Pattern sheet")
-  expect tab.is_visible("Circle, 40 cm at its widest, with 48 nails numbered clockwise.")
+  expect tab.is_visible("Circle, 40.0 cm wide and 40.0 cm high, with 48 nails numbered clockwise.")
   expect tab.texts(css("tbody td"))
     == ["Jade", "63", "17.0 m", "19 m", "Gold", "59", "13.9 m", "15 m"]
   tab.click("Close")
   expect tab.count(css(".pattern-sheet")) == 0
+}
+
+test "the sheet and the text give the board in words" {
+  tab = open_with(Design { ..two_rings(), frame: Frame { shape: :hexagon, nail_count: 100 } })
+  tab.click("Pattern sheet")
+  tab.click("Steps as text")
+  board = "Hexagon, 52.0 cm wide and 60.0 cm high, with 100 nails numbered clockwise"
+  landmarks = "Nail 1 is at the top. The corners are nails 1, 18, 35, 51, 68 and 85."
+  expect tab.is_visible("{board}.") and tab.is_visible(landmarks)
+  expect tab.downloads()[0].text().lines()[1..3] == [board, landmarks]
 }
 
 test "the template that's downloaded is of the frame that was chosen" {
