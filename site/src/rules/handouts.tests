@@ -1,4 +1,5 @@
 import ./frame { Shape }
+import ./geometry { Vector }
 import ./samples { rectangle, two_rings }
 
 test "the template is true to size, and has every nail with its number" {
