@@ -115,3 +115,16 @@ body { background: var(--paper); }
   .panel { border-top: 1px solid var(--border); border-left: 0; }
   .panel > section, .panel > footer { padding-inline: 0.75rem; }
 }
+
+/* The template's pages. With no margin, the browser has nowhere to print its own title and date. */
+@page template-a4 { size: A4 portrait; margin: 0; }
+@page template-letter { size: letter portrait; margin: 0; }
+
+/* An open dialog only covers the page, which could still add sheets of its own, or tint them. */
+@media print {
+  :root:has(.on-a4) { page: template-a4; }
+  :root:has(.on-letter) { page: template-letter; }
+  :root:has(.paged-template), body:has(.paged-template) { background: none; }
+  .page:has(.paged-template) { height: auto; }
+  .page:has(.paged-template) > :not(.paged-template), .paged-template > :not(.papers) { display: none; }
+}

@@ -10,16 +10,18 @@ import ../rules/instructions { Instruction, instructions }
 import ../rules/measure { Skein }
 import ../rules/plan { Plan }
 import ./controls { Dot }
+import ./paged_template { PagedTemplate }
 import ./picture
 
 pub view Sheet(plan: Plan, on.close) {
+  var shows_pages = false
   live lines = instructions(plan.steps())
   live skeins = measure.skeins(plan)
 
   <dialog.Dialog class="pattern-sheet" aria-label="Pattern sheet" on.close={on.close()}>
     <header class="row">
       <h2>"Pattern sheet"</h2>
-      <Buttons plan={plan}/>
+      <Buttons plan={plan} on.pages={@shows_pages = true}/>
       <button class="ghost icon close" aria-label="Close" on.click={on.close()}>
         <Icon name={icons.x}/>
       </button>
@@ -45,10 +47,14 @@ pub view Sheet(plan: Plan, on.close) {
       <ColorSteps color={skein.color} lines={@lines.filter(line => line.color == skein.color)}/>
     }
   </dialog.Dialog>
+  if @shows_pages {
+    <PagedTemplate frame={plan.frame} on.close={@shows_pages = false}/>
+  }
 }
 
-view Buttons(plan: Plan) {
+view Buttons(plan: Plan, on.pages) {
   <div class="row buttons end">
+    <button on.click={on.pages()}><Icon name={icons.layout_grid}/>"Template on pages"</button>
     <button
       on.click={download("nail-template.svg", "image/svg+xml", handouts.nail_template(plan.frame))}
     >
