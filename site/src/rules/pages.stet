@@ -3,8 +3,8 @@
 //
 // Each page is cut along its top and its left, and laid on those before it in reading order. So
 // whatever its blank margins hide is shown again by a later page.
-import ./frame { Frame }
-import ./geometry { Vector, divide, path_length, vector }
+import ./frame { Frame, nail_number }
+import ./geometry { Vector, distance, divide, path_length, vector }
 import ./marks { Mark, area_between, marks }
 import ./tiling { Area, Paper, Tile, overlap, tiles }
 
@@ -111,4 +111,19 @@ fn dashes_along(cut: [Vector], rooms: [Area]) -> List<Dash> {
 fn is_clear(low: Vector, high: Vector, rooms: [Area]) -> Bool {
   box = area_between(low - 1.0, high + 1.0)
   not rooms.any(room => room.touches(box))
+}
+
+// A distance between two nails, by their numbers, to measure on the joined pages.
+pub data Check { from: Int, to: Int, millimeters: F64 }
+
+// Both cross the whole frame. Where there are four corners they're the diagonals, which show a
+// skew.
+pub fn checks(frame: Frame) -> List<Check> {
+  (nails, corners) = (frame.nails(), frame.corners())
+  ends = if corners.size == 4 { corners } else { List.filled_by(4, i => i * nails.size / 4) }
+  [(ends[0], ends[2]), (ends[1], ends[3])].map(((from, to)) => Check {
+    from: nail_number(from),
+    to: nail_number(to),
+    millimeters: frame.millimeters(distance(nails[from].vector(), nails[to].vector())),
+  })
 }

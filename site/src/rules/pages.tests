@@ -1,5 +1,5 @@
 import ./frame { Centimeters, NailCount, Shape, Sides }
-import ./geometry { distance, distance_to_path }
+import ./geometry { distance_to_path }
 import ./samples { rectangle }
 
 fn places(frame: Frame, paper: Paper) -> List<(Int, Int)> {
@@ -102,4 +102,15 @@ test "any frame's pages join into one piece that shows every nail" (
 test "any rectangle's pages do too" (sides: Sides, nail_count: NailCount, paper: Paper) {
   set_time_limit(120s)
   expect_a_sound_template(rectangle(sides.width, sides.height, nail_count), paper)
+}
+
+fn checks_in_words(frame: Frame) -> List<Text> {
+  checks(frame).map(check => "{check.from} {check.to} {check.millimeters.to_fixed(1)}")
+}
+
+test checks_in_words {
+  Frame {}                  => ["1 121 600.0", "61 181 600.0"]
+  Frame { shape: :oval }    => ["1 121 468.0", "61 181 600.0"]
+  Frame { shape: :hexagon } => ["1 121 600.0", "61 181 519.6"]
+  rectangle(60, 40, 200)    => ["1 101 721.1", "61 161 721.1"]
 }

@@ -5,6 +5,7 @@ h2, p { margin: 0; }
   .choices { margin-block: 0.75rem 1rem; }
   .papers { display: grid; grid-template-columns: repeat(auto-fill, minmax(14rem, 1fr)); gap: 1rem; }
   .paper { padding: 0.7rem; background: white; color: black; box-shadow: 0 0 0 1px var(--border); }
+  .first { grid-column: 1 / -1; padding: 1.25rem; }
 }
 
 @media print {

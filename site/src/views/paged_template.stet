@@ -6,6 +6,7 @@ import ../rules/frame { Frame }
 import ../rules/marks { type_size }
 import ../rules/pages { pages, true_outline }
 import ../rules/tiling { Paper }
+import ./guide_page { GuidePage }
 import ./template_page { TemplatePage, exact_points }
 
 pub view PagedTemplate(frame: Frame, on.close) {
@@ -30,13 +31,18 @@ pub view PagedTemplate(frame: Frame, on.close) {
           <button aria-pressed={choice == @paper} on.click={@paper = choice}>{choice.label}</button>
         }
       </div>
-      <p class="page-count" role="status">"{@all_pages.size} pages"</p>
+      <p class="page-count" role="status">
+        "{@all_pages.size + 1} pages: the guide and {@all_pages.size} more"
+      </p>
       <button class="primary end" on.click={Window.print()}>
         <Icon name={icons.printer}/>
         "Print the template"
       </button>
     </div>
     <div class="papers">
+      <div class="paper first">
+        <GuidePage frame={frame} paper={@paper} all_pages={@all_pages}/>
+      </div>
       for i, page in @all_pages key i {
         <div class="paper">
           <TemplatePage page={page} paper={@paper} outline={@outline} type_size={type_size(frame)}/>

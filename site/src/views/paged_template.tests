@@ -15,9 +15,9 @@ fn open_pages(frame: Frame, paper: Paper) -> BrowserTab {
 
 test "the pages follow the paper that's chosen, and closing them leads back to the sheet" {
   tab = open_pages(rectangle(48, 46, 100), :a4)
-  expect tab.texts(css(".page-count")) == ["6 pages"]
+  expect tab.texts(css(".page-count")) == ["7 pages: the guide and 6 more"]
   tab.click("Letter")
-  expect tab.texts(css(".page-count")) == ["8 pages"]
+  expect tab.texts(css(".page-count")) == ["9 pages: the guide and 8 more"]
   expect tab.texts(css(".template-page .name"))[3..5] == ["Row 2, column 1", "Row 2, column 3"]
   tab.press("escape")
   expect tab.count(css(".paged-template")) == 0 and tab.is_focused("Template on pages")
@@ -65,4 +65,17 @@ test "on paper, nothing covers a nail or its number, and no number leaves its pa
         and box.y + box.height <= picture.y + picture.height
     })
   }
+}
+
+test "the guide comes first, maps the pages, and gives the board and two distances" {
+  tab = open_pages(rectangle(60, 40, 200), :a4)
+  expect tab.count(css(".paper:first-child .guide-page")) == 1
+  names = tab.texts(css(".template-page .name")).map(name => name.replace(",", ""))
+  expect names.size == 8 and tab.texts(css(".map text")).join(" ") == names.join(" ")
+  expect tab.texts(css(".board-in-words")) == [
+    "Rectangle, 60.0 cm wide and 40.0 cm high, with 200 nails numbered clockwise. "
+      + "Nail 1 is at the top left corner. The corners are nails 1, 61, 101 and 161.",
+  ]
+  expect tab.texts(css(".checks li"))
+    == ["Nail 1 to nail 101: 721.1 mm", "Nail 61 to nail 161: 721.1 mm"]
 }
