@@ -15,9 +15,10 @@ import ./following { printed_list }
 import ./rules/color { Color }
 import ./rules/curve { Curve }
 import ./rules/design { Design, Motif, Style }
-import ./rules/frame { Frame, Shape }
+import ./rules/frame { Frame, NailCount, Shape }
 import ./rules/geometry { Point }
 import ./rules/plan { Plan }
+import ./rules/samples { rectangle }
 
 const golden = embed "golden/"
 
@@ -61,6 +62,25 @@ test nails_of {
   :hexagon => "2721b2e8"
 }
 
+// The other counts came later, and so did the rectangle, whose sides differ with each count here.
+fn frame_with(shape: Shape, nail_count: NailCount) -> Frame {
+  if shape != :rectangle { return Frame { shape, nail_count } }
+  rectangle(20 + nail_count * 7 % 101, 20 + nail_count * 31 % 97, nail_count)
+}
+
+fn nails_at_every_count(shape: Shape) -> Text {
+  frames = List.filled_by(313, i => frame_with(shape, 48 + i))
+  fingerprint(frames.flat_map(frame => frame.nails()).map(nail => "{nail.x} {nail.y}"))
+}
+
+test nails_at_every_count {
+  :circle    => "69f1c635"
+  :oval      => "afd6827d"
+  :square    => "9d2bb2e3"
+  :rectangle => "1804bf4c"
+  :hexagon   => "05325d62"
+}
+
 // These range from specks to scribbles that leave the frame, and their colors often coincide. A
 // seed gives the same numbers in every release of Stet.
 fn seeded_design(shape: Shape, seed: Int) -> Design {
@@ -97,6 +117,24 @@ test seeded_windings {
   :oval, 200    => (26199, "06fb38ba")
   :square, 300  => (22866, "431a463b")
   :hexagon, 400 => (19859, "99f0aed2")
+}
+
+fn later_windings(shape: Shape) -> (Int, Text) {
+  designs = List.filled_by(6, i => Design {
+    ..seeded_design(:circle, 500 + i),
+    frame: frame_with(shape, 53 + 57 * i),
+  })
+
+  steps = designs.flat_map(steps_of)
+  (steps.size, fingerprint(steps))
+}
+
+test later_windings {
+  :circle    => (7080, "09a86941")
+  :oval      => (6350, "b6eb293d")
+  :square    => (6805, "2391d158")
+  :rectangle => (5425, "2ddee53e")
+  :hexagon   => (6451, "eb3079af")
 }
 
 // The page runs as JavaScript, and the tables above as native code.
