@@ -32,13 +32,32 @@ pub fn share_gaps(lengths: [Int], nail_count: Int) -> List<Int> {
   claim result.sum() == nail_count and every gaps in result { gaps >= 1 }
 
   var gaps = List.filled(lengths.size, 1)
-  for _ in lengths.size..nail_count { gaps[sparsest_side(lengths, gaps)] += 1 }
+  for given in lengths.size..nail_count {
+    invariant gaps.size == lengths.size and gaps.sum() == given and is_fair(lengths, gaps)
+    invariant every count in gaps { count >= 1 }
+
+    gaps[sparsest_side(lengths, gaps)] += 1
+  }
+
   gaps
 }
 
 fn sparsest_side(lengths: [Int], gaps: [Int]) -> Int {
+  proved require lengths.size is 4 | 6 and gaps.size == lengths.size
+  proved require every side in 0..lengths.size { lengths[side] > 0 and gaps[side] >= 1 }
+  claim 0 <= result < lengths.size
+  claim every other in 0..lengths.size {
+    comes_first(lengths, result, gaps[result], other, gaps[other])
+  }
+
   var sparsest = 0
   for turn in 1..lengths.size {
+    invariant 0 <= sparsest < lengths.size and turn_in_a_tie(sparsest, lengths.size) < turn
+    invariant every other in 0..lengths.size {
+      turn_in_a_tie(other, lengths.size) >= turn
+        or comes_first(lengths, sparsest, gaps[sparsest], other, gaps[other])
+    }
+
     side = turn / 2 + (turn % 2) * (lengths.size / 2)
     if lengths[side] * gaps[sparsest] > lengths[sparsest] * gaps[side] { sparsest = side }
   }

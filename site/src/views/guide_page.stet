@@ -37,7 +37,9 @@ pub view GuidePage(frame: Frame, paper: Paper, all_pages: List<Page>) {
       </li>
       <li>"Tape the template to your board, and drive a nail through each dot."</li>
     </ol>
-    <svg class="guide-legend" viewBox="0 0 188 14" aria-hidden="true"><Legend name="Guide page"/></svg>
+    <svg class="guide-legend" viewBox="0 0 188 14" aria-hidden="true">
+      <Legend name="Guide page"/>
+    </svg>
   </div>
 }
 
@@ -46,7 +48,8 @@ view PageMap(frame: Frame, all_pages: List<Page>) {
   live outline = true_outline(frame)
 
   // The grid is centered on the frame.
-  live reach_x = millimeters(all_pages.map(page => page.tile.window.right).max() else panic("no pages"))
+  live reach_x =
+    millimeters(all_pages.map(page => page.tile.window.right).max() else panic("no pages"))
   live reach_y = millimeters(-all_pages[0].tile.window.top)
 
   <svg
