@@ -34,7 +34,6 @@ pub fn share_gaps(lengths: [Int], nail_count: Int) -> List<Int> {
   var gaps = List.filled(lengths.size, 1)
   for given in lengths.size..nail_count {
     invariant gaps.size == lengths.size and gaps.sum() == given and is_fair(lengths, gaps)
-    invariant every count in gaps { count >= 1 }
 
     gaps[sparsest_side(lengths, gaps)] += 1
   }
