@@ -14,9 +14,10 @@ has been tried only in Chromium.
   bend it, move it, or give it another color, a mirror image or copies. Without a pointer, choose
   "Add an arc" and move its handles with the arrow keys, holding Shift for small moves. A selected
   curve can have from 3 to 24 handles, and be closed into a loop. A design has up to 12 curves.
-- **Choose a frame.** There are five shapes, from 20 to 120 cm, with any number of nails from 48 to
-  360. Slide the count and the sizes, or type them. What's typed takes effect on Enter or on leaving
-  the field, as one step of Undo. Anything but a whole number in range is refused, with the range.
+- **Choose a frame.** There are five shapes, from 20 to 120 cm, with any number of nails from 48
+  to 360. Slide the count and the sizes, or type them. What's typed takes effect on Enter or on
+  leaving the field, as one step of Undo. Anything but a whole number in range is refused, with the
+  range.
 - **Watch it wind** plays the steps in order.
 - **Wind by hand** gives one step at a time, in large numbers, and remembers your place in each
   design that you've wound.
@@ -32,7 +33,8 @@ has been tried only in Chromium.
 
 - **A rectangle** has a width and a height, and nail 1 is its top left corner. It starts as wide as
   the previous size and two thirds as high, to the nearest cm and at least 20. Its size is its longer
-  side, which the curves scale with, and which the next shape takes.
+  side, which the curves scale with, and which the next shape takes. On a thin one, "Add an arc"
+  makes a smaller arc, so that it fits.
 - **Spacing.** A circle's or an oval's nails are evenly spaced. The other shapes have a nail on each
   corner, and each side is evenly spaced. Each side starts with one gap, and each further gap goes to
   the side whose nails are farthest apart. Ties go to the first side clockwise from nail 1, then its
@@ -43,19 +45,25 @@ has been tried only in Chromium.
 
 ### The template on pages
 
+"Template on pages", on the pattern sheet, shows the pages and how many there are. While it's open,
+the browser prints them and nothing else. The paper is always upright.
+
 - A guide page comes first. It maps the pages, says how to print and join them, and gives the board
   in words and two long distances to check.
 - The pages form a grid, without those that the frame doesn't reach. Nothing is within 10 mm of the
   paper's edge. Each page gives its row and column, which way is up and a 10 cm line.
-- Neighbors overlap by at least 15 mm, and share two marks. Nothing covers a nail or its number.
+- Neighbors overlap by 24 mm, and share two crosses that are at least 7 cm apart. Each page is cut
+  along its dashed lines, through the crosses, and laid on the pages above it and to its left.
+- A number is printed only whole, and beside its nail. Nothing covers either. A faint outline runs
+  under the nails, so a page between two distant nails may have only that and its crosses.
 - Joined, they show every nail with its whole number, within 0.2 mm of where the large SVG has it.
 
 ## The rules
 
 ### Proved
 
-These hold for every design. They're about the steps as the page works them out, and stop short of
-how a step is drawn or worded. None says that the working out finishes without a panic.
+These hold for every design. They're about the steps and the template as the page works them out, and
+stop short of how they're drawn or worded. None says that the working out finishes without a panic.
 
 1. **Each step starts at the nail where the last one ended.** That holds where the color changes
    too, since the next color is tied on at the nail where the last was tied off.
@@ -75,6 +83,15 @@ how a step is drawn or worded. None says that the working out finishes without a
 9. Marking a place in one design, or keeping a design, never changes the place in another.
    Discarding one leaves the rest, and the page does it only after a yes. That the page marks and
    keeps when it should is only tested.
+10. Given the lengths of a frame's sides, the gaps are shared as "Spacing" says, ties included. Each
+    side gets at least one, and they add up to the nail count. Putting the nails along the sides is
+    only tested.
+11. Choosing a shape keeps the size and the nail count, and a new rectangle has the sides that "The
+    frame" gives. Going from any shape but a rectangle to another and back gives the same frame.
+12. Each nail is on some page of the template, with all the room that's allowed for its number. Pages
+    in a row or a column are in line, neighbors overlap by at least 15 mm, and what a page shows fits
+    its paper with 10 mm to spare all round. That a number fits its room, and what a browser prints,
+    are only tested.
 
 A thread *grazes* a curve where the curve comes within the tolerance of it, between its two nails,
 and turns back or runs level. Merely crossing doesn't count. The same thread may still cross the
@@ -90,8 +107,16 @@ the nails are rounded to a 6000th of the frame, which is 0.1 mm at 60 cm.
   list as text, and the examples' thumbnails. The small pictures of kept designs aren't read back.
 - **The same design gives the same steps on another day, and a frame's nails never move.** A saved
   place, a link, a printed list and a nailed board all rely on that. site/src/lasting.tests records
-  the nails of every frame, and the steps of the six examples and of 48 other designs. If it fails,
-  mend the code and don't record it again. Nothing checks this at run time.
+  the nails of each shape at every count, with one rectangle for each count, and the steps of the six
+  examples and of 78 other designs. If it fails, mend the code and don't record it again. Nothing
+  checks this at run time.
+- **Joined by their crosses, the template's pages show every nail and number where the large SVG has
+  it.** For generated frames, tests cut and stack the pages as the guide says, and check that they're
+  one piece and that no margin hides a nail. For six frames on both papers, test/print.py has
+  Chromium print a PDF, and checks its page count, margins and 10 cm lines, and each nail to 0.1 mm.
+  It needs Python. Nobody has tried a real printer, or a browser that ignores the paper's size.
+- No thread runs along a side. That's tried for every pair of nails on a side, on the square and the
+  hexagon at every count, and on generated rectangles.
 - "Show sketch" draws the very curve that's judged. A test also judges each listed thread against
   the drawn curve.
 - Threads reach along the whole of a curve. That's tried on the examples, on arcs worked out by
@@ -109,12 +134,16 @@ the nails are rounded to a 6000th of the frame, which is 0.1 mm at 60 cm.
   turns. A longer scribble may be more than 24 handles can follow, and then it's simplified.
 - Designs and places outlast a reload, a second tab and a crash. The tests stand in for a crash by
   erasing the storage that one can lose.
-- The controls, saving, opening links and downloads.
+- The board in words, the spacing that's shown, and the guide's two distances.
+- The controls, typed values, saving, opening links and downloads.
 
 ### Checked at run time
 
 A design that comes from a link or from the browser's storage is checked against the page's limits
 as it's read. A link that fails is refused, and a saved design gives way to the first example.
+
+Each time that a template is made, the room for each nail and its number is checked to be no more
+than half an overlap, and each seam to have a clear place for its crosses.
 
 ## The code
 
@@ -124,6 +153,7 @@ as it's read. A link that fails is refused, and a saved design gives way to the 
 | site/src/state | The design and its history, the gesture, the preview, the bookmark, links and keys |
 | site/src/views | The screens, and their styles |
 | site/src/golden | The examples as the page has saved them, for lasting.tests |
+| test | A script that prints the built site, which `stet test --scripts` runs |
 
 The page uses Stet's look, icons, tabs, dialogs, toasts, tooltips, shortcuts, undo, data_table and
 zoomable. It leaves out some parts where they might have fitted:
