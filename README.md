@@ -43,6 +43,27 @@ has been tried only in Chromium.
   0.1 mm. The warning about close nails goes by the least.
 - **The board in words** is its width and height to 0.1 cm, where nail 1 is, and any corner nails.
 
+### Your own thread and board
+
+- **Any of the seven swatches can have a shade and a name of your own,** in the row under them, which
+  is for the swatch that's chosen. Every curve that has that swatch takes them, and the swatch keeps
+  its turn in the winding. "Reset" gives it back its first shade and name.
+- **A name** has 1 to 20 characters, once spaces at its ends are dropped. A letter with its accents,
+  or an emoji, counts as one. It takes effect on Enter or on leaving the field, and an empty or longer
+  one is refused, with the reason. It's shown as typed wherever the thread is named. Two swatches with
+  the same name or shade are still two threads.
+- **The board** is dark or pale, in every picture of the design. On either, the nails, numbers, sketch,
+  handles and the current step's nail number stay easy to see, whatever the threads' shades. The nail
+  template is the same for both.
+- **They belong to the design.** They're saved with it, travel in its link, and outlast "Clear the
+  frame". An example brings the usual swatches and the dark board, and so does a link or a design from
+  before there was a choice. Each change is one step of Undo, and so is one visit to the shade picker.
+- **Recoloring keeps your place.** Designs that differ only in their swatches or board share one place
+  in "Wind by hand". Recoloring a kept design, or undoing that, recolors its one entry. Giving a curve
+  another of the seven swatches isn't recoloring, since that can change the steps.
+- **Nothing else changes a kept design's colors.** So winding Heart leaves a black heart black, and if
+  two colorings of your own have each given way to something else, both are kept.
+
 ### The template on pages
 
 "Template on pages", on the pattern sheet, shows the pages and how many there are. While it's open,
