@@ -6,6 +6,7 @@ import ./fan { Density }
 import ./frame { Frame }
 import ./geometry { Point, Vector, clock_hand, frame_span, nearest_point, vector }
 import ./grazing { Tolerance }
+import ./materials { Materials }
 
 pub const most_motifs = 12
 
@@ -27,6 +28,7 @@ pub data Design is Json {
   frame: Frame = Frame {},
   tolerance: TenthsOfMillimeter = 20,
   motifs: List<Motif> = [],
+  materials: Materials = Materials {},
 } where motifs.size <= most_motifs
 
 // One appearance of a motif. `motif` is its position in the design.

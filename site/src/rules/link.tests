@@ -1,8 +1,15 @@
 import ./gallery { Example }
+import ./samples { black_heart }
 
 test "a design comes back from its link" {
   design = each(Example.all).design()
   expect unpack(pack(design)) == design
+}
+
+test "a link carries the swatches and the board" {
+  expect unpack(pack(black_heart())) == black_heart()
+  text = `{"materials":{"shades":[["rose","#111111"]],"names":[["rose","Black"]],"board":"pale"}}`
+  expect unpack(codec.base64_url(text)) == Design { materials: black_heart().materials }
 }
 
 test "a link that's cut short is refused" {
@@ -20,6 +27,15 @@ test "a link can't bring in what the page itself wouldn't allow" {
     `{"frame":{"shape":"circle","sides":{"width":60,"height":40}}}`,
     `{"motifs":[{"curve":{"handles":[]}}]}`,
     `{"motifs":[{"curve":{"handles":[{"x":0,"y":0},{"x":1,"y":1},{"x":9999,"y":0}]}}]}`,
+    `{"materials":{"board":"green"}}`,
+    `{"materials":{"shades":[["navy","#111111"]]}}`,
+    `{"materials":{"shades":[["rose","#11111100"]]}}`,
+    `{"materials":{"shades":[["rose","#11111g"]]}}`,
+    `{"materials":{"shades":[["rose","url(#a)"]]}}`,
+    `{"materials":{"names":[["rose",""]]}}`,
+    `{"materials":{"names":[["rose"," "]]}}`,
+    `{"materials":{"names":[["rose","abcdefghijklmnopqrstu"]]}}`,
+    `{"materials":{"names":[["rose","a\n1. 2 across to 9"]]}}`,
   )
   expect unpack(codec.base64_url(text)) is none
 }

@@ -5,6 +5,7 @@ import ./design { Design, Motif, Style }
 import ./frame { Centimeters, Frame, NailCount, Sides }
 import ./gallery { Example }
 import ./geometry { clock_hand, nearest_point }
+import ./materials { Materials }
 
 pub fn ring(radius: F64, color: Color) -> Motif {
   handles = List.filled_by(12, i => nearest_point(clock_hand(F64(i) / 12.0) * radius))
@@ -24,6 +25,11 @@ pub fn two_rings() -> Design {
 pub fn coarse(example: Example) -> Design {
   design = example.design()
   Design { ..design, frame: Frame { ..design.frame, nail_count: 60 }, tolerance: 50 }
+}
+
+pub fn black_heart() -> Design {
+  materials = Materials { board: :pale }.with_shade(:rose, "#111111").with_name(:rose, "Black")
+  Design { ..Example.heart.design(), materials }
 }
 
 pub fn rectangle(width: Centimeters, height: Centimeters, nail_count: NailCount) -> Frame {

@@ -1,0 +1,70 @@
+// The thread and the board that a crafter owns. They change how a design looks and reads, and never
+// its steps.
+import json { Json }
+import unicode
+
+import ./color { Color }
+
+pub const longest_name = 20
+
+const hex_digits = ascii_set("0123456789abcdef")
+
+// It's written as a browser's color picker writes it, as in "#1b2a49".
+pub type Shade = Text where it.size == 7 and it[0] == '#' and it.bytes.skip(1, hex_digits) == 7
+
+// A field can't hold a line break, and one from a link could put a false step in the steps as text.
+pub type Name = Text
+  where 1 <= unicode.grapheme_count(it) <= longest_name
+    and unicode.trim(it) == it
+    and not it.has('\n')
+    and not it.has('\r')
+
+pub table Board | label: Str {
+  dark          | "Dark"
+  pale          | "Pale"
+}
+
+pub Board is Json
+
+// A swatch has a shade or a name here only if it's been given one of the crafter's own.
+pub data Materials is Json {
+  shades: Map<Color, Shade> = Map(),
+  names: Map<Color, Name> = Map(),
+  board: Board = :dark,
+}
+
+pub fn Materials.shade(self, color: Color) -> Text {
+  if @shades.get(color) is some(own) { own } else { "{color.paint}" }
+}
+
+// What a thread is called inside a sentence.
+pub fn Materials.name(self, color: Color) -> Text {
+  if @names.get(color) is some(own) { own } else { "{color.name}" }
+}
+
+// What it's called on its own, or at the start of a line.
+pub fn Materials.label(self, color: Color) -> Text {
+  if @names.get(color) is some(own) { own } else { "{color.label}" }
+}
+
+pub fn Materials.with_shade(self, color: Color, shade: Shade) -> Materials {
+  var shades = @shades
+  if shade == color.paint { _ = shades.swap_remove(color) } else { shades[color] = shade }
+  Materials { ..self, shades }
+}
+
+pub fn Materials.with_name(self, color: Color, name: Name) -> Materials {
+  var names = @names
+  names[color] = name
+  Materials { ..self, names }
+}
+
+pub fn Materials.resetting(self, color: Color) -> Materials {
+  var reset = self
+  _ = reset.shades.swap_remove(color)
+  _ = reset.names.swap_remove(color)
+  reset
+}
+
+// Returns none for a name that's empty or too long.
+pub fn parse_name(typed: Str) -> Name? { Name.of(unicode.trim(typed)) }

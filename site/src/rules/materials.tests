@@ -1,0 +1,35 @@
+test parse_name {
+  "  Écru <No. 5> & Co  " => "Écru <No. 5> & Co"
+  "\u{a0}navy  823\t"     => "navy  823"
+  "x"                     => "x"
+  ""                      => none
+  "   "                   => none
+  "\u{3000}"              => none
+}
+
+test "a name's length is in characters as people count them, without the spaces at its ends" {
+  character = each("W", "É", "E\u{301}", "紺", "🧵", "🇫🇷")
+  expect parse_name(" {character.repeat(20)} ") == character.repeat(20)
+  expect parse_name(character.repeat(21)) is none
+}
+
+test "a swatch reads as it always has until it's named, and then as it was typed" {
+  navy = Materials {}.with_shade(:jade, "#1b2a49")
+  expect (navy.shade(:jade), navy.name(:jade), navy.label(:jade)) == ("#1b2a49", "jade", "Jade")
+  expect (navy.shade(:rose), navy.name(:rose), navy.label(:rose)) == ("#ff77b0", "rose", "Rose")
+
+  name: Name = each("navy", "NAVY", "Jade")
+  named = navy.with_name(:jade, name)
+  expect (named.shade(:jade), named.name(:jade), named.label(:jade)) == ("#1b2a49", name, name)
+}
+
+test "a swatch that's reset, or given its first shade again, is untouched" {
+  navy = Materials {}.with_shade(:jade, "#1b2a49")
+  expect navy.with_name(:jade, "Navy").resetting(:jade) == Materials {}
+  expect navy.with_shade(:jade, "#4fdcb4") == Materials {}
+}
+
+test "the order in which swatches were changed makes no difference" {
+  expect Materials {}.with_name(:jade, "Navy").with_name(:rose, "Black")
+    == Materials {}.with_name(:rose, "Black").with_name(:jade, "Navy")
+}
