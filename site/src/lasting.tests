@@ -12,6 +12,7 @@ import random
 import test_tabs { css, open_blank_tab, open_tab }
 
 import ./following { printed_list }
+import ./reading { steps_as_text }
 import ./rules/color { Color }
 import ./rules/curve { Curve }
 import ./rules/design { Design, Motif, Style }
@@ -174,4 +175,37 @@ test "a design that an earlier version saved is opened, and doesn't come back ov
   tab.click("Whirl")
   tab.reload()
   expect tab.is_visible("547 / 547")
+}
+
+// The steps as text, from before a design had swatches of its own.
+table old_text(name: Str) -> Str {
+  "whirl"    => "466ee626"
+  "heart"    => "5bdaa7ca"
+  "eye"      => "72054443"
+  "nautilus" => "d6dfaa27"
+  "star"     => "9d01ed5d"
+  else       => "59bc6099"
+}
+
+test "an old link, kept design or place has the usual swatches, and the same text" with test_tabs {
+  set_time_limit(120s)
+  (name, source) = each(
+    ("whirl", "link"),
+    ("heart", "link"),
+    ("eye", "shelf"),
+    ("nautilus", "shelf"),
+    ("star", "design"),
+    ("sails", "design"),
+  )
+  tab = open_tab("/")
+  if source == "design" { tab.store(:unsent, "design", saved_text(name)) }
+  tab.store(:unsent, "shelf", "\{\"pieces\":[\{\"design\":{saved_text(name)},\"steps_done\":9}]}")
+  tab.reload()
+  if source == "link" { tab.visit("/#{codec.base64_url(saved_text(name))}") }
+  if source == "shelf" { tab.click("Open design 1") }
+
+  expect fingerprint(steps_as_text(tab).lines().map(line => "{line}")) == old_text(name)
+  for color in Color.all { expect tab.is_visible(color.label) }
+  tab.click("Wind by hand")
+  expect tab.texts(css("[aria-current=step] .ordinal")) == ["10."]
 }

@@ -34,3 +34,8 @@ pub fn drag(tab: BrowserTab, places: [(Int, Int)]) {
 pub fn arch() -> List<(Int, Int)> {
   List.filled_by(11, i => (i * 320 - 1600, (i * 320 - 1600).pow(2) / 2000 - 1000))
 }
+
+pub fn steps_as_text(tab: BrowserTab) -> Text {
+  for button in ["Pattern sheet", "Steps as text", "Close"] { tab.click(button) }
+  (tab.downloads().last() else panic("nothing was downloaded")).text()
+}

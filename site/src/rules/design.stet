@@ -34,6 +34,9 @@ pub data Design is Json {
 // One appearance of a motif. `motif` is its position in the design.
 pub data Trace { motif: Int, style: Style, path: List<Point> }
 
+// All that decides the steps, with the usual swatches and board.
+pub fn Design.pattern(self) -> Design { Design { ..self, materials: Materials {} } }
+
 // It's rounded down, so that it's never looser than what was asked for.
 pub fn Design.tolerance_in_units(self) -> Tolerance {
   claim result * @frame.size * 100 <= @tolerance * frame_span < (result + 1) * @frame.size * 100

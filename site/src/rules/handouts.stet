@@ -4,6 +4,7 @@ import markup
 import ./frame { Frame, Sides, nail_number }
 import ./instructions { instructions }
 import ./marks { Mark, dot_radius, marks, type_size }
+import ./materials { Materials }
 import ./measure
 import ./plan { Plan }
 
@@ -27,7 +28,7 @@ pub fn describe_landmarks(frame: Frame) -> Text {
 pub const how_to_read =
   "“Across” is a straight thread over the frame. “Around” runs along the outside of the nails."
 
-pub fn step_list(plan: Plan) -> Text {
+pub fn step_list(plan: Plan, materials: Materials) -> Text {
   var lines: List<Text> = [
     "Curves from Straight Thread",
     describe_frame(plan.frame),
@@ -36,13 +37,13 @@ pub fn step_list(plan: Plan) -> Text {
     "",
   ]
   for skein in measure.skeins(plan) {
-    lines.push("Cut {skein.meters_to_cut} m of {skein.color.name}.")
+    lines.push("Cut {skein.meters_to_cut} m of {materials.name(skein.color)}.")
   }
 
   for line in instructions(plan.steps()) {
-    if line.note_before() is some(note) { lines += ["", note] }
+    if line.note_before(materials) is some(note) { lines += ["", note] }
     lines.push("{"{line.number}".pad_start(5)}.  {line.sentence()}")
-    if line.note_after() is some(note) { lines.push(note) }
+    if line.note_after(materials) is some(note) { lines.push(note) }
   }
 
   lines.join("\n") + "\n"

@@ -54,7 +54,7 @@ test "every template has each nail where the plan has it, beside its own number"
 }
 
 test "the list says what to cut, and has each step between its knots" {
-  lines = step_list(Plan(two_rings())).lines()
+  lines = step_list(Plan(two_rings()), Materials {}).lines()
   expect lines[1] == "Circle, 40.0 cm wide and 40.0 cm high, with 48 nails numbered clockwise"
   expect lines[2] == "Nail 1 is at the top."
   expect lines[5..8] == ["Cut 19 m of jade.", "Cut 15 m of gold.", ""]

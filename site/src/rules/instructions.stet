@@ -1,6 +1,7 @@
 // A winding in the words that a crafter follows.
 import ./color { Color }
 import ./frame { nail_number }
+import ./materials { Materials }
 import ./winding { Step, Way }
 
 // Here `from` and `to` are the numbers that are written on the frame.
@@ -49,10 +50,10 @@ pub table describe(way: Way) -> Str {
 
 pub fn Instruction.sentence(self) -> Text { "{@from} {describe(@way)} to {@to}" }
 
-pub fn Instruction.note_before(self) -> Text? {
-  if @ties_on { "Tie on {@color.name} at nail {@from}." } else { none }
+pub fn Instruction.note_before(self, materials: Materials) -> Text? {
+  if @ties_on { "Tie on {materials.name(@color)} at nail {@from}." } else { none }
 }
 
-pub fn Instruction.note_after(self) -> Text? {
-  if @ties_off { "Tie off {@color.name} at nail {@to}." } else { none }
+pub fn Instruction.note_after(self, materials: Materials) -> Text? {
+  if @ties_off { "Tie off {materials.name(@color)} at nail {@to}." } else { none }
 }

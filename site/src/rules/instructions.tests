@@ -7,8 +7,8 @@ test "steps are put in words, with nails counted from one" {
 
   expect lines.map(line => line.sentence())
     == ["1 across to 17", "17 around counterclockwise to 15", "15 across to 3"]
-  expect lines.filter_map(line => line.note_before())
+  expect lines.filter_map(line => line.note_before(Materials {}))
     == ["Tie on jade at nail 1.", "Tie on gold at nail 17."]
-  expect lines.filter_map(line => line.note_after())
+  expect lines.filter_map(line => line.note_after(Materials {}))
     == ["Tie off jade at nail 17.", "Tie off gold at nail 3."]
 }

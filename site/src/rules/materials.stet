@@ -1,5 +1,6 @@
 // The thread and the board that a crafter owns. They change how a design looks and reads, and never
 // its steps.
+import colors
 import json { Json }
 import unicode
 
@@ -11,6 +12,8 @@ const hex_digits = ascii_set("0123456789abcdef")
 
 // It's written as a browser's color picker writes it, as in "#1b2a49".
 pub type Shade = Text where it.size == 7 and it[0] == '#' and it.bytes.skip(1, hex_digits) == 7
+
+pub type Paint = colors.Color
 
 // A field can't hold a line break, and one from a link could put a false step in the steps as text.
 pub type Name = Text
@@ -33,8 +36,13 @@ pub data Materials is Json {
   board: Board = :dark,
 }
 
-pub fn Materials.shade(self, color: Color) -> Text {
+pub fn Materials.shade(self, color: Color) -> Shade {
   if @shades.get(color) is some(own) { own } else { "{color.paint}" }
+}
+
+// The same, in the form that markup takes.
+pub fn Materials.paint(self, color: Color) -> Paint {
+  colors.parse(@shade(color)) else panic("a shade isn't a color")
 }
 
 // What a thread is called inside a sentence.

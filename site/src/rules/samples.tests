@@ -27,6 +27,11 @@ pub fn coarse(example: Example) -> Design {
   Design { ..design, frame: Frame { ..design.frame, nail_count: 60 }, tolerance: 50 }
 }
 
+pub fn navy_whirl() -> Design {
+  materials = Materials {}.with_shade(:jade, "#1b2a49").with_name(:jade, "Navy 823")
+  Design { ..Example.whirl.design(), materials }
+}
+
 pub fn black_heart() -> Design {
   materials = Materials { board: :pale }.with_shade(:rose, "#111111").with_name(:rose, "Black")
   Design { ..Example.heart.design(), materials }

@@ -15,7 +15,12 @@ live earlier = storage.slot("design", Example.whirl.design())
 live saved = storage.slot("design", @earlier.value, area: :unsent, on.outside_change: forget())
 
 pub live design = @saved.value
-pub live plan = Plan(@design)
+pub live materials = @design.materials
+
+// The plan follows only this, so it isn't worked out again at each move in the shade picker.
+live pattern = @design.pattern()
+
+pub live plan = Plan(@pattern)
 
 // How many threads each motif has.
 pub live thread_counts = List.filled_by(@design.motifs.size, i => @plan.thread_count_for(i))

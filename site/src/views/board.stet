@@ -29,13 +29,24 @@ pub view Board(shows_sketch: Bool) {
       nails={hand.resting_plan.nails}
       steps={hand.resting_plan.winding.steps}
       count={if hand.lifted is none { player.steps_shown } else { hand.resting_plan.steps().size }}
+      materials={studio.materials}
     />
     if hand.moving_plan is some(plan) {
-      <picture.Threads nails={plan.nails} steps={plan.winding.steps} count={plan.steps().size}/>
+      <picture.Threads
+        nails={plan.nails}
+        steps={plan.winding.steps}
+        count={plan.steps().size}
+        materials={studio.materials}
+      />
     }
     <picture.Nails frame={studio.plan.frame}/>
     if studio.plan.steps().get(player.steps_shown) is some(step) {
-      <picture.NextStep nails={studio.plan.nails} step={step} fraction={player.fraction_of_next}/>
+      <picture.NextStep
+        nails={studio.plan.nails}
+        step={step}
+        fraction={player.fraction_of_next}
+        paint={studio.materials.paint(step.color)}
+      />
     }
     // A rectangle leaves much of the board bare, and white lines need a shadow to show there.
     <g class.shadowed={studio.plan.frame.shape == :rectangle}>

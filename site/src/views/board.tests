@@ -62,7 +62,7 @@ test "a dragged curve's threads follow it, and leave none behind" {
   tab = open_with(two_rings())
   tab.click("Curve 2")
   begin_drag(tab, [(388, -1449), (500, -1300), (700, -1100)])
-  jade = css(".board line[stroke='#4fdcb4']")
+  jade = css(".board line[stroke='#4fdcb4ff']")
   while_dragging = tab.count(jade)
   expect while_dragging > 0 and while_dragging != 48 and threads_drawn(tab) == 48 + while_dragging
   tab.pointer_up()

@@ -1,5 +1,5 @@
 // Small controls that several panels use.
-import ../rules/color { Color }
+import ../rules/materials { Paint }
 
 // `reading` is the value in words, which is shown unless there's a `field` to take its place.
 // `on.settle` says that the thumb has been let go.
@@ -32,6 +32,6 @@ pub view Slider(
   </div>
 }
 
-pub view Dot(color: Color) {
-  <span class="dot" style.background-color={color.paint}></span>
+pub view Dot(paint: Paint) {
+  <span class="dot" style.background-color={paint}></span>
 }

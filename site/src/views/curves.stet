@@ -46,7 +46,7 @@ view CurveRow(index: Int, color: Color, count: Int) {
       aria-pressed={@is_selected}
       on.click={studio.select(if @is_selected { none } else { index })}
     >
-      <Dot color={color}/>
+      <Dot paint={studio.materials.paint(color)}/>
       "Curve {index + 1}"
     </button>
     <span class="count">{count.with_noun("thread", "threads")}</span>
@@ -110,10 +110,10 @@ view StyleControls(style: Style) {
       for color in Color.all {
         <button
           class="plain"
-          aria-label={color.label}
-          data-tip={color.label}
+          aria-label={studio.materials.label(color)}
+          data-tip={studio.materials.label(color)}
           aria-pressed={color == style.color}
-          style.background-color={color.paint}
+          style.background-color={studio.materials.paint(color)}
           on.click={studio.restyle(Style { ..style, color })}
         ></button>
       }

@@ -27,11 +27,11 @@ test "a style goes to the selected curve, and to no other" {
   tab = open_with(two_rings())
   tab.click("Curve 2")
   tab.click("Rose")
-  expect tab.count(css(".threads line[stroke='#ff77b0']")) == 48
+  expect tab.count(css(".threads line[stroke='#ff77b0ff']")) == 48
   tab.type("Density", "10")
   [gold, rose] = saved_design(tab).motifs else panic("a curve was lost")
   expect gold == two_rings().motifs[0] and rose.style.density == 10
-  expect tab.count(css(".threads line[stroke='#ff77b0']")) < 30
+  expect tab.count(css(".threads line[stroke='#ff77b0ff']")) < 30
 }
 
 test "with nothing selected, a style goes to the next curve" {

@@ -59,7 +59,7 @@ view Sketch(design: Design) {
     <polygon points={svg_points(design.frame.outline())}/>
     for i, trace in design.traces() key i {
       places = trace.path.map(point => point.vector())
-      <polyline points={svg_points(places)} stroke={trace.style.color.paint}/>
+      <polyline points={svg_points(places)} stroke={design.materials.paint(trace.style.color)}/>
     }
   </svg>
 }

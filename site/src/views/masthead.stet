@@ -50,7 +50,7 @@ pub view Masthead() {
     </div>
   </header>
   if @shows_sheet {
-    <Sheet plan={studio.plan} on.close={@shows_sheet = false}/>
+    <Sheet plan={studio.plan} materials={studio.materials} on.close={@shows_sheet = false}/>
   }
   if @shows_help { <Help on.close={@shows_help = false}/> }
 }

@@ -1,6 +1,8 @@
 // The layers of the picture, to be drawn inside an <svg> whose units are the board's.
+import ../rules/color { Color }
 import ../rules/frame { Frame, nail_number, outside_of }
 import ../rules/geometry { Point, Vector, divide }
+import ../rules/materials { Materials, Paint }
 import ../rules/winding { Step }
 
 // The picture reaches this far from the middle, to leave room for the numbers.
@@ -45,14 +47,17 @@ fn is_labeled(number: Int, nail_count: Int) -> Bool {
 }
 
 // Each step is drawn as it's listed, so the picture can't have a thread that the list hasn't.
-pub view Threads(nails: List<Point>, steps: List<Step>, count: Int) {
+pub view Threads(nails: List<Point>, steps: List<Step>, count: Int, materials: Materials) {
+  live paints = Color.all.map(color => materials.paint(color))
+
   <g class="threads">
     for i, step in steps[..count] key i {
+      paint = @paints[Int(step.color)]
       if step.way == :across {
         (from, to) = (nails[step.from], nails[step.to])
-        <line x1={from.x} y1={from.y} x2={to.x} y2={to.y} stroke={step.color.paint}/>
+        <line x1={from.x} y1={from.y} x2={to.x} y2={to.y} stroke={paint}/>
       } else {
-        <polyline points={svg_points(path_of(step, nails))} stroke={step.color.paint}/>
+        <polyline points={svg_points(path_of(step, nails))} stroke={paint}/>
       }
     }
   </g>
@@ -65,18 +70,18 @@ fn path_of(step: Step, nails: [Point]) -> List<Vector> {
 }
 
 // The step that's being taken, with its thread pulled this fraction of the way.
-pub view NextStep(nails: List<Point>, step: Step, fraction: F64) {
+pub view NextStep(nails: List<Point>, step: Step, fraction: F64, paint: Paint) {
   live pulled = divide(path_of(step, nails), 60)[..=(fraction * 60.0).to_int_clamped(0, 60)].list()
   live tip = @pulled[@pulled.size - 1]
 
   <g class="next-step">
-    <polyline points={svg_points(@pulled)} stroke={step.color.paint}/>
+    <polyline points={svg_points(@pulled)} stroke={paint}/>
     <circle class="tip" cx={@tip.x.round()} cy={@tip.y.round()} r="36"/>
-    <NailTag place={outside_of(nails, step.to, 235.0)} nail={step.to} paint={step.color.paint}/>
+    <NailTag place={outside_of(nails, step.to, 235.0)} nail={step.to} paint={paint}/>
   </g>
 }
 
-view NailTag(place: Vector, nail: Int, paint: Literal) {
+view NailTag(place: Vector, nail: Int, paint: Paint) {
   <circle cx={place.x.round()} cy={place.y.round()} r="175" fill={paint}/>
   <text x={place.x.round()} y={place.y.round()}>"{nail_number(nail)}"</text>
 }

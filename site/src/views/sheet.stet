@@ -7,13 +7,14 @@ import widgets/dialog
 import ../rules/color { Color }
 import ../rules/handouts
 import ../rules/instructions { Instruction, instructions }
+import ../rules/materials { Materials }
 import ../rules/measure { Skein }
 import ../rules/plan { Plan }
 import ./controls { Dot }
 import ./paged_template { PagedTemplate }
 import ./picture
 
-pub view Sheet(plan: Plan, on.close) {
+pub view Sheet(plan: Plan, materials: Materials, on.close) {
   var shows_pages = false
   live lines = instructions(plan.steps())
   live skeins = measure.skeins(plan)
@@ -21,7 +22,7 @@ pub view Sheet(plan: Plan, on.close) {
   <dialog.Dialog class="pattern-sheet" aria-label="Pattern sheet" on.close={on.close()}>
     <header class="row">
       <h2>"Pattern sheet"</h2>
-      <Buttons plan={plan} on.pages={@shows_pages = true}/>
+      <Buttons plan={plan} materials={materials} on.pages={@shows_pages = true}/>
       <button class="ghost icon close" aria-label="Close" on.click={on.close()}>
         <Icon name={icons.x}/>
       </button>
@@ -29,13 +30,18 @@ pub view Sheet(plan: Plan, on.close) {
     <div class="overview">
       <svg viewBox={picture.view_box} role="img" aria-label="The finished picture">
         <picture.Backing frame={plan.frame}/>
-        <picture.Threads nails={plan.nails} steps={plan.winding.steps} count={plan.steps().size}/>
+        <picture.Threads
+          nails={plan.nails}
+          steps={plan.winding.steps}
+          count={plan.steps().size}
+          materials={materials}
+        />
         <picture.Nails frame={plan.frame}/>
       </svg>
       <div class="stack">
         <p><strong>"{handouts.describe_frame(plan.frame)}."</strong></p>
         <p>{handouts.describe_landmarks(plan.frame)}</p>
-        <ThreadTable skeins={@skeins}/>
+        <ThreadTable skeins={@skeins} materials={materials}/>
         <p class="muted">
           "What to cut allows {measure.spare_millimeters_a_step} mm for each turn round a nail, "
           "and {measure.spare_millimeters_for_knots / 10} cm for the knots."
@@ -44,7 +50,11 @@ pub view Sheet(plan: Plan, on.close) {
       </div>
     </div>
     for skein in @skeins key skein.color {
-      <ColorSteps color={skein.color} lines={@lines.filter(line => line.color == skein.color)}/>
+      <ColorSteps
+        color={skein.color}
+        lines={@lines.filter(line => line.color == skein.color)}
+        materials={materials}
+      />
     }
   </dialog.Dialog>
   if @shows_pages {
@@ -52,7 +62,7 @@ pub view Sheet(plan: Plan, on.close) {
   }
 }
 
-view Buttons(plan: Plan, on.pages) {
+view Buttons(plan: Plan, materials: Materials, on.pages) {
   <div class="row buttons end">
     <button on.click={on.pages()}><Icon name={icons.layout_grid}/>"Template on pages"</button>
     <button
@@ -61,7 +71,13 @@ view Buttons(plan: Plan, on.pages) {
       <Icon name={icons.download}/>
       "Nail template"
     </button>
-    <button on.click={download("steps.txt", "text/plain;charset=utf-8", handouts.step_list(plan))}>
+    <button
+      on.click={download(
+        "steps.txt",
+        "text/plain;charset=utf-8",
+        handouts.step_list(plan, materials),
+      )}
+    >
       <Icon name={icons.download}/>
       "Steps as text"
     </button>
@@ -73,36 +89,38 @@ fn download(name: Str, content_type: Str, text: Str) {
   Files.download(Files.from_bytes(name, content_type, text.bytes))
 }
 
-data ThreadRow is fields.Fields { color: Text, steps: Int, length: Text, cut: Text }
+// Two threads may have the same name, so a row goes by its swatch.
+data ThreadRow is fields.Fields { swatch: Text, name: Text, steps: Int, length: Text, cut: Text }
 
-view ThreadTable(skeins: List<Skein>) {
+view ThreadTable(skeins: List<Skein>, materials: Materials) {
   live rows = skeins.map(skein => ThreadRow {
-    color: skein.color.label,
+    swatch: skein.color.name,
+    name: materials.label(skein.color),
     steps: skein.step_count,
     length: "{skein.meters.to_fixed(1)} m",
     cut: "{skein.meters_to_cut} m",
   })
 
   live columns = [
-    data_table.column("color", "Thread", sortable: false),
+    data_table.column("name", "Thread", sortable: false),
     data_table.column("steps", "Steps", sortable: false),
     data_table.column("length", "Nail to nail", sortable: false, numeric: true),
     data_table.column("cut", "Cut", sortable: false, numeric: true),
   ]
-  live table = data_table.table(@rows, row => row.color, @columns)
+  live table = data_table.table(@rows, row => row.swatch, @columns)
 
   <data_table.Table table={@table} label="Thread to cut" cards={false}/>
 }
 
-view ColorSteps(color: Color, lines: List<Instruction>) {
-  <h3><Dot color={color}/>" {color.label}"</h3>
+view ColorSteps(color: Color, lines: List<Instruction>, materials: Materials) {
+  <h3><Dot paint={materials.paint(color)}/>" {materials.label(color)}"</h3>
   <ol>
     for line in lines {
       <li>
-        if line.note_before() is some(note) { <strong>{note}</strong> }
+        if line.note_before(materials) is some(note) { <strong>{note}</strong> }
         <span class="ordinal">"{line.number}."</span>
         <span class="sentence" class.detour={line.way != :across}>{line.sentence()}</span>
-        if line.note_after() is some(note) { <strong>{note}</strong> }
+        if line.note_after(materials) is some(note) { <strong>{note}</strong> }
       </li>
     }
   </ol>

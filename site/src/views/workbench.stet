@@ -2,7 +2,9 @@
 import icons { Icon }
 import extra/zoomable { Zoomable }
 
+import ../rules/color { Color }
 import ../rules/instructions { Instruction, describe }
+import ../rules/materials { Materials }
 import ../rules/measure
 import ../rules/plan { Plan }
 import ../state/bookmark
@@ -14,7 +16,7 @@ pub view Workbench() {
   <div class="stage">
     <div class="viewer">
       <Zoomable label="The frame so far" fills={true}>
-        <Progress plan={studio.plan} done={bookmark.steps_done}/>
+        <Progress plan={studio.plan} materials={studio.materials} done={bookmark.steps_done}/>
       </Zoomable>
     </div>
   </div>
@@ -29,18 +31,33 @@ pub view Workbench() {
   </aside>
 }
 
-view Progress(plan: Plan, done: Int) {
+view Progress(plan: Plan, materials: Materials, done: Int) {
   <svg class="board" viewBox={picture.view_box} role="img" aria-label="The first {done} steps">
     <picture.Backing frame={plan.frame}/>
     <g class="to-come">
-      <picture.Threads nails={plan.nails} steps={plan.winding.steps} count={plan.steps().size}/>
+      <picture.Threads
+        nails={plan.nails}
+        steps={plan.winding.steps}
+        count={plan.steps().size}
+        materials={materials}
+      />
     </g>
     <g class="wound">
-      <picture.Threads nails={plan.nails} steps={plan.winding.steps} count={done}/>
+      <picture.Threads
+        nails={plan.nails}
+        steps={plan.winding.steps}
+        count={done}
+        materials={materials}
+      />
     </g>
     <picture.Nails frame={plan.frame}/>
     if plan.steps().get(done) is some(step) {
-      <picture.NextStep nails={plan.nails} step={step} fraction={1.0}/>
+      <picture.NextStep
+        nails={plan.nails}
+        step={step}
+        fraction={1.0}
+        paint={materials.paint(step.color)}
+      />
     }
   </svg>
 }
@@ -76,14 +93,17 @@ view StepCard() {
 }
 
 view CurrentStep(line: Instruction, total: Int) {
-  <p class="count"><Dot color={line.color}/>"{line.color.label}, step {line.number} of {total}"</p>
-  <p class="note">{line.note_before() else ""}</p>
+  <p class="count">
+    <Dot paint={studio.materials.paint(line.color)}/>
+    "{studio.materials.label(line.color)}, step {line.number} of {total}"
+  </p>
+  <p class="note">{line.note_before(studio.materials) else ""}</p>
   <p class="move">
     <span class="from">"{line.from}"</span>
     <span class="way">" {describe(line.way)} to "</span>
     <span class="to">"{line.to}"</span>
   </p>
-  <p class="note">{line.note_after() else ""}</p>
+  <p class="note">{line.note_after(studio.materials) else ""}</p>
 }
 
 view StepList() {
@@ -96,7 +116,9 @@ view StepList() {
   <ol id="steps" class="steps" aria-label="All the steps">
     for line in bookmark.lines row_height 30 {
       <li class.done={line.number <= bookmark.steps_done}>
-        if line.note_before() is some(note) { <p class="knot"><Dot color={line.color}/>{note}</p> }
+        if line.note_before(studio.materials) is some(note) {
+          <Knot color={line.color} note={note}/>
+        }
         <button
           class="plain"
           aria-label="Go to step {line.number}: {line.sentence()}"
@@ -106,10 +128,16 @@ view StepList() {
           <span class="ordinal">"{line.number}."</span>
           <span class="sentence" class.detour={line.way != :across}>{line.sentence()}</span>
         </button>
-        if line.note_after() is some(note) { <p class="knot"><Dot color={line.color}/>{note}</p> }
+        if line.note_after(studio.materials) is some(note) {
+          <Knot color={line.color} note={note}/>
+        }
       </li>
     }
   </ol>
+}
+
+view Knot(color: Color, note: Str) {
+  <p class="knot"><Dot paint={studio.materials.paint(color)}/>{note}</p>
 }
 
 view ToCut() {
@@ -117,7 +145,10 @@ view ToCut() {
     <span class="muted">"Cut"</span>
     <ul>
       for skein in measure.skeins(studio.plan) key skein.color {
-        <li><Dot color={skein.color}/>"{skein.meters_to_cut} m {skein.color.name}"</li>
+        <li>
+          <Dot paint={studio.materials.paint(skein.color)}/>
+          "{skein.meters_to_cut} m {studio.materials.name(skein.color)}"
+        </li>
       }
     </ul>
   </div>
