@@ -7,7 +7,7 @@ import ./rules/design { Design }
 import ./rules/frame { Shape }
 import ./rules/gallery { Example }
 import ./rules/link
-import ./rules/samples { two_rings }
+import ./rules/samples { black_heart, two_rings }
 
 with test_tabs
 
@@ -89,6 +89,31 @@ test "a piece that's partly wound outlasts a stray drag of its curve" {
   expect designs_after_reload(tab)[1..] == [two_rings()]
   tab.click("Get the steps")
   expect tab.is_visible("Jade, step 2 of 122")
+}
+
+test "winding an example leaves a recoloring of it as it was, in one entry" {
+  set_time_limit(120s)
+  tab = open_with(black_heart())
+  for button in ["Heart", "Get the steps", "Next step"] { tab.click(button) }
+  expect designs_after_reload(tab) == [Example.heart.design(), black_heart()]
+  tab.click("Get the steps")
+  expect tab.is_visible("Black, step 2 of 342")
+}
+
+test "going back and forth between two colorings by Undo and Redo overwrites neither" {
+  set_time_limit(120s)
+  tab = open_with(black_heart())
+  for button in ["Heart", "Undo", "Redo", "Open design 1", "Undo"] { tab.click(button) }
+  expect designs_after_reload(tab) == [Example.heart.design(), black_heart()]
+}
+
+test "a link to the same curves in other colors doesn't cost the crafter their own" {
+  set_time_limit(120s)
+  tab = open_with(black_heart())
+  red = Design { ..black_heart(), materials: black_heart().materials.with_shade(:rose, "#cc0000") }
+  accept_link(tab, red)
+  tab.click("Star")
+  expect designs_after_reload(tab)[1..] == [black_heart(), red]
 }
 
 type Replacing = example | clear | link | link_in_another_tab | kept_design

@@ -25,7 +25,14 @@ pub live plan = Plan(@pattern)
 // How many threads each motif has.
 pub live thread_counts = List.filled_by(@design.motifs.size, i => @plan.thread_count_for(i))
 
-pub var history = undo.History<Design>.new()
+// `start` counts the times that a design has given way to another. So Undo can tell a recoloring,
+// which a kept design follows, from a switch between two designs that differ only in color.
+pub data Version { design: Design, start: Int }
+
+var start = 0
+live version = Version { design: @design, start: @start }
+
+pub var history = undo.History<Version>.new()
 
 var chosen: Int? = none
 
@@ -50,40 +57,45 @@ pub fn select(motif: Int?) {
   @chosen = motif
 }
 
-pub fn change(next: Design) {
+pub fn change(next: Design, is_new_start: Bool = false) {
   if next == @design { return }
-  @history.record(@design)
-  show(next)
+  @history.record(@version)
+  show(Version { design: next, start: if is_new_start { @start + 1 } else { @start } })
 }
 
 // All the changes from one pull of a slider make one step of the history.
 pub fn slide(next: Design) {
   if next == @design { return }
-  if not @is_unsettled { @history.record(@design) }
-  show(next)
+  if not @is_unsettled { @history.record(@version) }
+  show(Version { ..@version, design: next })
   @is_unsettled = true
 }
 
 pub fn settle() { @is_unsettled = false }
 
 pub fn go_back() {
-  var restored = copy @design
+  var restored = copy @version
   if @history.undo(edit restored) { show(restored) }
 }
 
 pub fn go_forward() {
-  var restored = copy @design
+  var restored = copy @version
   if @history.redo(edit restored) { show(restored) }
 }
 
-fn show(next: Design) {
+fn show(next: Version) {
   hand.let_go()
   player.finish()
   settle()
 
   // The selection is a position, which may now be another motif's.
-  if next.motifs.size != @design.motifs.size { @chosen = none }
-  @saved.set(next)
+  if next.design.motifs.size != @design.motifs.size { @chosen = none }
+  if next.start == @start and next.design.pattern() == @pattern {
+    kept.recolor(@design, next.design.materials)
+  }
+
+  @start = next.start
+  @saved.set(next.design)
 }
 
 // Another tab has changed the design. If the history outlived that, Undo would erase its work.
@@ -94,10 +106,10 @@ fn forget() {
 }
 
 // The design that gives way is kept, since the history lasts only until the page is left.
-pub fn start_from(start: Design) {
-  if start != @design and is_own_work(@design) { kept.keep(@design) }
+pub fn start_from(next: Design) {
+  if next != @design and is_own_work(@design) { kept.keep(@design) }
   select(none)
-  change(start)
+  change(next, is_new_start: true)
 }
 
 pub fn clear() { start_from(Design { ..@design, motifs: [] }) }
