@@ -84,14 +84,17 @@ pub fn go_forward() {
 }
 
 fn show(next: Version) {
-  hand.let_go()
   player.finish()
   settle()
 
   // The selection is a position, which may now be another motif's.
   if next.design.motifs.size != @design.motifs.size { @chosen = none }
+
+  // A gesture outlasts a recoloring, since the press that began it may have just entered a name.
   if next.start == @start and next.design.pattern() == @pattern {
     kept.recolor(@design, next.design.materials)
+  } else {
+    hand.let_go()
   }
 
   @start = next.start

@@ -7,6 +7,7 @@ import ../rules/design { Style }
 import ../state/studio
 import ./board { fewest_clear_threads }
 import ./controls { Dot, Slider }
+import ./own_thread { OwnThread }
 
 pub view Curves() {
   <section>
@@ -127,6 +128,7 @@ view StyleControls(style: Style) {
         "Mirror"
       </label>
     </div>
+    <OwnThread color={style.color}/>
     <Slider
       label="Density"
       reading={describe_density(style.density)}

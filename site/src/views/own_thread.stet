@@ -1,0 +1,74 @@
+// The shade and the name of one swatch.
+import ../rules/color { Color }
+import ../rules/design { Design }
+import ../rules/materials { Materials, Shade, longest_name, parse_name }
+import ../state/screens
+import ../state/studio
+
+fn in_materials(materials: Materials) -> Design { Design { ..studio.design, materials } }
+
+// A name that's being typed. It knows its swatch, since a finger on the board can bring up another
+// before the field is left.
+data Draft { color: Color, text: Text }
+
+pub view OwnThread(color: Color) {
+  var is_refused = false
+  var draft: Draft? = none
+  live name = studio.materials.label(color)
+  live reset = studio.materials.resetting(color)
+
+  task forget_the_refusal {
+    restart on studio.materials
+
+    @is_refused = false
+  }
+
+  fn pick(text: Str) {
+    shade = Shade.of(text) else panic("the picker gave {text}")
+    studio.slide(in_materials(studio.materials.with_shade(color, shade)))
+  }
+
+  fn enter(text: Str) {
+    (swatch, typed) = (@draft.take()?.color else color, parse_name(text))
+    @is_refused = typed is none
+    if typed is some(own) {
+      studio.change(in_materials(studio.materials.with_name(swatch, own)))
+    }
+  }
+
+  <div class="own-thread" role="group" aria-label="Your own thread">
+    <span aria-hidden="true">"Thread"</span>
+    <input
+      type="color"
+      aria-label="Thread's shade"
+      data-tip="Choose your own shade"
+      value={studio.materials.shade(color)}
+      on.input={pick(value)}
+      on.change={studio.settle()}
+      on.blur={studio.settle()}
+    />
+    <input
+      autocomplete="off"
+      autocapitalize="off"
+      spellcheck="false"
+      aria-label="Thread's name"
+      value={@draft?.text else @name}
+      on.input={@draft = Draft { color: @draft?.color else color, text: value }}
+      on.change={enter(value)}
+      on.blur={@draft = none}
+      on.keydown={if @draft is none { screens.press_in_settled_field(event) }}
+    />
+    <button
+      class="ghost small"
+      disabled={@reset == studio.materials}
+      on.click={studio.change(in_materials(@reset))}
+    >
+      "Reset"
+    </button>
+  </div>
+  if @is_refused {
+    <small class="danger" role="alert">
+      "A name must have 1 to {longest_name} characters, not counting spaces at its ends."
+    </small>
+  }
+}
