@@ -4,9 +4,29 @@
 
 :root {
   --font-heading: "Iowan Old Style", "Palatino Linotype", Palatino, Georgia, serif;
-  --felt: #10121c;
   --paper: light-dark(#f3ece0, #1c1916);
   --panel: light-dark(#fdfaf4, #25211d);
+}
+
+/* The two boards. Ink is what's drawn over the felt, such as the sketch. */
+:root, .on-dark {
+  --felt: #10121c;
+  --ink: white;
+  --rim: #5d3e26;
+  --rim-edge: #3b2616;
+  --nail: #b9b6b0;
+  --numbered-nail: #ffe9bd;
+  --number: #f0dcbc;
+}
+
+.on-pale {
+  --felt: #f1dfbb;
+  --ink: #10121c;
+  --rim: #dcbf8e;
+  --rim-edge: #a3814f;
+  --nail: #4a4741;
+  --numbered-nail: #3b2616;
+  --number: #3b2616;
 }
 
 body { background: var(--paper); }

@@ -187,7 +187,8 @@ table old_text(name: Str) -> Str {
   else       => "59bc6099"
 }
 
-test "an old link, kept design or place has the usual swatches, and the same text" with test_tabs {
+test "an old link, kept design or place has the usual swatches and board, and the same text"
+    with test_tabs {
   set_time_limit(120s)
   (name, source) = each(
     ("whirl", "link"),
@@ -206,6 +207,7 @@ test "an old link, kept design or place has the usual swatches, and the same tex
 
   expect fingerprint(steps_as_text(tab).lines().map(line => "{line}")) == old_text(name)
   for color in Color.all { expect tab.is_visible(color.label) }
+  expect tab.count(css(".board.on-dark")) == 1
   tab.click("Wind by hand")
   expect tab.texts(css("[aria-current=step] .ordinal")) == ["10."]
 }

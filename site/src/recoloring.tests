@@ -1,11 +1,12 @@
-// A crafter's own thread has the same name and shade wherever it appears.
-import test_tabs { BrowserTab, css }
+// A crafter's own thread and board are the same wherever they appear, and belong to the design.
+import test_tabs { BrowserTab, css, open_tab }
 import ./following { attribute }
-import ./reading { arch, begin_drag, open_with, steps_as_text }
+import ./reading { arch, begin_drag, open_with, saved_design, steps_as_text }
 import ./rules/color { Color }
 import ./rules/design { Design }
+import ./rules/gallery { Example }
 import ./rules/materials { Materials }
-import ./rules/samples { navy_whirl, ring, two_rings }
+import ./rules/samples { black_heart, navy_whirl, ring, two_rings }
 
 with test_tabs
 
@@ -91,4 +92,104 @@ test "two swatches with one name are still two threads" {
   tab.click("Pattern sheet")
   expect tab.texts(css("tbody td"))
     == ["Navy", "63", "17.0 m", "19 m", "Navy", "59", "13.9 m", "15 m"]
+}
+
+fn click_all(tab: BrowserTab, buttons: [Str]) {
+  for button in buttons { tab.click(button) }
+}
+
+fn rename(tab: BrowserTab, swatch: Str, name: Str) {
+  tab.click(swatch)
+  tab.type("Thread's name", name)
+  tab.press("enter")
+}
+
+fn has_pale(tab: BrowserTab, picture: Str) -> Bool {
+  is_pale = tab.count(css("{picture}.on-pale")) == 1
+  expect is_pale != (tab.count(css("{picture}.on-dark")) == 1)
+  is_pale
+}
+
+test "recoloring a piece partway, or undoing that, keeps its place and its one entry" {
+  set_time_limit(240s)
+  tab = open_tab("/")
+  click_all(tab, ["Get the steps", "Next step", "Next step", "Next step", "Draw"])
+  rename(tab, "Jade", "Navy 823")
+  click_all(tab, ["Pale", "Wind by hand"])
+  expect tab.is_visible("Navy 823, step 4 of 547") and has_pale(tab, ".board")
+  expect tab.texts(css(".move")) == ["133 around counterclockwise to 132"]
+
+  click_all(tab, ["Next step", "Next step", "Draw"])
+  expect tab.texts(css(".kept li")) == ["Design 1 5 steps wound"] and has_pale(tab, ".kept svg")
+  click_all(tab, ["Undo", "Undo"])
+  for _ in 0..2 {
+    expect tab.texts(css(".kept li")) == ["Design 1 5 steps wound"]
+    expect not has_pale(tab, ".kept .current svg")
+    tab.click("Wind by hand")
+    expect tab.is_visible("Jade, step 6 of 547") and not has_pale(tab, ".board")
+    tab.reload()
+  }
+}
+
+test "a piece that's recolored in one tab is wound on in another, and reopens in its new colors" {
+  set_time_limit(240s)
+  (tab, other) = (open_with(two_rings()), open_tab("/"))
+  click_all(other, ["Get the steps", "Next step"])
+  rename(tab, "Jade", "Navy")
+  other.click("Next step")
+  tab.type("Thread's shade", "#1b2a49")
+  other.click("Next step")
+  expect other.is_visible("Navy, step 4 of 122")
+
+  navy = saved_design(tab)
+  click_all(tab, ["Heart", "Open design 1"])
+  expect saved_design(tab) == navy and tab.texts(css(".kept li")) == ["Design 1 3 steps wound"]
+}
+
+test "a black heart on a pale board travels in its link" {
+  set_time_limit(240s)
+  tab = open_tab("/")
+  tab.click("Heart")
+  rename(tab, "Rose", "Black")
+  tab.type("Thread's shade", "#111111")
+  click_all(tab, ["Pale", "Copy link"])
+
+  friend = open_tab("/#{(tab.copied() else "").cut('#').1 else ""}", browser: "friend")
+  expect saved_design(friend) == black_heart()
+  expect has_pale(friend, ".board") and count_in(friend, ".board .threads > *", "#111111") == 342
+  expect steps_as_text(friend).lines().has("Cut 145 m of Black.")
+  friend.click("Pattern sheet")
+  expect has_pale(friend, ".overview > svg")
+  expect count_in(friend, ".overview .threads > *", "#111111") == 342
+}
+
+test "the swatches and the board outlast a clearing, and an example brings the usual ones" {
+  set_time_limit(240s)
+  tab = open_with(black_heart())
+  tab.click("Clear the frame")
+  expect has_pale(tab, ".board") and tab.is_visible("Black") and not tab.is_visible("Rose")
+  expect tab.count(css(".on-pale .examples, .examples .on-pale")) == 0
+
+  tab.click("Star")
+  expect not has_pale(tab, ".board") and tab.is_visible("595 / 595")
+  expect Color.all.all(color => tab.is_visible(color.label))
+  expect saved_design(tab) == Example.star.design()
+  expect has_pale(tab, ".kept svg") and count_in(tab, ".kept polyline", "#111111") == 2
+
+  tab.reload()
+  tab.click("Open design 1")
+  expect saved_design(tab) == black_heart()
+}
+
+test "the nail template is the same, whatever the thread and the board" {
+  set_time_limit(120s)
+  materials = black_heart().materials.with_name(:jade, "Navy")
+  templates = [two_rings(), Design { ..two_rings(), materials }].map(design => {
+    tab = open_with(design)
+    click_all(tab, ["Pattern sheet", "Nail template", "Template on pages"])
+    expect tab.count(css(".on-pale .papers, .papers .on-pale")) == 0
+    (tab.downloads().last()?.text(), tab.texts(css(".papers")))
+  })
+
+  expect templates[0].0 is not none and templates[0] == templates[1]
 }

@@ -5,6 +5,7 @@ import extra/undo
 import ../rules/curve { Curve }
 import ../rules/design { Design, Motif, Style }
 import ../rules/gallery { Example, is_own_work, plain_arc }
+import ../rules/materials { Materials }
 import ../rules/plan { Plan }
 import ./hand
 import ./kept
@@ -124,6 +125,11 @@ pub fn add_arc() {
   if @design.is_full() { return }
   change(@design.adding(Motif { curve: plain_arc(@design.frame), style: @pen }))
   select(@design.motifs.size - 1)
+}
+
+pub fn recolor(next: Materials, is_sliding: Bool = false) {
+  recolored = Design { ..@design, materials: next }
+  if is_sliding { slide(recolored) } else { change(recolored) }
 }
 
 pub fn reshape(motif: Int, curve: Curve) {

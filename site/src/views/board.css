@@ -2,7 +2,7 @@
 
 polyline, .invitation path {
   fill: none;
-  stroke: white;
+  stroke: var(--ink);
   stroke-linecap: round;
   stroke-linejoin: round;
   vector-effect: non-scaling-stroke;
@@ -15,18 +15,18 @@ polyline, .invitation path {
 
 .handle {
   fill: var(--felt);
-  stroke: white;
+  stroke: var(--ink);
   stroke-width: 2.5;
   vector-effect: non-scaling-stroke;
   cursor: grab;
   outline: none;
 }
 
-.handle:hover, .handle:focus-visible { fill: white; stroke-width: 5; }
+.handle:hover, .handle:focus-visible { fill: var(--ink); stroke-width: 5; }
 
 .invitation { opacity: 0.7; }
 .invitation path { stroke-width: 2; stroke-dasharray: 2 9; }
-.invitation text { fill: white; font: italic 250px var(--font-heading); text-anchor: middle; }
+.invitation text { fill: var(--ink); font: italic 250px var(--font-heading); text-anchor: middle; }
 
 @media (max-width: 52rem) {
   .handle { r: 120px; }

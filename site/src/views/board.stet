@@ -15,7 +15,7 @@ const shifted_arrow_key_distance = 5.0
 
 pub view Board(shows_sketch: Bool) {
   <svg
-    class="board drawable"
+    class="board drawable on-{studio.materials.board.name}"
     viewBox={picture.view_box}
     role="group"
     aria-label="The frame"
@@ -48,7 +48,7 @@ pub view Board(shows_sketch: Bool) {
         paint={studio.materials.paint(step.color)}
       />
     }
-    // A rectangle leaves much of the board bare, and white lines need a shadow to show there.
+    // A rectangle leaves much of the board bare, and lines need a shadow to show there.
     <g class.shadowed={studio.plan.frame.shape == :rectangle}>
       <Guides shows_all={shows_sketch}/>
       if hand.gesture is some(gesture) and gesture.grip == :pencil {

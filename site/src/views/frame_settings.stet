@@ -1,6 +1,7 @@
 import ../rules/design { Design }
 import ../rules/dimension { Dimension }
 import ../rules/frame { Shape, Spacing }
+import ../rules/materials { Board, Materials }
 import ../state/screens
 import ../state/studio
 import ./controls { Slider }
@@ -25,6 +26,19 @@ pub view FrameSettings(design: Design) {
           {shape.label}
         </button>
       }
+    </div>
+    <div class="board-choice">
+      <span aria-hidden="true">"Board"</span>
+      <div class="segmented" role="group" aria-label="Board">
+        for board in Board.all {
+          <button
+            aria-pressed={board == design.materials.board}
+            on.click={studio.recolor(Materials { ..design.materials, board })}
+          >
+            {board.label}
+          </button>
+        }
+      </div>
     </div>
     <Setting dimension={:nails} amount={@frame.nail_count}/>
     if @frame.sides is some(sides) {

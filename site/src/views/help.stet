@@ -16,7 +16,7 @@ pub view Help(on.close) {
         "bends show better than many small ones."
       </p>
       <p>
-        "To make it, print the nail template from the pattern sheet, lay it on a dark board, and "
+        "To make it, print the nail template from the pattern sheet, lay it on your board, and "
         "drive in the nails. Tie on at the first nail, and hook the thread round each nail in the "
         "list. {handouts.how_to_read}"
       </p>

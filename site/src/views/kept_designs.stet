@@ -55,7 +55,7 @@ action ask_to_discard(number: Int, design: Design) {
 
 // It has the curves and no threads, since planning every kept design would slow the page.
 view Sketch(design: Design) {
-  <svg viewBox="-3050 -3050 6100 6100" aria-hidden="true">
+  <svg class="on-{design.materials.board.name}" viewBox="-3050 -3050 6100 6100" aria-hidden="true">
     <polygon points={svg_points(design.frame.outline())}/>
     for i, trace in design.traces() key i {
       places = trace.path.map(point => point.vector())

@@ -1,11 +1,8 @@
 // The shade and the name of one swatch.
 import ../rules/color { Color }
-import ../rules/design { Design }
-import ../rules/materials { Materials, Shade, longest_name, parse_name }
+import ../rules/materials { Shade, longest_name, parse_name }
 import ../state/screens
 import ../state/studio
-
-fn in_materials(materials: Materials) -> Design { Design { ..studio.design, materials } }
 
 // A name that's being typed. It knows its swatch, since a finger on the board can bring up another
 // before the field is left.
@@ -25,15 +22,13 @@ pub view OwnThread(color: Color) {
 
   fn pick(text: Str) {
     shade = Shade.of(text) else panic("the picker gave {text}")
-    studio.slide(in_materials(studio.materials.with_shade(color, shade)))
+    studio.recolor(studio.materials.with_shade(color, shade), is_sliding: true)
   }
 
   fn enter(text: Str) {
     (swatch, typed) = (@draft.take()?.color else color, parse_name(text))
     @is_refused = typed is none
-    if typed is some(own) {
-      studio.change(in_materials(studio.materials.with_name(swatch, own)))
-    }
+    if typed is some(own) { studio.recolor(studio.materials.with_name(swatch, own)) }
   }
 
   <div class="own-thread" role="group" aria-label="Your own thread">
@@ -61,7 +56,7 @@ pub view OwnThread(color: Color) {
     <button
       class="ghost small"
       disabled={@reset == studio.materials}
-      on.click={studio.change(in_materials(@reset))}
+      on.click={studio.recolor(@reset)}
     >
       "Reset"
     </button>

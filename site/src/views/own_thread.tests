@@ -1,7 +1,9 @@
 import test_tabs { BrowserTab, css, open_blank_tab, open_tab }
 import ../following { attribute }
 import ../reading { drag, open_with, saved_design, steps_as_text }
+import ../rules/design { Design }
 import ../rules/gallery { Example }
+import ../rules/materials { Materials }
 import ../rules/samples { navy_whirl, ring, two_rings }
 
 with test_tabs
