@@ -5,7 +5,7 @@ import ./reading { arch, begin_drag, open_with, saved_design, steps_as_text }
 import ./rules/color { Color }
 import ./rules/design { Design }
 import ./rules/gallery { Example }
-import ./rules/materials { Materials }
+import ./rules/materials { Materials, Name }
 import ./rules/samples { black_heart, navy_whirl, ring, two_rings }
 
 with test_tabs
@@ -192,4 +192,31 @@ test "the nail template is the same, whatever the thread and the board" {
   })
 
   expect templates[0].0 is not none and templates[0] == templates[1]
+}
+
+fn expect_to_fit(tab: BrowserTab, selectors: [Str]) {
+  for selector in selectors { expect not tab.overflows_horizontally(css(selector)) }
+}
+
+test "twenty of the widest letters fit a small phone, on every screen" {
+  set_time_limit(120s)
+  name: Name = "W".repeat(20)
+  materials = Materials {}.with_name(:jade, name).with_name(:gold, name)
+  tab = open_with(Design { ..two_rings(), materials })
+  tab.resize(320, 740)
+  tab.click("Curve 1")
+  expect_to_fit(tab, ["html", ".panel", ".style"])
+
+  tab.click("Get the steps")
+  expect_to_fit(tab, ["html", ".panel", ".step-card", ".steps", ".to-cut"])
+  button = tab.bounding_box("Next step")
+  expect button.y + button.height <= 740.0
+
+  // The knot takes several lines, and its row grows to hold them.
+  expect tab.bounding_box(css("li:has([aria-current]) .knot")).height > 50.0
+
+  tab.click("Pattern sheet")
+  expect_to_fit(tab, [".pattern-sheet", ".pattern-sheet ol:first-of-type"])
+  (table, sheet) = (tab.bounding_box(css("table")), tab.bounding_box(css(".pattern-sheet")))
+  expect table.x + table.width <= sheet.x + sheet.width
 }

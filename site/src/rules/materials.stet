@@ -2,6 +2,7 @@
 // its steps.
 import colors
 import json { Json }
+import palette
 import unicode
 
 import ./color { Color }
@@ -76,3 +77,9 @@ pub fn Materials.resetting(self, color: Color) -> Materials {
 
 // Returns none for a name that's empty or too long.
 pub fn parse_name(typed: Str) -> Name? { Name.of(unicode.trim(typed)) }
+
+// Black or white, whichever is easier to see against this paint.
+pub fn ink_on(paint: Paint) -> Paint {
+  (black, white) = (colors.rgb(0, 0, 0), colors.rgb(255, 255, 255))
+  if palette.contrast(paint, black) >= palette.contrast(paint, white) { black } else { white }
+}

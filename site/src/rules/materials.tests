@@ -33,3 +33,9 @@ test "the order in which swatches were changed makes no difference" {
   expect Materials {}.with_name(:jade, "Navy").with_name(:rose, "Black")
     == Materials {}.with_name(:rose, "Black").with_name(:jade, "Navy")
 }
+
+test "a number can be read on any shade" (red: u8, green: u8, blue: u8) {
+  for paint in [colors.rgb(red, green, blue), colors.rgb(red, red, red)] {
+    expect palette.contrast(paint, ink_on(paint)) >= 4.5
+  }
+}

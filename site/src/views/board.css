@@ -1,6 +1,6 @@
 .drawable { cursor: crosshair; touch-action: none; user-select: none; }
 
-polyline, .invitation path {
+polyline, path {
   fill: none;
   stroke: var(--ink);
   stroke-linecap: round;
@@ -8,10 +8,10 @@ polyline, .invitation path {
   vector-effect: non-scaling-stroke;
 }
 
-.shadowed { filter: drop-shadow(0 0 8px var(--felt)) drop-shadow(0 0 8px var(--felt)); }
 .stroke { stroke-width: 2.5; }
-.guide { stroke-width: 1.5; stroke-dasharray: 2 6; }
-.selected-curve { stroke-width: 2; }
+.guide { stroke-width: 2.5; stroke-dasharray: 4 7; }
+.selected-curve { stroke-width: 2.5; }
+.edging { stroke: var(--felt); stroke-width: 7; }
 
 .handle {
   fill: var(--felt);
@@ -22,7 +22,13 @@ polyline, .invitation path {
   outline: none;
 }
 
-.handle:hover, .handle:focus-visible { fill: var(--ink); stroke-width: 5; }
+.handle:hover, .handle:focus-visible {
+  fill: var(--ink);
+  stroke: var(--felt);
+  transform-box: fill-box;
+  transform-origin: center;
+  scale: 1.5;
+}
 
 .invitation { opacity: 0.7; }
 .invitation path { stroke-width: 2; stroke-dasharray: 2 9; }

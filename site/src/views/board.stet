@@ -48,18 +48,15 @@ pub view Board(shows_sketch: Bool) {
         paint={studio.materials.paint(step.color)}
       />
     }
-    // A rectangle leaves much of the board bare, and lines need a shadow to show there.
-    <g class.shadowed={studio.plan.frame.shape == :rectangle}>
-      <Guides shows_all={shows_sketch}/>
-      if hand.gesture is some(gesture) and gesture.grip == :pencil {
-        <polyline class="stroke" points={svg_points(gesture.stroke)}/>
-      } else if hand.draft.motifs.is_empty() and arc_scale(studio.plan.frame) == 1.0 {
-        <Invitation/>
-      }
-      if studio.selected is some(motif) {
-        <Handles motif={motif} curve={hand.draft.motifs[motif].curve}/>
-      }
-    </g>
+    <Guides shows_all={shows_sketch}/>
+    if hand.gesture is some(gesture) and gesture.grip == :pencil {
+      <Line kind="stroke" places={gesture.stroke}/>
+    } else if hand.draft.motifs.is_empty() and arc_scale(studio.plan.frame) == 1.0 {
+      <Invitation/>
+    }
+    if studio.selected is some(motif) {
+      <Handles motif={motif} curve={hand.draft.motifs[motif].curve}/>
+    }
   </svg>
 }
 
@@ -73,18 +70,26 @@ fn slack_of(event: PointerEvent) -> F64 {
   (if event.touch { 22.0 } else { 12.0 }) * units_per_pixel(event)
 }
 
+// It's ink on a wider line of felt, so one of the two shows against any thread, and off the board.
+view Line(kind: Literal, places: List<Vector>) {
+  live points = svg_points(places)
+
+  <path class="edging" d="M{@points}"/>
+  <polyline class={kind} points={@points}/>
+}
+
 view Guides(shows_all: Bool) {
   for i, fan in studio.plan.fans key i {
     if hand.lifted == fan.trace.motif { continue }
     is_faint = studio.thread_counts[fan.trace.motif] < fewest_clear_threads
     if shows_all or is_faint or studio.selected == fan.trace.motif {
-      <polyline class="guide" points={svg_points(fan.trace.path.map(point => point.vector()))}/>
+      <Line kind="guide" places={fan.trace.path.map(point => point.vector())}/>
     }
   }
 }
 
 view Handles(motif: Int, curve: Curve) {
-  <polyline class="selected-curve" points={svg_points(curve.path())}/>
+  <Line kind="selected-curve" places={curve.path()}/>
   for i, handle in curve.handles key i {
     <circle
       class="handle"

@@ -20,5 +20,5 @@
   width: 0.8em;
   height: 0.8em;
   border-radius: 50%;
-  box-shadow: inset 0 0 0 1px #0004;
+  box-shadow: inset 0 0 0 1px light-dark(#0004, #fff5);
 }

@@ -45,7 +45,7 @@ h3 { margin: 0; color: var(--muted-foreground); font: 600 0.8rem var(--font-sans
   height: 1.55rem;
   min-height: 0;
   border-radius: 50%;
-  box-shadow: inset 0 0 0 1px #0003;
+  box-shadow: inset 0 0 0 1px light-dark(#0003, #fff5);
 }
 
 .swatches button[aria-pressed="true"] {

@@ -32,7 +32,7 @@ pub view OwnThread(color: Color) {
   }
 
   <div class="own-thread" role="group" aria-label="Your own thread">
-    <span aria-hidden="true">"Thread"</span>
+    <span class="wide-only" aria-hidden="true">"Thread"</span>
     <input
       type="color"
       aria-label="Thread's shade"

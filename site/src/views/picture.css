@@ -4,6 +4,7 @@
 .felt { fill: var(--felt); stroke: var(--felt); stroke-width: 160; stroke-linejoin: round; }
 
 .nails { fill: var(--nail); }
+.nails circle { stroke: var(--felt); stroke-width: 18; paint-order: stroke; }
 .nails .labeled { fill: var(--numbered-nail); }
 
 .nails text {
@@ -21,11 +22,13 @@
   stroke-width: var(--thread-width, 6);
 }
 
-.next-step polyline { fill: none; stroke-width: 28; stroke-linecap: round; stroke-linejoin: round; }
-.next-step .tip { fill: var(--ink); }
+.next-step :is(path, polyline) { fill: none; stroke-linecap: round; stroke-linejoin: round; }
+.next-step path { stroke-width: 48; }
+.next-step polyline { stroke-width: 28; }
+.next-step circle { stroke-width: 14; }
+.next-step .tip { fill: var(--ink); stroke: var(--felt); }
 
 .next-step text {
-  fill: var(--felt);
   font-size: 160px;
   font-weight: 700;
   text-anchor: middle;

@@ -2,7 +2,7 @@
 import ../rules/color { Color }
 import ../rules/frame { Frame, nail_number, outside_of }
 import ../rules/geometry { Point, Vector, divide }
-import ../rules/materials { Materials, Paint }
+import ../rules/materials { Materials, Paint, ink_on }
 import ../rules/winding { Step }
 
 // The picture reaches this far from the middle, to leave room for the numbers.
@@ -69,12 +69,14 @@ fn path_of(step: Step, nails: [Point]) -> List<Vector> {
   step.route(nails.size).map(nail => outside_of(nails, nail, outward))
 }
 
-// The step that's being taken, with its thread pulled this fraction of the way.
+// The step that's being taken, with its thread pulled this fraction of the way. The thread and the
+// tag are edged, since they may be the very shade of the board.
 pub view NextStep(nails: List<Point>, step: Step, fraction: F64, paint: Paint) {
   live pulled = divide(path_of(step, nails), 60)[..=(fraction * 60.0).to_int_clamped(0, 60)].list()
   live tip = @pulled[@pulled.size - 1]
 
   <g class="next-step">
+    <path d="M{svg_points(@pulled)}" stroke={ink_on(paint)}/>
     <polyline points={svg_points(@pulled)} stroke={paint}/>
     <circle class="tip" cx={@tip.x.round()} cy={@tip.y.round()} r="36"/>
     <NailTag place={outside_of(nails, step.to, 235.0)} nail={step.to} paint={paint}/>
@@ -82,6 +84,6 @@ pub view NextStep(nails: List<Point>, step: Step, fraction: F64, paint: Paint) {
 }
 
 view NailTag(place: Vector, nail: Int, paint: Paint) {
-  <circle cx={place.x.round()} cy={place.y.round()} r="175" fill={paint}/>
-  <text x={place.x.round()} y={place.y.round()}>"{nail_number(nail)}"</text>
+  <circle cx={place.x.round()} cy={place.y.round()} r="175" fill={paint} stroke={ink_on(paint)}/>
+  <text x={place.x.round()} y={place.y.round()} fill={ink_on(paint)}>"{nail_number(nail)}"</text>
 }

@@ -6,6 +6,7 @@
 .step-card p { margin: 0; }
 .count { display: flex; align-items: center; justify-content: center; gap: 0.5rem; }
 .note { min-height: 1.5em; color: var(--primary-text); font-weight: 600; }
+.count, .note, .knot, .to-cut li { overflow-wrap: anywhere; white-space: pre-wrap; }
 .finished { font: 1.7rem var(--font-heading); }
 
 .move {
@@ -58,7 +59,7 @@ progress { width: 100%; }
   display: flex;
   align-items: center;
   gap: 0.5rem;
-  height: 30px;
+  min-height: 30px;
   margin: 0;
   padding-inline: 0.5rem;
   font-weight: 600;
