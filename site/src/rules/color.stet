@@ -1,7 +1,7 @@
 import json { Json }
 
-// The seven swatches, in the order in which they're wound, with the names and shades that they start
-// with. The palest ends up on top. To name or draw a thread, ask its design's Materials.
+// The seven swatches, in the order in which they're wound, with the names and shades that they
+// start with. The palest ends up on top. To name or draw a thread, ask its design's Materials.
 pub table Color | label: Str | paint: Literal {
   violet        | "Violet"   | "#a98bff"
   sky           | "Sky"      | "#5cb8ff"

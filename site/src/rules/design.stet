@@ -35,7 +35,11 @@ pub data Design is Json {
 pub data Trace { motif: Int, style: Style, path: List<Point> }
 
 // All that decides the steps, with the usual swatches and board.
-pub fn Design.pattern(self) -> Design { Design { ..self, materials: Materials {} } }
+pub fn Design.pattern(self) -> Design {
+  claim (result.frame, result.tolerance, result.motifs) == (@frame, @tolerance, @motifs)
+
+  Design { ..self, materials: Materials {} }
+}
 
 // It's rounded down, so that it's never looser than what was asked for.
 pub fn Design.tolerance_in_units(self) -> Tolerance {

@@ -57,18 +57,34 @@ pub fn Materials.label(self, color: Color) -> Text {
 }
 
 pub fn Materials.with_shade(self, color: Color, shade: Shade) -> Materials {
+  claim result.shade(color) == shade and result.names == @names and result.board == @board
+  claim every other: Color { other == color or result.shade(other) == @shade(other) }
+
   var shades = @shades
   if shade == color.paint { _ = shades.swap_remove(color) } else { shades[color] = shade }
   Materials { ..self, shades }
 }
 
 pub fn Materials.with_name(self, color: Color, name: Name) -> Materials {
+  claim result.name(color) == name and result.label(color) == name
+  claim result.shades == @shades and result.board == @board
+  claim every other: Color {
+    other == color or result.names.get(other) == @names.get(other)
+  }
+
   var names = @names
   names[color] = name
   Materials { ..self, names }
 }
 
 pub fn Materials.resetting(self, color: Color) -> Materials {
+  claim result.shade(color) == color.paint and result.board == @board
+  claim result.name(color) == color.name and result.label(color) == color.label
+  claim every other: Color {
+    other == color
+      or (result.shade(other) == @shade(other) and result.names.get(other) == @names.get(other))
+  }
+
   var reset = self
   _ = reset.shades.swap_remove(color)
   _ = reset.names.swap_remove(color)

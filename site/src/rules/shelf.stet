@@ -30,9 +30,9 @@ pub fn Shelf.mark(edit self, design: Design, steps_done: Int) {
   claim @pieces.size == old @pieces.size + if (old self).place_in(design) is none { 1 } else { 0 }
 
   if @place_in(design) is none { @pieces.push(Piece { design }) }
-  for edit piece in @pieces {
-    if piece.design.pattern() == design.pattern() { piece.steps_done = steps_done }
-  }
+  @pieces = @pieces.map(piece => {
+    if piece.design.pattern() == design.pattern() { Piece { ..piece, steps_done } } else { piece }
+  })
 }
 
 pub fn Shelf.keep(edit self, design: Design) {
@@ -71,4 +71,8 @@ pub fn Shelf.discard(edit self, design: Design) {
   }
 
   @pieces.retain(piece => piece.design != design)
+}
+
+pub proof fn recoloring_keeps_the_place(shelf: Shelf, design: Design, materials: Materials) {
+  claim shelf.place_in(Design { ..design, materials }) == shelf.place_in(design)
 }

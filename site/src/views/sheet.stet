@@ -28,7 +28,12 @@ pub view Sheet(plan: Plan, materials: Materials, on.close) {
       </button>
     </header>
     <div class="overview">
-      <svg class="on-{materials.board.name}" viewBox={picture.view_box} role="img" aria-label="The finished picture">
+      <svg
+        class="on-{materials.board.name}"
+        viewBox={picture.view_box}
+        role="img"
+        aria-label="The finished picture"
+      >
         <picture.Backing frame={plan.frame}/>
         <picture.Threads
           nails={plan.nails}

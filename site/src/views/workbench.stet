@@ -32,7 +32,12 @@ pub view Workbench() {
 }
 
 view Progress(plan: Plan, materials: Materials, done: Int) {
-  <svg class="board on-{materials.board.name}" viewBox={picture.view_box} role="img" aria-label="The first {done} steps">
+  <svg
+    class="board on-{materials.board.name}"
+    viewBox={picture.view_box}
+    role="img"
+    aria-label="The first {done} steps"
+  >
     <picture.Backing frame={plan.frame}/>
     <g class="to-come">
       <picture.Threads
