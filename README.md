@@ -14,6 +14,8 @@ has been tried only in Chromium.
   bend it, move it, or give it another color, a mirror image or copies. Without a pointer, choose
   "Add an arc" and move its handles with the arrow keys, holding Shift for small moves. A selected
   curve can have from 3 to 24 handles, and be closed into a loop. A design has up to 12 curves.
+- **Show your own thread and board.** Give a swatch the shade and the name of your spool, and choose
+  a dark board or a pale one.
 - **Choose a frame.** There are five shapes, from 20 to 120 cm, with any number of nails from 48
   to 360. Slide the count and the sizes, or type them. What's typed takes effect on Enter or on
   leaving the field, as one step of Undo. Anything but a whole number in range is refused, with the
@@ -62,7 +64,8 @@ has been tried only in Chromium.
   in "Wind by hand". Recoloring a kept design, or undoing that, recolors its one entry. Giving a curve
   another of the seven swatches isn't recoloring, since that can change the steps.
 - **Nothing else changes a kept design's colors.** So winding Heart leaves a black heart black, and if
-  two colorings of your own have each given way to something else, both are kept.
+  two colorings of your own have each given way to something else, both are kept. Their place goes
+  when the last of them is discarded.
 
 ### The template on pages
 
@@ -85,6 +88,7 @@ the browser prints them and nothing else. The paper is always upright.
 
 These hold for every design. They're about the steps and the template as the page works them out, and
 stop short of how they're drawn or worded. None says that the working out finishes without a panic.
+A *color* here is one of the seven swatches, whatever its name and shade.
 
 1. **Each step starts at the nail where the last one ended.** That holds where the color changes
    too, since the next color is tied on at the nail where the last was tied off.
@@ -101,9 +105,11 @@ stop short of how they're drawn or worded. None says that the working out finish
    page tries a few threads against a curve and one of them grazes it, the fan has one of those few.
    Which places and threads it tries is only tested.
 8. A design that's packed into a link unpacks as the same design, in one version of the page.
-9. Marking a place in one design, or keeping a design, never changes the place in another.
-   Discarding one leaves the rest, and the page does it only after a yes. That the page marks and
-   keeps when it should is only tested.
+9. Designs that differ only in their swatches or board have the same place. Marking a place, or
+   keeping a design, never changes the place in one with another frame, tolerance or curves, and
+   never changes a kept design. Recoloring a kept design moves no place, adds or removes no entry,
+   and leaves the others as they were. Discarding one leaves the rest, and the page does it only
+   after a yes. That the page marks, keeps and recolors when it should is only tested.
 10. Given the lengths of a frame's sides, the gaps are shared as "Spacing" says, ties included. Each
     side gets at least one, and they add up to the nail count. Putting the nails along the sides is
     only tested.
@@ -113,6 +119,8 @@ stop short of how they're drawn or worded. None says that the working out finish
     in a row or a column are in line, neighbors overlap by at least 15 mm, and what a page shows fits
     its paper with 10 mm to spare all round. That a number fits its room, and what a browser prints,
     are only tested.
+13. A swatch that's given a shade or a name has just that one, and one that's reset has its first
+    ones. No other swatch changes, and nor does the board.
 
 A thread *grazes* a curve where the curve comes within the tolerance of it, between its two nails,
 and turns back or runs level. Merely crossing doesn't count. The same thread may still cross the
@@ -125,12 +133,19 @@ the nails are rounded to a 6000th of the frame, which is 0.1 mm at 60 cm.
 - **The list reproduces the preview exactly.** Tests follow the printed list, and compare it thread
   by thread with the finished picture, the animation, "Wind by hand" and the pattern sheet's
   picture. They check the thread that's being pulled, the step numbers and the knots too, and the
-  list as text, and the examples' thumbnails. The small pictures of kept designs aren't read back.
+  list as text, and the examples' thumbnails. Of the small pictures of kept designs, only the shades
+  and the board are read back.
+- **Each thread has the same name and shade wherever it appears.** Tests recolor a swatch, read it
+  back from each screen and from the text, and look for any trace of its first name or shade.
+- **The marks stay easy to see.** On both boards and with seven awkward shades, test/contrast.py has
+  Chromium give the colors of the nails, numbers, sketch, handles and the current step. Each has a
+  contrast of at least 4.5 with its own edge or background. It needs Python, and doesn't look at pixels.
 - **The same design gives the same steps on another day, and a frame's nails never move.** A saved
   place, a link, a printed list and a nailed board all rely on that. site/src/lasting.tests records
   the nails of each shape at every count, with one rectangle for each count, and the steps of the six
-  examples and of 78 other designs. If it fails, mend the code and don't record it again. Nothing
-  checks this at run time.
+  examples and of 78 other designs. It has the examples' steps as text too, from before swatches
+  could be changed. If it fails, mend the code and don't record it again. Nothing checks this at run
+  time.
 - **Joined by their crosses, the template's pages show every nail and number where the large SVG has
   it.** For generated frames, tests cut and stack the pages as the guide says, and check that they're
   one piece and that no margin hides a nail. For six frames on both papers, test/print.py has
@@ -156,12 +171,12 @@ the nails are rounded to a 6000th of the frame, which is 0.1 mm at 60 cm.
 - Designs and places outlast a reload, a second tab and a crash. The tests stand in for a crash by
   erasing the storage that one can lose.
 - The board in words, the spacing that's shown, and the guide's two distances.
-- The controls, typed values, saving, opening links and downloads.
+- The controls, typed values and names, Undo, saving, opening links and downloads.
 
 ### Checked at run time
 
 A design that comes from a link or from the browser's storage is checked against the page's limits
-as it's read. A link that fails is refused, and a saved design gives way to the first example.
+as it's read, and so are its names and shades. A link that fails is refused, and a saved design gives way to the first example.
 
 Each time that a template is made, the room for each nail and its number is checked to be no more
 than half an overlap, and each seam to have a clear place for its crosses.
@@ -174,7 +189,7 @@ than half an overlap, and each seam to have a clear place for its crosses.
 | site/src/state | The design and its history, the gesture, the preview, the bookmark, links and keys |
 | site/src/views | The screens, and their styles |
 | site/src/golden | The examples as the page has saved them, for lasting.tests |
-| test | A script that prints the built site, which `stet test --scripts` runs |
+| test | Scripts that print the built site and check its contrast, which `stet test --scripts` runs |
 
 The page uses Stet's look, icons, tabs, dialogs, toasts, tooltips, shortcuts, undo, data_table and
 zoomable. It leaves out some parts where they might have fitted:
