@@ -34,6 +34,9 @@ view Page() {
 
 fn begin_winding() {
   screens.open(:wind)
+
+  // On a phone, the button that leads here is far down the page.
+  Window.scroll("html", 0, 0)
   Window.focus("next-step")
 }
 

@@ -68,6 +68,7 @@ test "a saved design that's damaged gives way to the first example" {
 test "both screens fit a phone, with the whole frame and the next step in view" {
   tab = open_tab("/")
   tab.resize(360, 740)
+  if each(false, true) { tab.click("Curve 1") }
   expect not tab.overflows_horizontally(css("html"))
   tab.click("Get the steps")
   expect not tab.overflows_horizontally(css("html"))
