@@ -139,7 +139,8 @@ the nails are rounded to a 6000th of the frame, which is 0.1 mm at 60 cm.
   back from each screen and from the text, and look for any trace of its first name or shade.
 - **The marks stay easy to see.** On both boards and with seven awkward shades, test/contrast.py has
   Chromium give the colors of the nails, numbers, sketch, handles and the current step. Each has a
-  contrast of at least 4.5 with its own edge or background. It needs Python, and doesn't look at pixels.
+  contrast of at least 4.5 with its own edge or background. It needs Python, and doesn't look at
+  pixels.
 - **The same design gives the same steps on another day, and a frame's nails never move.** A saved
   place, a link, a printed list and a nailed board all rely on that. site/src/lasting.tests records
   the nails of each shape at every count, with one rectangle for each count, and the steps of the six
@@ -176,7 +177,8 @@ the nails are rounded to a 6000th of the frame, which is 0.1 mm at 60 cm.
 ### Checked at run time
 
 A design that comes from a link or from the browser's storage is checked against the page's limits
-as it's read, and so are its names and shades. A link that fails is refused, and a saved design gives way to the first example.
+as it's read, and so are its names and shades. A link that fails is refused, and a saved design
+gives way to the first example.
 
 Each time that a template is made, the room for each nail and its number is checked to be no more
 than half an overlap, and each seam to have a clear place for its crosses.
