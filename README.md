@@ -86,9 +86,10 @@ the browser prints them and nothing else. The paper is always upright.
 
 ### Proved
 
-These hold for every design. They're about the steps and the template as the page works them out, and
-stop short of how they're drawn or worded. None says that the working out finishes without a panic.
-A *color* here is one of the seven swatches, whatever its name and shade.
+These hold for every design, in what the page works out. How that's drawn, worded, printed and saved
+is only tested, and so is that each control does the right thing to the right design. None of them
+says that the working out finishes without a panic. A *color* here is one of the seven swatches,
+whatever its name and shade.
 
 1. **Each step starts at the nail where the last one ended.** That holds where the color changes
    too, since the next color is tied on at the nail where the last was tied off.
@@ -100,26 +101,30 @@ A *color* here is one of the seven swatches, whatever its name and shade.
    color. It takes the shorter way, and then strings a thread at once. It never returns to a color
    that it has left.
 6. The list has the winding's steps, in order and numbered from one, and no others. Each color
-   that's used has one length to cut, with the right count of steps.
-7. Each curve gets a fan for each of its copies and mirror images, in its own style. Wherever the
-   page tries a few threads against a curve and one of them grazes it, the fan has one of those few.
-   Which places and threads it tries is only tested.
+   that's used has one piece of thread to cut, with the right count of steps. Its length is only
+   tested.
+7. Each curve gets a fan of threads for each of its copies and mirror images, in its own style. The
+   page tries a few threads at each of many places along the curve, and if any of those grazes it,
+   the fan has one of them. Which places and threads it tries is only tested, so it isn't proved that
+   a fan has enough threads to show its curve.
 8. A design that's packed into a link unpacks as the same design, in one version of the page.
-9. Designs that differ only in their swatches or board have the same place. Marking a place, or
-   keeping a design, never changes the place in one with another frame, tolerance or curves, and
-   never changes a kept design. Recoloring a kept design moves no place, adds or removes no entry,
-   and leaves the others as they were. Discarding one leaves the rest, and the page does it only
-   after a yes. That the page marks, keeps and recolors when it should is only tested.
-10. Given the lengths of a frame's sides, the gaps are shared as "Spacing" says, ties included. Each
+9. Designs that differ only in their swatches or board share one place in "Wind by hand". Winding or
+   keeping a design never moves the place in one with another frame, tolerance or curves, and never
+   changes a kept design.
+10. Recoloring moves no place, and adds or removes no kept design. It changes only a kept design that
+    matches the one on the screen at that moment. **That doesn't make the others safe,** since the
+    shade picker or Undo can match one in passing. See bugs 1 and 2 in [REVIEWS.md](REVIEWS.md).
+11. A kept design is discarded only after a yes, and the others stay.
+12. Given the lengths of a frame's sides, the gaps are shared as "Spacing" says, ties included. Each
     side gets at least one, and they add up to the nail count. Putting the nails along the sides is
     only tested.
-11. Choosing a shape keeps the size and the nail count, and a new rectangle has the sides that "The
+13. Choosing a shape keeps the size and the nail count, and a new rectangle has the sides that "The
     frame" gives. Going from any shape but a rectangle to another and back gives the same frame.
-12. Each nail is on some page of the template, with all the room that's allowed for its number. Pages
-    in a row or a column are in line, neighbors overlap by at least 15 mm, and what a page shows fits
-    its paper with 10 mm to spare all round. That a number fits its room, and what a browser prints,
-    are only tested.
-13. A swatch that's given a shade or a name has just that one, and one that's reset has its first
+14. Each nail's number is on some page of the template, with all the room that's set aside for it.
+    That the nail's dot is there too, and that the dot and the number fit that room, are only tested.
+15. The template's pages line up in rows and columns, and neighbors overlap by at least 15 mm. What a
+    page shows fits its paper, with 10 mm to spare all round.
+16. A swatch that's given a shade or a name has just that one, and one that's reset has its first
     ones. No other swatch changes, and nor does the board.
 
 A thread *grazes* a curve where the curve comes within the tolerance of it, between its two nails,
