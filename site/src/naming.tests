@@ -1,0 +1,110 @@
+// A crafter knows a color by its name, so no two threads have the same one.
+import codec
+import json
+import test_tabs { BrowserTab, css, open_tab }
+import ./reading { open_with, saved_design, steps_as_text }
+import ./rules/design { Design }
+import ./rules/gallery { Example }
+import ./rules/samples { two_rings }
+
+with test_tabs
+
+fn rename(tab: BrowserTab, name: Str) {
+  tab.type("Thread's name", name)
+  tab.press("enter")
+}
+
+fn refusals(tab: BrowserTab) -> List<Text> { tab.texts(css(".danger")) }
+
+test "a name that another swatch has is refused, whether that's in use or not, but a shade isn't" {
+  set_time_limit(120s)
+  tab = open_tab("/")
+  for button in ["Clear the frame", "Jade", "Add an arc"] { tab.click(button) }
+  rename(tab, "Black")
+  for button in ["Add an arc", "Gold"] { tab.click(button) }
+  before = saved_design(tab)
+  for (typed, taken) in [("Black", "Black"), (" black ", "Black"), ("Ivory", "Ivory")] {
+    rename(tab, typed)
+    expect saved_design(tab) == before and tab.value("Thread's name") == "Gold"
+    expect refusals(tab) == ["Another swatch is already called “{taken}”."]
+  }
+
+  // The last step of Undo is still the one that made the second arc gold.
+  tab.click("Undo")
+  expect saved_design(tab).motifs.map(motif => motif.style.color) == [:jade, :jade]
+  tab.click("Redo")
+
+  for curve in ["Curve 1", "Curve 2"] {
+    tab.click(curve)
+    tab.type("Thread's shade", "#111111")
+  }
+
+  expect tab.count(css(".board line")) == tab.count(css(".board line[stroke='#111111ff']"))
+  tab.click("Pattern sheet")
+  cells = tab.texts(css("tbody td"))
+  expect [0, 1, 3, 4, 5, 7].map(i => cells[i]) == ["Black", "135", "42 m", "Gold", "136", "43 m"]
+}
+
+test "a first name is free once it's given up, and then Reset is refused" {
+  set_time_limit(120s)
+  tab = open_tab("/")
+  tab.click("Gold")
+  rename(tab, "Amber")
+  tab.type("Thread's shade", "#c2b280")
+  tab.click("Jade")
+  rename(tab, "Gold")
+  named = saved_design(tab)
+  expect (named.materials.label(:gold), named.materials.label(:jade)) == ("Amber", "Gold")
+
+  for button in ["Amber", "Reset"] { tab.click(button) }
+  expect saved_design(tab) == named and tab.value("Thread's shade") == "#c2b280"
+  expect refusals(tab) == ["It can't be reset while another swatch is called “Gold”."]
+
+  for button in ["Gold", "Reset", "Amber", "Reset"] { tab.click(button) }
+  expect saved_design(tab) == Example.whirl.design() and refusals(tab) == []
+}
+
+test "a name with nothing visible counts as empty" {
+  tab = open_with(two_rings())
+  rename(tab, "\u{200b}")
+  expect saved_design(tab) == two_rings()
+  expect refusals(tab) == ["A name must have 1 to 20 characters, not counting spaces at its ends."]
+}
+
+// Whirl, as an earlier version of the page saved it with these names.
+fn old_whirl(names: Str) -> Text {
+  plain = json.encode(Example.whirl.design())
+  expect plain.contains(`"names":[]`)
+  plain.replace(`"names":[]`, `"names":` + names)
+}
+
+const both_black = `[["gold","Black"],["jade","Black"]]`
+
+test "an old link with one name twice opens with the same steps, under two names" {
+  set_time_limit(120s)
+  (names, jade, gold) =
+    each((both_black, "Black", "Black 2"), (`[["jade","gold"]]`, "gold 2", "gold"))
+  tab = open_tab("/#{codec.base64_url(old_whirl(names))}")
+  expect tab.is_visible("547 / 547")
+  text = steps_as_text(tab)
+  expect text.lines().has("Tie on {jade} at nail 40.")
+  expect text.lines().has("Tie on {gold} at nail 165.")
+}
+
+test "an old kept design with one name twice is still one entry, with its place" {
+  set_time_limit(120s)
+  tab = open_with(Design {})
+  whirl = old_whirl(both_black)
+  tab.store(:unsent, "shelf", "\{\"pieces\":[\{\"design\":{whirl},\"steps_done\":3}]}")
+  if each(false, true) {
+    tab.visit("/#{codec.base64_url(whirl)}")
+  } else {
+    tab.click("Open design 1")
+  }
+
+  tab.click("Wind by hand")
+  expect tab.is_visible("Black, step 4 of 547")
+  expect tab.texts(css(".to-cut li")).count(line => line.ends_with(" m Black 2")) == 1
+  for button in ["Draw", "Heart"] { tab.click(button) }
+  expect tab.texts(css(".kept li")) == ["Design 1 3 steps wound"]
+}
