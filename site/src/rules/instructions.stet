@@ -1,8 +1,10 @@
 // A winding in the words that a crafter follows.
+import unicode
+
 import ./color { Color }
 import ./frame { nail_number }
-import ./materials { Materials }
-import ./winding { Step, Way }
+import ./materials { Materials, no_two_swatches_share_a_name }
+import ./winding { Step, Way, Winding, is_stringing }
 
 // Here `from` and `to` are the numbers that are written on the frame.
 pub data Instruction {
@@ -56,4 +58,21 @@ pub fn Instruction.note_before(self, materials: Materials) -> Text? {
 
 pub fn Instruction.note_after(self, materials: Materials) -> Text? {
   if @ties_off { "Tie off {materials.name(@color)} at nail {@to}." } else { none }
+}
+
+// A crafter knows a color by its name, and never strings a pair of nails twice under one.
+pub proof fn no_pair_is_strung_twice_under_one_name(
+  winding: Winding,
+  materials: Materials,
+  i: Int,
+  j: Int,
+) {
+  require 0 <= i < j < winding.steps.size
+
+  spec (first, later) = (winding.steps[i], winding.steps[j])
+  claim if later.way == :across and is_stringing(first, first.color, later.from, later.to) {
+    unicode.name_key(materials.name(first.color)) != unicode.name_key(materials.name(later.color))
+  }
+
+  no_two_swatches_share_a_name(materials, first.color, later.color)
 }

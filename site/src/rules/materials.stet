@@ -99,3 +99,9 @@ pub fn ink_on(paint: Paint) -> Paint {
   (black, white) = (colors.rgb(0, 0, 0), colors.rgb(255, 255, 255))
   if palette.contrast(paint, black) >= palette.contrast(paint, white) { black } else { white }
 }
+
+// This is for any materials at all, so it covers those from an old link or a saved design.
+pub proof fn no_two_swatches_share_a_name(materials: Materials, a: Color, b: Color) {
+  claim a == b or unicode.name_key(materials.label(a)) != unicode.name_key(materials.label(b))
+  claim a == b or unicode.name_key(materials.name(a)) != unicode.name_key(materials.name(b))
+}
