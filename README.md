@@ -52,8 +52,14 @@ has been tried only in Chromium.
   its turn in the winding. "Reset" gives it back its first shade and name.
 - **A name** has 1 to 20 characters, once spaces at its ends are dropped. A letter with its accents,
   or an emoji, counts as one. It takes effect on Enter or on leaving the field, and an empty or longer
-  one is refused, with the reason. It's shown as typed wherever the thread is named. Two swatches with
-  the same name or shade are still two threads.
+  one is refused, with the reason. One with nothing visible counts as empty. It's shown as typed
+  wherever the thread is named.
+- **No two swatches share a name,** whether they're used or not, though they may share a shade. Case
+  doesn't tell names apart, and nor do invisible characters or the width of a gap between words. A
+  name or a "Reset" that would clash changes nothing, and a sentence says why.
+- **An old link or saved design may have a name twice.** A swatch that has its first name keeps it, or
+  else the first to be wound does. The others add " 2", " 3" and so on, taking the lowest that's free,
+  with the name shortened to fit. A number stays when another swatch is renamed or reset.
 - **The board** is dark or pale, in every picture of the design. On either, the nails, numbers, sketch,
   handles and the current step's nail number stay easy to see, whatever the threads' shades. The nail
   template is the same for both.
@@ -95,7 +101,9 @@ whatever its name and shade.
    too, since the next color is tied on at the nail where the last was tied off.
 2. **A thread is chosen only if it grazes its curve within the tolerance.** Every thread that's
    strung across was chosen for a curve of its color, and every one that was chosen is strung.
-3. **No pair of nails is strung across twice in one color,** in either direction.
+3. **No pair of nails is strung across twice in one color,** in either direction, **or under one
+   thread's name.** No two swatches have the same name, ignoring case, however the design arrived.
+   Which swatch of an old design gets which number is only tested.
 4. Every step is between two different nails that the frame has.
 5. The winding goes around the outside only from a nail that has nothing left to string in that
    color. It takes the shorter way, and then strings a thread at once. It never returns to a color
@@ -125,7 +133,8 @@ whatever its name and shade.
 15. The template's pages line up in rows and columns, and neighbors overlap by at least 15 mm. What a
     page shows fits its paper, with 10 mm to spare all round.
 16. A swatch that's given a shade or a name has just that one, and one that's reset has its first
-    ones. No other swatch changes, and nor does the board.
+    ones. No other swatch changes, and nor does the board. A name or a reset is refused just when
+    another swatch has that name. Which invisible differences are ignored there is only tested.
 
 A thread *grazes* a curve where the curve comes within the tolerance of it, between its two nails,
 and turns back or runs level. Merely crossing doesn't count. The same thread may still cross the

@@ -5,8 +5,9 @@ import ./reading { arch, begin_drag, open_with, saved_design, steps_as_text }
 import ./rules/color { Color }
 import ./rules/design { Design }
 import ./rules/gallery { Example }
-import ./rules/materials { Materials, Name }
-import ./rules/samples { black_heart, navy_whirl, ring, two_rings }
+import ./rules/materials { Materials }
+import ./rules/names { Name }
+import ./rules/samples { black_heart, navy_whirl, ring, saved_with_names, two_rings }
 
 with test_tabs
 
@@ -86,12 +87,12 @@ test "no screen shows a swatch's first name or shade, once it has its own" {
   expect count_in(tab, ".kept polyline", "#1b2a49") == 1
 }
 
-test "two swatches with one name are still two threads" {
-  materials = Materials {}.with_name(:jade, "Navy").with_name(:gold, "Navy")
+test "two swatches that were saved with one name are still two threads" {
+  materials = saved_with_names([(:jade, "Navy"), (:gold, "Navy")])
   tab = open_with(Design { ..two_rings(), materials })
   tab.click("Pattern sheet")
   expect tab.texts(css("tbody td"))
-    == ["Navy", "63", "17.0 m", "19 m", "Navy", "59", "13.9 m", "15 m"]
+    == ["Navy", "63", "17.0 m", "19 m", "Navy 2", "59", "13.9 m", "15 m"]
 }
 
 fn click_all(tab: BrowserTab, buttons: [Str]) {
@@ -201,7 +202,7 @@ fn expect_to_fit(tab: BrowserTab, selectors: [Str]) {
 test "twenty of the widest letters fit a small phone, on every screen" {
   set_time_limit(120s)
   name: Name = "W".repeat(20)
-  materials = Materials {}.with_name(:jade, name).with_name(:gold, name)
+  materials = Materials {}.with_name(:jade, name).with_name(:gold, "W".repeat(19) + "M")
   tab = open_with(Design { ..two_rings(), materials })
   tab.resize(320, 740)
   tab.click("Curve 1")

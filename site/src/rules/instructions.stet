@@ -1,9 +1,7 @@
 // A winding in the words that a crafter follows.
-import unicode
-
 import ./color { Color }
 import ./frame { nail_number }
-import ./materials { Materials, no_two_swatches_share_a_name }
+import ./materials { Materials, are_named_apart, no_two_swatches_share_a_name }
 import ./winding { Step, Way, Winding, is_stringing }
 
 // Here `from` and `to` are the numbers that are written on the frame.
@@ -71,7 +69,7 @@ pub proof fn no_pair_is_strung_twice_under_one_name(
 
   spec (first, later) = (winding.steps[i], winding.steps[j])
   claim if later.way == :across and is_stringing(first, first.color, later.from, later.to) {
-    unicode.name_key(materials.name(first.color)) != unicode.name_key(materials.name(later.color))
+    are_named_apart(materials, first.color, later.color)
   }
 
   no_two_swatches_share_a_name(materials, first.color, later.color)

@@ -6,8 +6,9 @@ import palette
 import unicode
 
 import ./color { Color }
-
-pub const longest_name = 20
+import ./names {
+  Name, are_all_apart, are_same_but_for, is_taken, label_in, making_room, told_apart,
+}
 
 const hex_digits = ascii_set("0123456789abcdef")
 
@@ -16,13 +17,6 @@ pub type Shade = Text where it.size == 7 and it[0] == '#' and it.bytes.skip(1, h
 
 pub type Paint = colors.Color
 
-// A field can't hold a line break, and one from a link could put a false step in the steps as text.
-pub type Name = Text
-  where 1 <= unicode.grapheme_count(it) <= longest_name
-    and unicode.trim(it) == it
-    and not it.has('\n')
-    and not it.has('\r')
-
 pub table Board | label: Str {
   dark          | "Dark"
   pale          | "Pale"
@@ -30,7 +24,8 @@ pub table Board | label: Str {
 
 pub Board is Json
 
-// A swatch has a shade or a name here only if it's been given one of the crafter's own.
+// A swatch has a shade or a name here only if it's been given one of the crafter's own. Old
+// `names` may clash, so a thread is always named by `name` or `label`.
 pub data Materials is Json {
   shades: Map<Color, Shade> = Map(),
   names: Map<Color, Name> = Map(),
@@ -48,13 +43,11 @@ pub fn Materials.paint(self, color: Color) -> Paint {
 
 // What a thread is called inside a sentence.
 pub fn Materials.name(self, color: Color) -> Text {
-  if @names.get(color) is some(own) { own } else { "{color.name}" }
+  if told_apart(@names).get(color) is some(own) { own } else { "{color.name}" }
 }
 
 // What it's called on its own, or at the start of a line.
-pub fn Materials.label(self, color: Color) -> Text {
-  if @names.get(color) is some(own) { own } else { "{color.label}" }
-}
+pub fn Materials.label(self, color: Color) -> Text { label_in(told_apart(@names), color) }
 
 pub fn Materials.with_shade(self, color: Color, shade: Shade) -> Materials {
   claim result.shade(color) == shade and result.names == @names and result.board == @board
@@ -66,33 +59,42 @@ pub fn Materials.with_shade(self, color: Color, shade: Shade) -> Materials {
 }
 
 pub fn Materials.with_name(self, color: Color, name: Name) -> Materials {
-  claim result.name(color) == name and result.label(color) == name
-  claim result.shades == @shades and result.board == @board
-  claim every other: Color {
-    other == color or result.names.get(other) == @names.get(other)
+  claim fails == is_taken(told_apart(@names), color, name)
+  claim if succeeds { result.shades == @shades and result.board == @board }
+  claim if succeeds and told_apart(result.names) returns shown {
+    shown.get(color) == name and are_same_but_for(color, shown, told_apart(@names))
   }
 
-  var names = @names
+  var names = making_room(@names, color, name)
   names[color] = name
+  prove are_all_apart(names)
   Materials { ..self, names }
 }
 
 pub fn Materials.resetting(self, color: Color) -> Materials {
-  claim result.shade(color) == color.paint and result.board == @board
-  claim result.name(color) == color.name and result.label(color) == color.label
-  claim every other: Color {
-    other == color
-      or (result.shade(other) == @shade(other) and result.names.get(other) == @names.get(other))
+  claim fails == is_taken(told_apart(@names), color, color.label)
+  claim if succeeds {
+    result.shade(color) == color.paint and result.board == @board
   }
 
-  var reset = self
+  claim if succeeds {
+    every other: Color { other == color or result.shade(other) == @shade(other) }
+  }
+
+  claim if succeeds and told_apart(result.names) returns shown {
+    not shown.has(color) and are_same_but_for(color, shown, told_apart(@names))
+  }
+
+  var reset = Materials { ..self, names: making_room(@names, color, color.label) }
   _ = reset.shades.swap_remove(color)
   _ = reset.names.swap_remove(color)
+  prove are_all_apart(reset.names)
   reset
 }
 
-// Returns none for a name that's empty or too long.
-pub fn parse_name(typed: Str) -> Name? { Name.of(unicode.trim(typed)) }
+pub fn Materials.is_untouched(self, color: Color) -> Bool {
+  not @shades.has(color) and not @names.has(color)
+}
 
 // Black or white, whichever is easier to see against this paint.
 pub fn ink_on(paint: Paint) -> Paint {
@@ -102,6 +104,19 @@ pub fn ink_on(paint: Paint) -> Paint {
 
 // This is for any materials at all, so it covers those from an old link or a saved design.
 pub proof fn no_two_swatches_share_a_name(materials: Materials, a: Color, b: Color) {
-  claim a == b or unicode.name_key(materials.label(a)) != unicode.name_key(materials.label(b))
-  claim a == b or unicode.name_key(materials.name(a)) != unicode.name_key(materials.name(b))
+  claim a == b or are_named_apart(materials, a, b)
+}
+
+// Their labels differ in more than case, and so do their names.
+pub spec fn are_named_apart(materials: Materials, a: Color, b: Color) -> Bool {
+  if keys_of(materials, a) returns first and keys_of(materials, b) returns second {
+    first.0 != second.0 and first.1 != second.1
+  }
+}
+
+// This is only for the proof, which can suppose that an ordinary function returns.
+fn keys_of(materials: Materials, color: Color) -> (Text, Text) {
+  claim result.0 == result.1
+
+  (unicode.name_key(materials.label(color)), unicode.name_key(materials.name(color)))
 }

@@ -1,18 +1,3 @@
-test parse_name {
-  "  Écru <No. 5> & Co  " => "Écru <No. 5> & Co"
-  "\u{a0}navy  823\t"     => "navy  823"
-  "x"                     => "x"
-  ""                      => none
-  "   "                   => none
-  "\u{3000}"              => none
-}
-
-test "a name's length is in characters as people count them, without the spaces at its ends" {
-  character = each("W", "É", "E\u{301}", "紺", "🧵", "🇫🇷")
-  expect parse_name(" {character.repeat(20)} ") == character.repeat(20)
-  expect parse_name(character.repeat(21)) is none
-}
-
 test "a swatch reads as it always has until it's named, and then as it was typed" {
   navy = Materials {}.with_shade(:jade, "#1b2a49")
   expect (navy.shade(:jade), navy.name(:jade), navy.label(:jade)) == ("#1b2a49", "jade", "Jade")

@@ -6,6 +6,7 @@ import ./frame { Centimeters, Frame, NailCount, Sides }
 import ./gallery { Example }
 import ./geometry { clock_hand, nearest_point }
 import ./materials { Materials }
+import ./names { Name }
 
 pub fn ring(radius: F64, color: Color) -> Motif {
   handles = List.filled_by(12, i => nearest_point(clock_hand(F64(i) / 12.0) * radius))
@@ -35,6 +36,11 @@ pub fn navy_whirl() -> Design {
 pub fn black_heart() -> Design {
   materials = Materials { board: :pale }.with_shade(:rose, "#111111").with_name(:rose, "Black")
   Design { ..Example.heart.design(), materials }
+}
+
+// An earlier version of the page let these clash.
+pub fn saved_with_names(names: [(Color, Name)]) -> Materials {
+  Materials { names: Map.of(names, pair => pair) }
 }
 
 pub fn rectangle(width: Centimeters, height: Centimeters, nail_count: NailCount) -> Frame {

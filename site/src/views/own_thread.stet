@@ -1,6 +1,7 @@
 // The shade and the name of one swatch.
 import ../rules/color { Color }
-import ../rules/materials { Shade, longest_name, parse_name }
+import ../rules/materials { Shade }
+import ../rules/names { NameTaken, longest_name, parse_name }
 import ../state/screens
 import ../state/studio
 
@@ -9,15 +10,14 @@ import ../state/studio
 data Draft { color: Color, text: Text }
 
 pub view OwnThread(color: Color) {
-  var is_refused = false
+  var refusal: Text? = none
   var draft: Draft? = none
   live name = studio.materials.label(color)
-  live reset = studio.materials.resetting(color)
 
   task forget_the_refusal {
     restart on studio.materials
 
-    @is_refused = false
+    @refusal = none
   }
 
   fn pick(text: Str) {
@@ -26,9 +26,28 @@ pub view OwnThread(color: Color) {
   }
 
   fn enter(text: Str) {
-    (swatch, typed) = (@draft.take()?.color else color, parse_name(text))
-    @is_refused = typed is none
-    if typed is some(own) { studio.recolor(studio.materials.with_name(swatch, own)) }
+    swatch = @draft.take()?.color else color
+    own = parse_name(text) else {
+      @refusal = "A name must have 1 to {longest_name} characters, not counting spaces at its ends."
+      return
+    }
+
+    named = studio.materials.with_name(swatch, own) catch NameTaken(taken) {
+      @refusal = "Another swatch is already called “{taken.name}”."
+      return
+    }
+
+    @refusal = none
+    studio.recolor(named)
+  }
+
+  fn reset() {
+    untouched = studio.materials.resetting(color) catch NameTaken(taken) {
+      @refusal = "It can't be reset while another swatch is called “{taken.name}”."
+      return
+    }
+
+    studio.recolor(untouched)
   }
 
   <div class="own-thread" role="group" aria-label="Your own thread">
@@ -53,17 +72,9 @@ pub view OwnThread(color: Color) {
       on.blur={@draft = none}
       on.keydown={if @draft is none { screens.press_in_settled_field(event) }}
     />
-    <button
-      class="ghost small"
-      disabled={@reset == studio.materials}
-      on.click={studio.recolor(@reset)}
-    >
+    <button class="ghost small" disabled={studio.materials.is_untouched(color)} on.click={reset()}>
       "Reset"
     </button>
   </div>
-  if @is_refused {
-    <small class="danger" role="alert">
-      "A name must have 1 to {longest_name} characters, not counting spaces at its ends."
-    </small>
-  }
+  if @refusal is some(refusal) { <small class="danger" role="alert">{refusal}</small> }
 }

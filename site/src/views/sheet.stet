@@ -94,12 +94,10 @@ fn download(name: Str, content_type: Str, text: Str) {
   Files.download(Files.from_bytes(name, content_type, text.bytes))
 }
 
-// Two threads may have the same name, so a row goes by its swatch.
-data ThreadRow is fields.Fields { swatch: Text, name: Text, steps: Int, length: Text, cut: Text }
+data ThreadRow is fields.Fields { name: Text, steps: Int, length: Text, cut: Text }
 
 view ThreadTable(skeins: List<Skein>, materials: Materials) {
   live rows = skeins.map(skein => ThreadRow {
-    swatch: skein.color.name,
     name: materials.label(skein.color),
     steps: skein.step_count,
     length: "{skein.meters.to_fixed(1)} m",
@@ -112,7 +110,7 @@ view ThreadTable(skeins: List<Skein>, materials: Materials) {
     data_table.column("length", "Nail to nail", sortable: false, numeric: true),
     data_table.column("cut", "Cut", sortable: false, numeric: true),
   ]
-  live table = data_table.table(@rows, row => row.swatch, @columns)
+  live table = data_table.table(@rows, row => row.name, @columns)
 
   <data_table.Table table={@table} label="Thread to cut" cards={false}/>
 }
