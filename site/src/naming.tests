@@ -108,3 +108,17 @@ test "an old kept design with one name twice is still one entry, with its place"
   for button in ["Draw", "Heart"] { tab.click(button) }
   expect tab.texts(css(".kept li")) == ["Design 1 3 steps wound"]
 }
+
+// A press of the mouse leaves the field, and its click goes to what's there when it's let go.
+test "the click that leaves a refused name does its own job, and the reason stays" {
+  set_time_limit(120s)
+  tab = open_tab("/")
+  tab.resize(1280, 1000)
+  tab.type("Thread's name", "abcdefghijklmnopqrstu")
+  pale = tab.bounding_box("Pale")
+  tab.point_at("Pale", pale.width / 2.0, pale.height / 2.0)
+  tab.pointer_down()
+  tab.pointer_up()
+  expect tab.count(css(".board.on-pale")) == 1
+  expect refusals(tab) == ["A name must have 1 to 20 characters, not counting spaces at its ends."]
+}
