@@ -19,7 +19,7 @@ has been tried only in Chromium.
 - **Choose a frame.** There are five shapes, from 20 to 120 cm, with any number of nails from 48
   to 360. Slide the count and the sizes, or type them. What's typed takes effect on Enter or on
   leaving the field, as one step of Undo. Anything but a whole number in range is refused, with the
-  range.
+  range. A refusal comes or goes only between clicks, so that it never makes one miss.
 - **Watch it wind** plays the steps in order.
 - **Wind by hand** gives one step at a time, in large numbers, and remembers your place in each
   design that you've wound.

@@ -5,6 +5,7 @@ import widgets/toasts
 import widgets/tooltips
 
 import ./state/kept
+import ./state/mouse
 import ./state/screens
 import ./state/sharing
 import ./views/drawing_table { DrawingTable }
@@ -17,7 +18,7 @@ const config = site.Config { base: "./" }
 claim before kept.discard(_) { dialog.confirm returned true }
 
 view Page() {
-  <main class="page" on.keydown={screens.press(event)}>
+  <main class="page" on.keydown={screens.press(event)} on.mousedown={mouse.press()}>
     <Masthead/>
     <tabs.Panel id="screens" class="workspace">
       match screens.screen {

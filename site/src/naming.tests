@@ -116,9 +116,14 @@ test "the click that leaves a refused name does its own job, and the reason stay
   tab.resize(1280, 1000)
   tab.type("Thread's name", "abcdefghijklmnopqrstu")
   pale = tab.bounding_box("Pale")
-  tab.point_at("Pale", pale.width / 2.0, pale.height / 2.0)
-  tab.pointer_down()
-  tab.pointer_up()
+  if each(false, true) {
+    tab.tap("Pale")
+  } else {
+    tab.point_at("Pale", pale.width / 2.0, pale.height / 2.0)
+    tab.pointer_down()
+    tab.pointer_up()
+  }
+
   expect tab.count(css(".board.on-pale")) == 1
   expect refusals(tab) == ["A name must have 1 to 20 characters, not counting spaces at its ends."]
 }

@@ -1,7 +1,7 @@
 import test_tabs { BrowserTab, css }
 import ../reading { open_with }
 import ../rules/design { Design }
-import ../rules/samples { rectangle, two_rings }
+import ../rules/samples { rectangle }
 
 with test_tabs
 
@@ -19,7 +19,7 @@ fn expect_a_steady_click(tab: BrowserTab) {
 
 test "no control moves during the click that leaves a field, as a refusal comes or goes" {
   set_time_limit(120s)
-  tab = open_with(Design { ..two_rings(), frame: rectangle(50, 40, 48) })
+  tab = open_with(Design { frame: rectangle(50, 40, 48) })
   tab.resize(each(1280, 390), 1600)
   fields = css("input:not([type])")
   expect tab.count(fields) == 4

@@ -4,7 +4,7 @@ import ../rules/frame { Shape, Spacing }
 import ../rules/materials { Board, Materials }
 import ../state/screens
 import ../state/studio
-import ./controls { Slider }
+import ./controls { Refusal, Slider }
 
 // Below this many millimeters, it's hard to drive nails in or to get a thread between them.
 const tightest_spacing = 5.0
@@ -107,9 +107,7 @@ view Setting(dimension: Dimension, amount: Int) {
       <span class="unit" aria-hidden="true">{dimension.unit}</span>
     }
   </Slider>
-  if @is_refused {
-    <small class="danger" role="alert">{dimension.refusal()}</small>
-  }
+  <Refusal reason={if @is_refused { dimension.refusal() } else { none }}/>
 }
 
 fn describe_spacing(spacing: Spacing) -> Text {

@@ -4,6 +4,7 @@ import ../rules/materials { Shade }
 import ../rules/names { NameTaken, longest_name, parse_name }
 import ../state/screens
 import ../state/studio
+import ./controls { Refusal }
 
 // A name that's being typed. It knows its swatch, since a finger on the board can bring up another
 // before the field is left.
@@ -14,8 +15,9 @@ pub view OwnThread(color: Color) {
   var draft: Draft? = none
   live name = studio.materials.label(color)
 
+  // It outlasts a change of shade or board, which the click that left the field may have made.
   task forget_the_refusal {
-    restart on studio.materials
+    restart on studio.materials.names
 
     @refusal = none
   }
@@ -47,6 +49,7 @@ pub view OwnThread(color: Color) {
       return
     }
 
+    @refusal = none
     studio.recolor(untouched)
   }
 
@@ -76,5 +79,5 @@ pub view OwnThread(color: Color) {
       "Reset"
     </button>
   </div>
-  if @refusal is some(refusal) { <small class="danger" role="alert">{refusal}</small> }
+  <Refusal reason={@refusal}/>
 }
