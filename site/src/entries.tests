@@ -1,0 +1,96 @@
+// A kept design changes only when the crafter recolors that very design, or undoes or redoes that.
+import json
+import test_tabs { BrowserTab, css, open_tab }
+import ./reading { saved_design, steps_as_text }
+import ./rules/design { Design }
+import ./rules/gallery { Example }
+import ./rules/materials { Board, Materials, Shade }
+import ./rules/samples { black_heart }
+import ./rules/shelf { Shelf }
+
+with test_tabs
+
+fn click_all(tab: BrowserTab, buttons: [Str]) {
+  for button in buttons { tab.click(button) }
+}
+
+fn kept_designs(tab: BrowserTab) -> List<Design> {
+  saved = tab.stored(:unsent, "shelf") else return []
+  json.decode_saved<Shelf>(saved).pieces.map(piece => piece.design)
+}
+
+fn heart_in(shade: Shade, board: Board = :dark) -> Design {
+  Design { ..Example.heart.design(), materials: Materials { board }.with_shade(:rose, shade) }
+}
+
+const rose: Shade = "#ff77b0"
+
+test "choosing a kept design's board and undoing that leaves it as it was" {
+  set_time_limit(120s)
+  tab = open_tab("/")
+  click_all(tab, ["Heart", "Pale", "Heart", "Pale", "Undo"])
+  expect kept_designs(tab) == [heart_in(rose, board: :pale)]
+}
+
+// It leaves the picker open, at black.
+fn go_down_to_black(tab: BrowserTab) {
+  // Measuring moves the test to Chromium, which has a real picker for the keys to move in.
+  expect tab.bounding_box("Thread's shade").height >= 24.0
+  tab.click("Thread's shade")
+  for _ in 0..8 { tab.press("ctrl+down") }
+  expect saved_design(tab) == heart_in("#000000")
+}
+
+test "passing through a kept shade in the picker leaves that design as it was" {
+  set_time_limit(120s)
+  tab = open_tab("/")
+  click_all(tab, ["Heart", "Rose"])
+  tab.type("Thread's shade", "#000000")
+  tab.click("Heart")
+  go_down_to_black(tab)
+  for key in each(["escape", "escape"], ["ctrl+up", "enter"]) { tab.press(key) }
+  expect saved_design(tab) != heart_in("#000000") and kept_designs(tab) == [heart_in("#000000")]
+  tab.click("Undo")
+  tab.reload()
+  expect kept_designs(tab) == [heart_in("#000000")]
+
+  // Once it's opened, it follows, on a later visit too.
+  tab.click("Open design 1")
+  tab.reload()
+  tab.click("Pale")
+  expect kept_designs(tab) == [heart_in("#000000", board: :pale)]
+  tab.click("Undo")
+  expect kept_designs(tab) == [heart_in("#000000")]
+}
+
+test "the design that's open follows the picker through another kept design's shade" {
+  set_time_limit(120s)
+  tab = open_tab("/")
+  click_all(tab, ["Heart", "Rose"])
+  for shade in ["#000000", "#b6547c"] {
+    tab.type("Thread's shade", shade)
+    tab.click("Heart")
+  }
+
+  tab.click("Open design 2")
+  go_down_to_black(tab)
+  for key in ["ctrl+up", "ctrl+up", "enter"] { tab.press(key) }
+  expect kept_designs(tab) == [heart_in("#000000"), saved_design(tab)]
+  tab.click("Undo")
+  expect kept_designs(tab) == [heart_in("#000000"), heart_in("#b6547c")]
+}
+
+test "undoing the changes from before a design was kept leaves it as it was" {
+  set_time_limit(120s)
+  tab = open_tab("/")
+  click_all(tab, ["Heart", "Rose"])
+  tab.type("Thread's shade", "#111111")
+  tab.type("Thread's name", "Black")
+  tab.press("enter")
+  click_all(tab, ["Pale", "Clear the frame", "Undo", "Undo", "Undo", "Undo", "Undo"])
+  expect saved_design(tab) == Example.whirl.design()
+  tab.reload()
+  tab.click("Open design 1")
+  expect saved_design(tab) == black_heart()
+  expect steps_as_text(tab).lines().has("Cut 145 m of Black.")
+}
