@@ -1,22 +1,15 @@
 // A kept design changes only when the crafter recolors that very design, or undoes or redoes that.
-import json
 import test_tabs { BrowserTab, css, open_tab }
-import ./reading { saved_design, steps_as_text }
+import ./reading { kept_designs, saved_design, steps_as_text }
 import ./rules/design { Design }
 import ./rules/gallery { Example }
 import ./rules/materials { Board, Materials, Shade }
 import ./rules/samples { black_heart }
-import ./rules/shelf { Shelf }
 
 with test_tabs
 
 fn click_all(tab: BrowserTab, buttons: [Str]) {
   for button in buttons { tab.click(button) }
-}
-
-fn kept_designs(tab: BrowserTab) -> List<Design> {
-  saved = tab.stored(:unsent, "shelf") else return []
-  json.decode_saved<Shelf>(saved).pieces.map(piece => piece.design)
 }
 
 fn heart_in(shade: Shade, board: Board = :dark) -> Design {

@@ -2,6 +2,7 @@
 import json
 import test_tabs { BrowserTab, css, open_blank_tab }
 import ./rules/design { Design }
+import ./rules/shelf { Shelf }
 
 pub fn open_with(design: Design) -> BrowserTab {
   tab = open_blank_tab()
@@ -15,6 +16,11 @@ pub fn threads_drawn(tab: BrowserTab) -> Int { tab.count(css(".board .threads li
 
 pub fn saved_design(tab: BrowserTab) -> Design {
   json.decode<Design>(tab.stored(:unsent, "design") else panic("no design is saved"))
+}
+
+pub fn kept_designs(tab: BrowserTab) -> List<Design> {
+  saved = tab.stored(:unsent, "shelf") else return []
+  json.decode_saved<Shelf>(saved).pieces.map(piece => piece.design)
 }
 
 // Presses at the first place and moves through the rest, without letting go.
