@@ -67,11 +67,17 @@ has been tried only in Chromium.
   frame". An example brings the usual swatches and the dark board, and so does a link or a design from
   before there was a choice. Each change is one step of Undo, and so is one visit to the shade picker.
 - **Recoloring keeps your place.** Designs that differ only in their swatches or board share one place
-  in "Wind by hand". Recoloring a kept design, or undoing that, recolors its one entry. Giving a curve
-  another of the seven swatches isn't recoloring, since that can change the steps.
-- **Nothing else changes a kept design's colors.** So winding Heart leaves a black heart black, and if
-  two colorings of your own have each given way to something else, both are kept. Their place goes
-  when the last of them is discarded.
+  in "Wind by hand", and winding a second coloring adds no entry. Giving a curve another of the seven
+  swatches isn't recoloring, since that can change the steps.
+- **Recoloring changes only the kept design that you're working on.** That's the one that you opened,
+  from the list or as an identical example or link, or that your winding made, and it outlasts a
+  reload. It follows while it's the very design on the screen, so not once you've changed the frame or
+  a curve. Undo and Redo bring back the one that you were working on, and recolor an entry only if the
+  original change did.
+- **Nothing else changes a kept design's colors,** and matching one in passing doesn't. So winding
+  Heart leaves a black heart black, and if two colorings of your own have each given way to something
+  else, both are kept. If you recolor one to match the other, they're still two entries. Their place
+  goes when the last of them is discarded.
 
 ### The template on pages
 
@@ -119,9 +125,9 @@ whatever its name and shade.
 9. Designs that differ only in their swatches or board share one place in "Wind by hand". Winding or
    keeping a design never moves the place in one with another frame, tolerance or curves, and never
    changes a kept design.
-10. Recoloring moves no place, and adds or removes no kept design. It changes only a kept design that
-    matches the one on the screen at that moment. **That doesn't make the others safe,** since the
-    shade picker or Undo can match one in passing. See bugs 1 and 2 in [REVIEWS.md](REVIEWS.md).
+10. Recoloring moves no place, and adds or removes no kept design. It changes one entry at most, even
+    if another is alike, and only if that has the design that's being recolored. That it's the entry
+    that you're working on is only tested.
 11. A kept design is discarded only after a yes, and the others stay.
 12. Given the lengths of a frame's sides, the gaps are shared as "Spacing" says, ties included. Each
     side gets at least one, and they add up to the nail count. Putting the nails along the sides is
@@ -151,6 +157,9 @@ the nails are rounded to a 6000th of the frame, which is 0.1 mm at 60 cm.
   and the board are read back.
 - **Each thread has the same name and shade wherever it appears.** Tests recolor a swatch, read it
   back from each screen and from the text, and look for any trace of its first name or shade.
+- **A kept design changes only when you recolor that very design, or undo or redo that.** Random
+  sessions in two tabs are compared with a plain model after every action. Other tests take the real
+  shade picker through a kept design's shade.
 - **The marks stay easy to see.** On both boards and with seven awkward shades, test/contrast.py has
   Chromium give the colors of the nails, numbers, sketch, handles and the current step. Each has a
   contrast of at least 4.5 with its own edge or background. It needs Python, and doesn't look at

@@ -1,6 +1,7 @@
 // A kept design changes only when the crafter recolors that very design, or undoes or redoes that.
+import json
 import test_tabs { BrowserTab, css, open_tab }
-import ./reading { kept_designs, saved_design, steps_as_text }
+import ./reading { kept_designs, open_with, saved_design, steps_as_text }
 import ./rules/design { Design }
 import ./rules/gallery { Example }
 import ./rules/materials { Board, Materials, Shade }
@@ -86,4 +87,25 @@ test "undoing the changes from before a design was kept leaves it as it was" {
   tab.click("Open design 1")
   expect saved_design(tab) == black_heart()
   expect steps_as_text(tab).lines().has("Cut 145 m of Black.")
+}
+
+test "after an update, the entry on the screen is the one that's open, and no other is" {
+  set_time_limit(120s)
+  (black, pale) = (heart_in("#000000"), heart_in(rose, board: :pale))
+  is_open = each(false, true)
+  tab = open_with(if is_open { pale } else { heart_in(rose) })
+  pieces = [black, pale].map(design => "\{\"design\":{json.encode(design)},\"steps_done\":3}")
+  tab.store(:unsent, "shelf", "\{\"pieces\":[{pieces.join(",")}]}")
+  tab.reload()
+  click_all(tab, ["Pale", "Dark"])
+  expect kept_designs(tab) == [black, if is_open { heart_in(rose) } else { pale }]
+  click_all(tab, ["Discard design 1", "Discard"])
+  expect tab.texts(css(".kept li")) == ["Design 1 3 steps wound"]
+}
+
+test "an example opens the entry that's identical to it" {
+  set_time_limit(120s)
+  tab = open_tab("/")
+  click_all(tab, ["Heart", "Get the steps", "Next step", "Draw", "Eye", "Heart", "Pale"])
+  expect kept_designs(tab) == [heart_in(rose, board: :pale)]
 }

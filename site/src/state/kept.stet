@@ -1,24 +1,42 @@
 // The shelf, as the browser keeps it.
+import json { Json }
 import storage
 
 import ../rules/design { Design }
 import ../rules/materials { Materials }
-import ../rules/shelf { Piece, Shelf }
+import ../rules/shelf { EntryId, Piece, Shelf }
 
 // Earlier versions of the page kept just one piece. The shelf begins with that.
 live only_piece = storage.slot("bookmark", Piece {})
-live first_shelf = Shelf { pieces: if @only_piece.found is some(piece) { [piece] } else { [] } }
+live first_shelf = Shelf.of(if @only_piece.found is some(piece) { [piece] } else { [] })
 
 live saved = storage.slot("shelf", @first_shelf, area: :unsent)
 
 pub live shelf = @saved.value
 
-pub fn mark(design: Design, steps_done: Int) { @saved.change(it => it.mark(design, steps_done)) }
+// The entry that the crafter is working on, which they opened or their winding made. It's apart
+// from the shelf, so that choosing one never saves over a shelf that's coming back after a crash.
+data Work is Json { entry: EntryId? = none }
+
+live work = storage.slot("work", Work {}, area: :unsent)
+
+// Earlier versions didn't record it, and there it was the entry that had the design on the screen.
+pub fn working_entry(on_screen: Design) -> EntryId? {
+  if @work.found is some(found) { found.entry } else { @shelf.entry_of(on_screen, none) }
+}
+
+pub fn work_on(entry: EntryId?) {
+  if @work.found != (Work { entry }) { @work.set(Work { entry }) }
+}
+
+pub fn mark(design: Design, steps_done: Int) {
+  if @saved.change(it => it.mark(design, steps_done)) is some(made) { work_on(made) }
+}
 
 pub fn keep(design: Design) { @saved.change(it => it.keep(design)) }
 
-pub fn recolor(design: Design, materials: Materials) {
-  if @shelf.has(design) { @saved.change(it => it.recolor(design, materials)) }
+pub fn recolor(entry: EntryId, design: Design, materials: Materials) {
+  @saved.change(it => it.recolor(entry, design, materials))
 }
 
-pub fn discard(design: Design) { @saved.change(it => it.discard(design)) }
+pub fn discard(entry: EntryId) { @saved.change(it => it.discard(entry)) }

@@ -7,6 +7,7 @@ import ../rules/design { Design, Motif, Style }
 import ../rules/gallery { Example, is_own_work, plain_arc }
 import ../rules/materials { Materials }
 import ../rules/plan { Plan }
+import ../rules/shelf { EntryId }
 import ./hand
 import ./kept
 import ./player
@@ -26,12 +27,13 @@ pub live plan = Plan(@pattern)
 // How many threads each motif has.
 pub live thread_counts = List.filled_by(@design.motifs.size, i => @plan.thread_count_for(i))
 
-// `start` counts the times that a design has given way to another. So Undo can tell a recoloring,
-// which a kept design follows, from a switch between two designs that differ only in color.
-pub data Version { design: Design, start: Int }
+// `entry` is the kept design that's being worked on. `recolored` is the one that the change to this
+// version recolored, which is the only one that undoing or redoing that change may touch.
+pub data Version { design: Design, entry: EntryId?, recolored: EntryId? = none }
 
-var start = 0
-live version = Version { design: @design, start: @start }
+live entry = kept.working_entry(@design)
+var recolored: EntryId? = none
+live version = Version { design: @design, entry: @entry, recolored: @recolored }
 
 pub var history = undo.History<Version>.new()
 
@@ -58,17 +60,21 @@ pub fn select(motif: Int?) {
   @chosen = motif
 }
 
-pub fn change(next: Design, is_new_start: Bool = false) {
+pub fn change(next: Design) {
   if next == @design { return }
+  is_recoloring_entry = next.pattern() == @pattern and kept.shelf.holds(@entry, @design)
   @history.record(@version)
-  show(Version { design: next, start: if is_new_start { @start + 1 } else { @start } })
+  advance_to(Version {
+    design: next,
+    entry: @entry,
+    recolored: if is_recoloring_entry { @entry } else { none },
+  })
 }
 
 // All the changes from one pull of a slider make one step of the history.
 pub fn slide(next: Design) {
   if next == @design { return }
-  if not @is_unsettled { @history.record(@version) }
-  show(Version { ..@version, design: next })
+  if @is_unsettled { advance_to(Version { ..@version, design: next }) } else { change(next) }
   @is_unsettled = true
 }
 
@@ -76,15 +82,17 @@ pub fn settle() { @is_unsettled = false }
 
 pub fn go_back() {
   var restored = copy @version
-  if @history.undo(edit restored) { show(restored) }
+  if @history.undo(edit restored) { show(restored, recoloring: @recolored) }
 }
 
 pub fn go_forward() {
   var restored = copy @version
-  if @history.redo(edit restored) { show(restored) }
+  if @history.redo(edit restored) { advance_to(restored) }
 }
 
-fn show(next: Version) {
+fn advance_to(next: Version) { show(next, recoloring: next.recolored) }
+
+fn show(next: Version, recoloring: EntryId?) {
   player.finish()
   settle()
 
@@ -92,13 +100,11 @@ fn show(next: Version) {
   if next.design.motifs.size != @design.motifs.size { @chosen = none }
 
   // A gesture outlasts a recoloring, since the press that began it may have just entered a name.
-  if next.start == @start and next.design.pattern() == @pattern {
-    kept.recolor(@design, next.design.materials)
-  } else {
-    hand.let_go()
-  }
+  if next.design.pattern() != @pattern { hand.let_go() }
 
-  @start = next.start
+  if recoloring is some(id) { kept.recolor(id, @design, next.design.materials) }
+  kept.work_on(next.entry)
+  @recolored = next.recolored
   @saved.set(next.design)
 }
 
@@ -109,11 +115,17 @@ fn forget() {
   @history.clear()
 }
 
-// The design that gives way is kept, since the history lasts only until the page is left.
-pub fn start_from(next: Design) {
-  if next != @design and is_own_work(@design) { kept.keep(@design) }
+// The design that gives way is kept, since the history lasts only until the page is left. An
+// example or a link opens the entry that's identical to it, and a `row` of the list opens itself.
+pub fn start_from(next: Design, row: EntryId? = none) {
   select(none)
-  change(next, is_new_start: true)
+  settle()
+  opened = kept.shelf.entry_of(next, if row is none { @entry } else { row })
+  if next == @design { return kept.work_on(opened) }
+
+  @history.record(@version)
+  if is_own_work(@design) { kept.keep(@design) }
+  advance_to(Version { design: next, entry: opened })
 }
 
 pub fn clear() { start_from(Design { ..@design, motifs: [] }) }
@@ -128,8 +140,8 @@ pub fn add_arc() {
 }
 
 pub fn recolor(next: Materials, is_sliding: Bool = false) {
-  recolored = Design { ..@design, materials: next }
-  if is_sliding { slide(recolored) } else { change(recolored) }
+  changed = Design { ..@design, materials: next }
+  if is_sliding { slide(changed) } else { change(changed) }
 }
 
 pub fn reshape(motif: Int, curve: Curve) {

@@ -3,7 +3,7 @@ import icons { Icon }
 import widgets/dialog
 
 import ../rules/design { Design }
-import ../rules/shelf { Piece }
+import ../rules/shelf { EntryId, Piece }
 import ../state/kept
 import ../state/studio
 import ./picture { svg_points }
@@ -22,7 +22,7 @@ view Row(number: Int, piece: Piece) {
     <button
       class="plain open"
       aria-label="Open design {number}"
-      on.click={studio.start_from(piece.design)}
+      on.click={studio.start_from(piece.design, row: piece.id)}
     >
       <Sketch design={piece.design}/>
       "Design {number}"
@@ -33,14 +33,14 @@ view Row(number: Int, piece: Piece) {
     <button
       class="ghost icon small"
       aria-label="Discard design {number}"
-      on.click={ask_to_discard(number, piece.design)}
+      on.click={ask_to_discard(number, piece.id)}
     >
       <Icon name={icons.x}/>
     </button>
   </li>
 }
 
-action ask_to_discard(number: Int, design: Design) {
+action ask_to_discard(number: Int, entry: EntryId) {
   skip if running
 
   is_sure = await dialog.confirm(
@@ -50,7 +50,7 @@ action ask_to_discard(number: Int, design: Design) {
     is_destructive: true,
   )
 
-  if is_sure { kept.discard(design) }
+  if is_sure { kept.discard(entry) }
 }
 
 // It has the curves and no threads, since planning every kept design would slow the page.

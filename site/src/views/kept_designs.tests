@@ -20,7 +20,7 @@ test "a kept design shows its place, and is discarded only after a yes" {
     Piece { design: coarse(:eye) },
     Piece { design: two_rings(), steps_done: 7 },
   ]
-  tab.store(:unsent, "shelf", json.encode(Shelf { pieces }))
+  tab.store(:unsent, "shelf", json.encode(Shelf.of(pieces)))
   for button in ["Discard design 1", "Cancel"] { tab.click(button) }
   expect tab.texts(css(".kept li")) == ["Design 1", "Design 2 7 steps wound"]
   for button in ["Discard design 1", "Discard", "Open design 1"] { tab.click(button) }

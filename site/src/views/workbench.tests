@@ -15,7 +15,7 @@ fn open_workbench() -> BrowserTab {
 }
 
 fn resume_after(tab: BrowserTab, steps: Int) {
-  shelf = Shelf { pieces: [Piece { design: two_rings(), steps_done: steps }] }
+  shelf = Shelf.of([Piece { design: two_rings(), steps_done: steps }])
   tab.store(:unsent, "shelf", json.encode(shelf))
 }
 
