@@ -1,0 +1,67 @@
+// On a phone, a swipe that scrolls the page changes nothing, wherever it begins.
+import test_tabs { BrowserTab, css, open_blank_tab }
+import ./reading { saved_design }
+
+with test_tabs
+
+fn open_on_a_phone() -> BrowserTab {
+  tab = open_blank_tab()
+  tab.add_touch_screen()
+  tab.resize(390, 844)
+  tab.visit("/")
+  tab
+}
+
+fn slider(label: Str) -> Text { css("input[type=range][aria-label='{label}']") }
+
+fn scroll_to_the_bottom(tab: BrowserTab) { tab.scroll_by(css("footer"), 0.0, 2000.0) }
+
+fn page_top(tab: BrowserTab) -> F64 { tab.bounding_box(css("h1")).y }
+
+test "scrolling from a slider leaves the frame and the place as they were" {
+  set_time_limit(120s)
+  tab = open_on_a_phone()
+  for button in ["Get the steps", "Next step", "Next step", "Next step", "Draw"] {
+    tab.click(button)
+  }
+
+  for (label, amount) in [
+    ("Nails", "240"), ("Size", "60"), ("Tolerance", "20"), ("Density", "80"),
+  ] {
+    scroll_to_the_bottom(tab)
+    (top, x) = (page_top(tab), 195.0 - tab.bounding_box(slider(label)).x)
+    tab.finger_down(slider(label), x, 12.0)
+    tab.finger_move(slider(label), x, 112.0)
+    tab.finger_up()
+    expect page_top(tab) > top
+    expect tab.value(slider(label)) == amount and tab.is_disabled("Undo")
+  }
+
+  tab.click("Wind by hand")
+  expect tab.is_visible("Jade, step 4 of 547")
+  expect tab.texts(css(".move")) == ["133 around counterclockwise to 132"]
+}
+
+test "a sideways drag or a tap sets a slider, as one step of Undo" {
+  set_time_limit(120s)
+  tab = open_on_a_phone()
+  scroll_to_the_bottom(tab)
+  nails = slider("Nails")
+  thumb = 8.0 + (tab.bounding_box(nails).width - 16.0) * (240.0 - 48.0) / (360.0 - 48.0)
+  tab.finger_down(nails, thumb, 12.0)
+  tab.finger_move(nails, thumb - 50.0, 14.0)
+  partway = saved_design(tab).frame.nail_count
+  tab.finger_move(nails, thumb - 100.0, 20.0)
+  tab.finger_up()
+  dragged = saved_design(tab).frame.nail_count
+  expect dragged < partway < 240 and tab.value(nails) == "{dragged}"
+
+  tab.tap(nails)
+  expect (saved_design(tab).frame.nail_count - 204).abs() <= 2
+  for count in [dragged, 240] {
+    tab.click("Undo")
+    expect saved_design(tab).frame.nail_count == count and tab.value(nails) == "{count}"
+  }
+
+  expect tab.is_disabled("Undo")
+}
