@@ -65,3 +65,57 @@ test "a sideways drag or a tap sets a slider, as one step of Undo" {
 
   expect tab.is_disabled("Undo")
 }
+
+// Each is the finger's stops, in pixels across and along the scroll. They're straight, slanting,
+// exactly diagonal, begun with a wobble, and turning sideways later.
+const swipes: List<List<(F64, F64)>> = [
+  [(0.0, 90.0)],
+  [(-40.0, 90.0)],
+  [(60.0, 60.0)],
+  [(12.0, 0.0), (0.0, 90.0)],
+  [(0.0, 50.0), (-70.0, 60.0)],
+]
+
+// All that the page shows and saves. The screen has each slider's value, and Undo and Redo.
+fn everything(tab: BrowserTab) -> (Text, List<Text?>) {
+  (tab.screen(), tab.stored_keys(:unsent).sorted().map(key => tab.stored(:unsent, key)))
+}
+
+test "no swipe that scrolls changes anything, from any slider" {
+  set_time_limit(240s)
+  tab = open_on_a_phone()
+  for button in ["Heart", "Rectangle", "Pale", "Undo"] { tab.click(button) }
+  if each(false, true) { tab.click("Curve 1") }
+  tab.type("Steps shown", "7")
+  labels = ["Steps shown", "Density", "Copies", "Nails", "Width", "Height", "Tolerance"]
+  expect tab.count(css("input[type=range]")) == labels.size
+
+  before = everything(tab)
+  for label in labels {
+    // The first is near the top of the page, so it's swiped up.
+    way = if label == labels[0] { -1.0 } else { 1.0 }
+    for i, swipe in swipes {
+      tab.scroll_by(css("footer"), 0.0, 2000.0 * way)
+      (top, x) = (page_top(tab), tab.bounding_box(slider(label)).width * F64(i + 1) / 6.0)
+      tab.finger_down(slider(label), x, 10.0)
+      start = tab.bounding_box(slider(label)).y
+      for (across, along) in swipe {
+        scrolled = tab.bounding_box(slider(label)).y - start
+        tab.finger_move(slider(label), x + across, 10.0 + along * way - scrolled)
+      }
+
+      tab.finger_up()
+      expect page_top(tab) != top
+      expect everything(tab) == before
+    }
+  }
+
+  tab.click("Redo")
+  expect tab.count(css(".board.on-pale")) == 1
+  for _ in 0..3 { tab.click("Undo") }
+  expect tab.is_disabled("Undo")
+
+  // The keys still work after a scroll.
+  tab.press_in(slider("Nails"), "right")
+  expect saved_design(tab).frame.nail_count == 241
+}
