@@ -20,6 +20,8 @@ has been tried only in Chromium.
   to 360. Slide the count and the sizes, or type them. What's typed takes effect on Enter or on
   leaving the field, as one step of Undo. Anything but a whole number in range is refused, with the
   range. A refusal comes or goes only between clicks, so that it never makes one miss.
+- **On a touch screen,** a swipe that scrolls the page changes nothing, even from a slider. A sideways
+  drag or a tap sets the slider, as one step of Undo.
 - **Watch it wind** plays the steps in order.
 - **Wind by hand** gives one step at a time, in large numbers, and remembers your place in each
   design that you've wound.
@@ -195,6 +197,7 @@ the nails are rounded to a 6000th of the frame, which is 0.1 mm at 60 cm.
 - Designs and places outlast a reload, a second tab and a crash. The tests stand in for a crash by
   erasing the storage that one can lose.
 - The board in words, the spacing that's shown, and the guide's two distances.
+- Scrolling from each slider, with Chromium's emulated touch. Nobody has tried a real phone.
 - The controls, typed values and names, Undo, saving, opening links and downloads.
 
 ### Checked at run time

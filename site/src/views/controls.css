@@ -5,7 +5,8 @@
   gap: 0.5rem;
 }
 
-.slider input { width: 100%; height: 1.5rem; min-height: 0; }
+input { width: 100%; }
+.slider input { height: 1.5rem; min-height: 0; }
 
 .reading {
   color: var(--muted-foreground);

@@ -7,8 +7,6 @@
   margin-inline: auto;
 }
 
-input { width: 100%; }
-
 .position {
   min-width: 4.6rem;
   color: var(--muted-foreground);

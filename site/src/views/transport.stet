@@ -3,6 +3,7 @@ import icons { Icon }
 
 import ../state/player
 import ../state/studio
+import ./controls { Range }
 
 pub view Transport() {
   live total = studio.plan.steps().size
@@ -17,14 +18,13 @@ pub view Transport() {
         "Watch it wind"
       }
     </button>
-    <input
-      type="range"
+    <Range
       aria-label="Steps shown"
-      min="0"
-      max={@total}
       disabled={@total == 0}
-      value={player.steps_shown}
-      on.input={player.seek(value)}
+      amount={player.steps_shown}
+      least={0}
+      most={@total}
+      on.slide={player.seek(value)}
     />
     <span class="position">"{player.steps_shown.with_commas()} / {@total.with_commas()}"</span>
   </div>
