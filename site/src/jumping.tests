@@ -1,5 +1,8 @@
 // One stray press never loses the place in "Wind by hand".
+import random
 import test_tabs { BrowserTab, css, open_tab }
+import ./reading { open_with }
+import ./rules/samples { two_rings }
 
 with test_tabs
 
@@ -37,5 +40,69 @@ test "two jumps offer a return to the step that the first one left" {
     expect shown_step(tab) == "Jade, step 65 of 547" and offers(tab) == []
     tab.reload()
     tab.click("Wind by hand")
+  }
+}
+
+type Action =
+  | click_a_row
+  | key_in_a_row
+  | next
+  | back
+  | stray_key
+  | take_the_offer
+  | step_in_another_tab
+  | recolor
+  | change_the_steps_and_undo
+  | reload
+
+// Jumps and stray keys come up more often than the rest.
+const actions = Action.all[..] + [Action.click_a_row, :click_a_row, :stray_key, :stray_key]
+
+test "only a step or a row moves the place, and after a jump the way back is offered" {
+  set_time_limit(240s)
+  (tab, other) = (open_with(two_rings()), open_tab("/"))
+  for opened in [other, tab] { opened.click("Wind by hand") }
+
+  var step = 1, left: Int? = none, rng = random.new(each(1..=3))
+  for _ in 0..60 {
+    action = actions[rng.below(actions.size)]
+    match action {
+      :click_a_row | :key_in_a_row => {
+        target = max(step - 1 + rng.below(4), 1)
+        if action == :click_a_row {
+          tab.click(row(target))
+        } else {
+          tab.press_in(row(target), "enter")
+        }
+
+        if target != step { (step, left) = (target, left else step) }
+      }
+      :next | :step_in_another_tab => {
+        (if action == :next { tab } else { other }).press("n")
+        (step, left) = (step + 1, none)
+      }
+      :back => {
+        tab.press("b")
+        if step > 1 { (step, left) = (step - 1, none) }
+      }
+      :stray_key => tab.press(["space", "enter"][rng.below(2)])
+      :take_the_offer => if left.take() is some(offered) {
+        tab.click("Return to step {offered}")
+        step = offered
+      }
+      :recolor => for button in ["Draw", "Pale", "Dark", "Wind by hand"] { tab.click(button) }
+      :change_the_steps_and_undo => {
+        for button in ["Draw", "Oval", "Undo", "Wind by hand"] { tab.click(button) }
+        left = none
+      }
+      :reload => {
+        tab.reload()
+        tab.click("Wind by hand")
+        left = none
+      }
+    }
+
+    expect shown_step(tab).ends_with(", step {step} of 122")
+    expect offers(tab) == if left is some(offered) { ["Return to step {offered}"] } else { [] }
   }
 }
