@@ -24,7 +24,10 @@ has been tried only in Chromium.
   drag or a tap sets the slider, as one step of Undo.
 - **Watch it wind** plays the steps in order.
 - **Wind by hand** gives one step at a time, in large numbers, and remembers your place in each
-  design that you've wound.
+  design that you've wound. Pressing a row of the list jumps to it, and "Return to step 65" then
+  offers the step that you left, or the end if you'd finished. Several jumps running keep the first
+  one's offer. It goes when you take it, step forward or back in any tab, change the steps or leave the
+  page. Once you've moved on from a row, it loses the focus, so Space and Enter don't go back to it.
 - **Kept designs** has each design that you've begun to wind, and each of your own that gave way to
   an example, a link, another kept design or "Clear the frame". They stay until you discard them. An
   empty frame isn't kept, and other changes can be undone only until you leave the page.
@@ -197,6 +200,8 @@ the nails are rounded to a 6000th of the frame, which is 0.1 mm at 60 cm.
 - Designs and places outlast a reload, a second tab and a crash. The tests stand in for a crash by
   erasing the storage that one can lose.
 - The board in words, the spacing that's shown, and the guide's two distances.
+- Only a step or a row moves the place, and a jump offers the way back. Random sessions are compared
+  with a plain model.
 - Scrolling from each slider, with Chromium's emulated touch. Nobody has tried a real phone.
 - The controls, typed values and names, Undo, saving, opening links and downloads.
 

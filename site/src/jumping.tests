@@ -1,8 +1,10 @@
 // One stray press never loses the place in "Wind by hand".
+import json
 import random
 import test_tabs { BrowserTab, css, open_tab }
 import ./reading { open_with }
 import ./rules/samples { two_rings }
+import ./rules/shelf { Piece, Shelf }
 
 with test_tabs
 
@@ -41,6 +43,44 @@ test "two jumps offer a return to the step that the first one left" {
     tab.reload()
     tab.click("Wind by hand")
   }
+}
+
+test "the way back is in view on any screen, and covers nothing" {
+  set_time_limit(120s)
+  tab = open_with(two_rings())
+  (width, height) = each((1280, 800), (390, 844), (360, 640), (700, 300), (844, 340))
+  tab.resize(width, height)
+  tab.click("Wind by hand")
+  for step in [4, 7] {
+    tab.scroll_by(css("footer"), 0.0, 2000.0)
+    tab.click(row(step))
+    offer = tab.bounding_box("Return to step 1")
+    expect offer.y >= -1.0 and offer.y + offer.height <= F64(height) + 1.0
+    for other in ["Next step", css("footer"), css(".steps")] {
+      expect not offer.overlaps(tab.bounding_box(other))
+    }
+  }
+}
+
+test "a jump from a finished piece offers a return to the end" {
+  set_time_limit(120s)
+  tab = open_with(two_rings())
+  shelf = Shelf.of([Piece { design: two_rings(), steps_done: 122 }])
+  tab.store(:unsent, "shelf", json.encode(shelf))
+  tab.click("Wind by hand")
+  tab.click(row(121))
+  tab.click("Return to the end")
+  expect tab.is_visible("All wound. Hang it up!") and offers(tab) == []
+}
+
+test "a row that's pressed by a key keeps the focus until the place moves on" {
+  set_time_limit(120s)
+  tab = open_with(two_rings())
+  tab.click("Wind by hand")
+  tab.press_in(row(3), "enter")
+  expect tab.is_focused(row(3))
+  tab.press("n")
+  expect tab.is_focused(css(".steps"))
 }
 
 type Action =

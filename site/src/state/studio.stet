@@ -20,7 +20,7 @@ pub live design = @saved.value
 pub live materials = @design.materials
 
 // The plan follows only this, so it isn't worked out again at each move in the shade picker.
-live pattern = @design.pattern()
+pub live pattern = @design.pattern()
 
 pub live plan = Plan(@pattern)
 

@@ -24,14 +24,19 @@ progress { width: 100%; }
 .step-buttons { display: grid; grid-template-columns: 1fr 2fr; gap: 0.5rem; }
 .step-buttons button { min-height: 2.9rem; }
 
+/* The way back takes its room from the list, so that nothing else moves as it comes and goes. */
+.step-list { display: flex; flex: 1 1 0; flex-direction: column; min-height: 9rem; }
+.way-back { flex: none; margin: 0 1.25rem 0.6rem; }
+
 .steps {
   flex: 1 1 0;
-  min-height: 9rem;
+  min-height: 0;
   margin: 0;
   padding: 0 0.75rem;
   overflow-y: auto;
   border-top: 1px solid var(--border);
   list-style: none;
+  outline: none;
 }
 
 .steps li { margin: 0; }
@@ -75,5 +80,6 @@ progress { width: 100%; }
   /* The zoom buttons would cover some nails here, and a pinch does the same job. */
   .viewer :global(button) { display: none; }
 
-  .steps { flex: none; height: 20rem; }
+  .step-list { flex: none; height: 20rem; }
+  .way-back { margin-inline: 0.75rem; }
 }

@@ -25,7 +25,10 @@ pub view Workbench() {
       <section><p class="empty">"There's nothing to wind yet. Draw a curve first."</p></section>
     } else {
       <StepCard/>
-      <StepList/>
+      <div class="step-list">
+        if bookmark.place_left is some(done) { <WayBack done={done}/> }
+        <StepList/>
+      </div>
       <footer><ToCut/></footer>
     }
   </aside>
@@ -111,6 +114,20 @@ view CurrentStep(line: Instruction, total: Int) {
   <p class="note">{line.note_after(studio.materials) else ""}</p>
 }
 
+view WayBack(done: Int) {
+  // On a small screen, the row that was pressed may be far below.
+  task come_into_view {
+    restart on bookmark.steps_done
+
+    Window.scroll_into_view("way-back")
+  }
+
+  <button id="way-back" class="way-back" on.click={bookmark.jump_back()}>
+    <Icon name={icons.undo_2}/>
+    if done < bookmark.lines.size { "Return to step {done + 1}" } else { "Return to the end" }
+  </button>
+}
+
 view StepList() {
   task keep_the_step_in_view {
     restart on bookmark.steps_done
@@ -118,7 +135,17 @@ view StepList() {
     Window.scroll_to_row("steps", "{max(bookmark.steps_done - 1, 1)}", 0.0)
   }
 
-  <ol id="steps" class="steps" aria-label="All the steps">
+  // If a row kept the focus once the place had moved on, Space or Enter would jump back to it.
+  task take_the_focus_from_an_old_row {
+    restart on bookmark.steps_done
+
+    await next_draw()
+    old_rows = Window.find("#steps button:not([aria-current])", "aria-label")
+    if old_rows.any(((_, has_focus)) => has_focus) { Window.focus("steps") }
+  }
+
+  // While the list has the focus, Space would scroll the step out of view.
+  <ol id="steps" class="steps" tabindex="-1" aria-label="All the steps" on.keydown.space={if event.target_is_self { event.prevent_default() }}>
     for line in bookmark.lines row_height 30 {
       <li class.done={line.number <= bookmark.steps_done}>
         if line.note_before(studio.materials) is some(note) {
@@ -128,7 +155,7 @@ view StepList() {
           class="plain"
           aria-label="Go to step {line.number}: {line.sentence()}"
           aria-current={if line.number == bookmark.steps_done + 1 { "step" } else { none }}
-          on.click={bookmark.move_to(line.number - 1)}
+          on.click={bookmark.jump_to(line.number - 1)}
         >
           <span class="ordinal">"{line.number}."</span>
           <span class="sentence" class.detour={line.way != :across}>{line.sentence()}</span>
