@@ -1,4 +1,7 @@
+import random
+import ./design { Design, Motif }
 import ./geometry { Point, clock_hand, vector }
+import ./plan { Plan }
 
 // Part of a circle of radius 1500, as an unsteady hand draws it.
 fn shaky_arc(turns: F64) -> List<Vector> {
@@ -77,4 +80,44 @@ test "any spiral of up to four turns is followed, from either end" (
   set_time_limit(120s)
   stroke = coil(F64(quarters) / 4.0, F64(outer), F64(inner))
   expect widest_miss(if is_outward { stroke.reversed() } else { stroke }) <= 100.0
+}
+
+// A circle that's begun at `start` and heads right. It's below that for a positive `across`.
+fn circle_from(start: Vector, across: F64, turns: F64 = 1.0) -> List<Vector> {
+  count = (across.abs() * turns / 16.0).to_int_clamped(1, 1000)
+  List.filled_by(count + 1, i => {
+    hand = clock_hand(turns * F64(i) / F64(count))
+    start + vector(hand.x * across.abs(), (hand.y + 1.0) * across) / 2.0
+  })
+}
+
+fn shaken(stroke: [Vector], shake: F64, seed: Int) -> List<Vector> {
+  var rng = random.new(seed), places = List<Vector>()
+  for place in stroke {
+    places.push(place + vector(rng.float() - 0.5, rng.float() - 0.5) * shake * 2.0)
+  }
+
+  places
+}
+
+test "a small loop that's drawn last gets its threads, outside the large one or inside it" {
+  set_time_limit(120s)
+  (top, large, small, threads) =
+    each((-1200.0, 3600.0, -800.0, 360), (-2200.0, 4400.0, 1000.0, 388))
+  start = vector(0.0, top)
+  for seed in 0..20 {
+    stroke =
+      shaken(circle_from(start, large) + circle_from(start, small), 20.0 + F64(seed % 2 * 10), seed)
+    curve = fitted(stroke)
+    expect distance_to_path(start + vector(0.0, small), curve.path()) <= 100.0
+    expect curve.is_closed
+    expect (Plan(Design { motifs: [Motif { curve }] }).thread_count() - threads).abs() <= 25
+  }
+}
+
+test "a circle that runs on a tenth of a turn closes into one loop, however it shakes" {
+  for seed in 0..20 {
+    curve = fitted(shaken(circle_from(vector(0.0, -1200.0), 3600.0, turns: 1.1), 30.0, seed))
+    expect curve.is_closed and path_length(curve.path()).is_near(11310.0, 300.0)
+  }
 }
