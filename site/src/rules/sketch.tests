@@ -111,7 +111,7 @@ test "a small loop that's drawn last gets its threads, outside the large one or 
     curve = fitted(stroke)
     expect distance_to_path(start + vector(0.0, small), curve.path()) <= 100.0
     expect curve.is_closed
-    expect (Plan(Design { motifs: [Motif { curve }] }).thread_count() - threads).abs() <= 25
+    expect (Plan(Design { motifs: [Motif { curve }] }).thread_count() - threads).abs() <= 12
   }
 }
 
@@ -119,5 +119,51 @@ test "a circle that runs on a tenth of a turn closes into one loop, however it s
   for seed in 0..20 {
     curve = fitted(shaken(circle_from(vector(0.0, -1200.0), 3600.0, turns: 1.1), 30.0, seed))
     expect curve.is_closed and path_length(curve.path()).is_near(11310.0, 300.0)
+  }
+}
+
+type LargeLoop = Int where 2000 <= it <= 3600
+type SmallLoop = Int where 200 <= it <= 1400
+type Shake = Int where 0 <= it <= 30
+
+// How far the first loop is drawn again at the end, in hundredths of a turn.
+type RunOn = Int where 0 <= it <= 15
+
+test "both loops of a stroke reappear, whichever comes first and however it ends" (
+  large: LargeLoop,
+  small: SmallLoop,
+  is_inside: Bool,
+  is_small_first: Bool,
+  run_on: RunOn,
+  shake: Shake,
+  seed: u16,
+) {
+  set_time_limit(120s)
+  (start, lesser) = (vector(0.0, -1200.0), F64(if is_inside { small } else { -small }))
+  (first, last) = if is_small_first { (lesser, F64(large)) } else { (F64(large), lesser) }
+  stroke = circle_from(start, first)
+    + circle_from(start, last)
+    + circle_from(start, first, turns: F64(run_on) / 100.0)
+  curve = fitted(shaken(stroke, F64(shake), seed))
+
+  // The curve may be a centimeter from what was drawn, which shook around what was meant.
+  expect curve.is_closed and farthest_from(curve.path(), stroke) <= 100.0 + F64(shake)
+}
+
+test "a last loop that's left unfinished, or made partway along an overshoot, isn't cut off" {
+  start = vector(0.0, -1200.0)
+  overshoot = circle_from(start, 3600.0, turns: 1.07)
+  stroke = each(
+    circle_from(start, 3600.0) + circle_from(start, -600.0, turns: 0.6),
+    circle_from(start, 3600.0) + circle_from(start, 600.0, turns: 0.3),
+    overshoot + circle_from(overshoot[overshoot.size - 1], -500.0),
+  )
+  expect widest_miss(stroke) <= 100.0
+}
+
+test "an overshoot that drifts off the line is still cut off" {
+  for drift in [-200.0, 200.0] {
+    curve = fitted(coil(1.1, 1800.0, 1800.0 + drift))
+    expect curve.is_closed and path_length(curve.path()).is_near(11310.0 + 3.0 * drift, 300.0)
   }
 }
