@@ -13,7 +13,9 @@ has been tried only in Chromium.
 - **Draw.** Drag inside the frame, and threads gather along your stroke as you go. Click a curve to
   bend it, move it, or give it another color, a mirror image or copies. Without a pointer, choose
   "Add an arc" and move its handles with the arrow keys, holding Shift for small moves. A selected
-  curve can have from 3 to 24 handles, and be closed into a loop. A design has up to 12 curves.
+  curve can have from 3 to 24 handles, and be closed into a loop. A design has up to 12 curves. A
+  stroke that ends near its start is closed, and only an overshoot that retraces its beginning is
+  dropped. So a figure of eight keeps both loops, whichever comes first.
 - **Show your own thread and board.** Give a swatch the shade and the name of your spool, and choose
   a dark board or a pale one.
 - **Choose a frame.** There are five shapes, from 20 to 120 cm, with any number of nails from 48
@@ -196,7 +198,8 @@ the nails are rounded to a 6000th of the frame, which is 0.1 mm at 60 cm.
   nearer end is picked. It's only tested that the winding goes by those two answers. So it's short,
   but not the shortest possible.
 - A curve stays within a 60th of the frame of its stroke, for arcs and for spirals of up to four
-  turns. A longer scribble may be more than 24 handles can follow, and then it's simplified.
+  turns. Generated strokes with two loops keep both, down to 2 cm across on a frame of 60, and a
+  smaller loop may be taken for a wobble. A longer scribble may be more than 24 handles can follow, and then it's simplified.
 - Designs and places outlast a reload, a second tab and a crash. The tests stand in for a crash by
   erasing the storage that one can lose.
 - The board in words, the spacing that's shown, and the guide's two distances.

@@ -6,6 +6,7 @@ import ./geometry { Vector, distance, distance_to_path, divide, nearest_point, p
 const shortest_stroke = 400.0
 const forgiven_wobble = 60.0
 const closing_gap = 280.0
+const smallest_loop = 100.0
 
 const sample_spacing = 100.0
 
@@ -26,20 +27,39 @@ pub fn fit(stroke: [Vector]) -> Curve? {
   gathered_at_bends(steady, is_closed)
 }
 
-// A stroke is a loop if it ends near its beginning. Any part that overshoots is cut off.
+// A stroke is a loop if it comes back near its start, and after that only retraces its beginning.
+// That overshoot is cut off.
 fn as_loop(samples: [Vector]) -> List<Vector>? {
-  (start, end) = (samples[0], samples[samples.size - 1])
+  start = samples[0]
   gap = min(closing_gap, path_length(samples) / 12.0)
   fifth = samples.size / 5
-  if distance_to_path(end, samples[..fifth]) > gap { return none }
+  beginning = samples[..fifth]
 
-  var nearest = samples.size - 1
+  var closings = List<Int>()
   for i in samples.size - fifth..samples.size {
-    if distance(samples[i], start) < distance(samples[nearest], start) { nearest = i }
+    if distance(samples[i], start) <= gap and retraces(samples[i..], beginning, gap) {
+      closings.push(i)
+    }
   }
 
-  if distance(samples[nearest], start) > gap { return none }
+  nearest = try closings.min_by(i => distance(samples[i], start))
   samples[..nearest] + [start]
+}
+
+// An ending that turns back may be a loop that's smaller than the gap, so it has to keep closer.
+fn retraces(ending: [Vector], beginning: [Vector], gap: F64) -> Bool {
+  farthest_from(beginning, ending)
+    <= if turns_back(ending, beginning[0]) { min(smallest_loop, gap) } else { gap }
+}
+
+fn turns_back(path: [Vector], start: Vector) -> Bool {
+  var reached = 0.0
+  for place in path {
+    if distance(place, start) < reached - smallest_loop { return true }
+    reached = max(reached, distance(place, start))
+  }
+
+  false
 }
 
 // Averages each place with its neighbors. The ends stay where they were put.

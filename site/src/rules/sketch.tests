@@ -146,8 +146,8 @@ test "both loops of a stroke reappear, whichever comes first and however it ends
     + circle_from(start, first, turns: F64(run_on) / 100.0)
   curve = fitted(shaken(stroke, F64(shake), seed))
 
-  // The curve may be a centimeter from what was drawn, which shook around what was meant.
-  expect curve.is_closed and farthest_from(curve.path(), stroke) <= 100.0 + F64(shake)
+  // Smoothing takes up to 1.2 cm off the tightest loop, and dropping it would take 2.
+  expect curve.is_closed and farthest_from(curve.path(), stroke) <= 120.0 + F64(shake)
 }
 
 test "a last loop that's left unfinished, or made partway along an overshoot, isn't cut off" {
