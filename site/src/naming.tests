@@ -58,7 +58,7 @@ test "a first name is free once it's given up, and then Reset is refused" {
 
   for button in ["Amber", "Reset"] { tab.click(button) }
   expect saved_design(tab) == named and tab.value("Thread's shade") == "#c2b280"
-  expect refusals(tab) == ["It can't be reset while another swatch is called “Gold”."]
+  expect refusals(tab) == ["“Amber” can't be reset while another swatch is called “Gold”."]
 
   for button in ["Gold", "Reset", "Amber", "Reset"] { tab.click(button) }
   expect saved_design(tab) == Example.whirl.design() and refusals(tab) == []

@@ -206,6 +206,9 @@ test "twenty of the widest letters fit a small phone, on every screen" {
   tab = open_with(Design { ..two_rings(), materials })
   tab.resize(320, 740)
   tab.click("Curve 1")
+  tab.type("Thread's name", name)
+  tab.press("enter")
+  expect tab.is_visible("Another swatch is already called “{name}”.")
   expect_to_fit(tab, ["html", ".panel", ".style"])
 
   tab.click("Get the steps")

@@ -15,6 +15,8 @@ input { width: 100%; }
   white-space: nowrap;
 }
 
+.danger { overflow-wrap: anywhere; }
+
 .dot {
   display: inline-block;
   flex: none;

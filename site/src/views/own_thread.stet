@@ -45,7 +45,7 @@ pub view OwnThread(color: Color) {
 
   fn reset() {
     untouched = studio.materials.resetting(color) catch NameTaken(taken) {
-      @refusal = "It can't be reset while another swatch is called “{taken.name}”."
+      @refusal = "“{@name}” can't be reset while another swatch is called “{taken.name}”."
       return
     }
 
