@@ -101,6 +101,15 @@ the browser prints them and nothing else. The paper is always upright.
   under the nails, so a page between two distant nails may have only that and its crosses.
 - Joined, they show every nail with its whole number, within 0.2 mm of where the large SVG has it.
 
+### Known limits
+
+- All tabs show one design, so opening another in one tab changes the rest, even while they're winding.
+- A link that's the first thing opened after a crash can be dropped. Open it again.
+- The pattern sheet's shade dots print only with background graphics turned on.
+- Forced colors hide the swatches and the selected curve's name.
+- A phone on its side has a small board.
+- A huge pattern sheet is slow. One of 200,000 steps takes most of a minute to open.
+
 ## The rules
 
 ### Proved
@@ -135,7 +144,8 @@ whatever its name and shade.
 10. Recoloring moves no place, and adds or removes no kept design. It changes one entry at most, even
     if another is alike, and only if that has the design that's being recolored. That it's the entry
     that you're working on is only tested.
-11. A kept design is discarded only after a yes, and the others stay.
+11. A kept design is discarded only after a yes, and the others stay. Giving ids to an old list of
+    them loses no design or place.
 12. Given the lengths of a frame's sides, the gaps are shared as "Spacing" says, ties included. Each
     side gets at least one, and they add up to the nail count. Putting the nails along the sides is
     only tested.
@@ -233,4 +243,5 @@ zoomable. It leaves out some parts where they might have fitted:
 - The steps are a list and not a data_table, since they only make sense in one order, and a printout
   sets them in columns.
 - The drawing board isn't zoomable, since a drag there has to draw. The winding screen is.
+- "Return to step 65" and the refusals aren't toasts, which go by a timer and can cover a control.
 - There's no use of uploads, since a link carries a design in place of a file.

@@ -1,5 +1,8 @@
 # Reviews
 
+Each is of the commit that it names. Bugs 1, 2, 4 and 5 have since been fixed, and README.md lists
+3, 6 and 7 under "Known limits".
+
 ## 2027-01-09, of commit 90b6baa
 
 I drove the built page in Chromium, on a desktop and at a phone's size, and tried:
