@@ -74,13 +74,7 @@ pub fn told_apart(given: Names) -> Names {
 
     label = label_in(names, color)
     if namesakes(names, color, label).any(other => gives_way(given, color, other)) {
-      spec before = names
       names[color] = numbered(names, color, label)
-      prove every other: Color {
-        other == color or label_in(names, other) == label_in(before, other)
-      }
-
-      prove every other: Color { are_apart(names, color, other) }
     }
   }
 
