@@ -39,7 +39,15 @@ const sideways_lead = 16.0
 
 // A browser moves the thumb as a finger lands, even if that goes on to scroll the page. So a
 // finger's amount is passed on only once it has moved sideways, or been lifted without scrolling.
-pub view Range(amount: Int, least: Int, most: Int, step: Int = 1, on.slide: Int, on.settle, ...input) {
+pub view Range(
+  amount: Int,
+  least: Int,
+  most: Int,
+  step: Int = 1,
+  on.slide: Int,
+  on.settle,
+  ...input,
+) {
   var finger: Finger? = none
   live shown = if @finger is :undecided(_, _, held) { held } else { amount }
 
@@ -71,10 +79,15 @@ pub view Range(amount: Int, least: Int, most: Int, step: Int = 1, on.slide: Int,
     on.change={on.settle()}
     on.blur={on.settle()}
     on.pointerdown={
-      @finger = if event.touch or event.pen { :undecided(event.client_x, event.client_y, amount) } else { none }
+      @finger = if event.touch or event.pen {
+        :undecided(event.client_x, event.client_y, amount)
+      } else {
+        none
+      }
     }
     on.pointermove={
-      if @finger is :undecided(x, y, _) and (event.client_x - x).abs() > (event.client_y - y).abs() + sideways_lead {
+      if @finger is :undecided(x, y, _)
+          and (event.client_x - x).abs() > (event.client_y - y).abs() + sideways_lead {
         take_effect()
       }
     }

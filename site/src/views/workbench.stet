@@ -145,7 +145,13 @@ view StepList() {
   }
 
   // While the list has the focus, Space would scroll the step out of view.
-  <ol id="steps" class="steps" tabindex="-1" aria-label="All the steps" on.keydown.space={if event.target_is_self { event.prevent_default() }}>
+  <ol
+    id="steps"
+    class="steps"
+    tabindex="-1"
+    aria-label="All the steps"
+    on.keydown.space={if event.target_is_self { event.prevent_default() }}
+  >
     for line in bookmark.lines row_height 30 {
       <li class.done={line.number <= bookmark.steps_done}>
         if line.note_before(studio.materials) is some(note) {
