@@ -62,7 +62,9 @@ pub fn Materials.with_name(self, color: Color, name: Name) -> Materials {
   claim fails == is_taken(told_apart(@names), color, name)
   claim if succeeds { result.shades == @shades and result.board == @board }
   claim if succeeds and told_apart(result.names) returns shown {
-    shown.get(color) == name and are_same_but_for(color, shown, told_apart(@names))
+    result.name(color) == name
+      and result.label(color) == name
+      and are_same_but_for(color, shown, told_apart(@names))
   }
 
   var names = making_room(@names, color, name)
@@ -82,7 +84,9 @@ pub fn Materials.resetting(self, color: Color) -> Materials {
   }
 
   claim if succeeds and told_apart(result.names) returns shown {
-    not shown.has(color) and are_same_but_for(color, shown, told_apart(@names))
+    result.name(color) == color.name
+      and result.label(color) == color.label
+      and are_same_but_for(color, shown, told_apart(@names))
   }
 
   var reset = Materials { ..self, names: making_room(@names, color, color.label) }
