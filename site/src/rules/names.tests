@@ -54,13 +54,20 @@ test "a name is shortened to fit its number, by whole characters" {
   expect opened_as(long, long, "")[..2] == [long, "{character.repeat(18)} 2"]
   spaced = "{character.repeat(17)} ab"
   expect opened_as(spaced, spaced, "")[1] == "{character.repeat(17)} 2"
+  odd = "{character.repeat(17)} 3"
+  expect opened_as(odd, odd, odd)[1..] == ["{character.repeat(17)} 2", "{character.repeat(17)} 4"]
   full = "{character.repeat(18)} 2"
   expect opened_as(full, full, "")[1] == "{character.repeat(18)} 3"
 }
 
 test "a number is free for each swatch, even if all had one name" (name: Name) {
   materials = saved_with_names(Color.all.map(color => (color, name)))
-  expect materials.label(:violet) == name and materials.label(:ivory).ends_with(" 7")
+  labels = Color.all.map(color => materials.label(color))
+  (stem, _) = labels[1].cut_last(' ')
+
+  // A name that's shortened may itself be one of the numbered ones.
+  free = List.filled_by(7, i => "{stem} {i + 2}").filter(it => reading_of(it) != reading_of(name))
+  expect labels[0] == name and labels[1..] == free[..6]
 }
 
 test "a number stays when the name that it was told from is changed" {
