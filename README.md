@@ -109,6 +109,8 @@ the browser prints them and nothing else. The paper is always upright.
 - Forced colors hide the swatches and the selected curve's name.
 - A phone on its side has a small board.
 - A huge pattern sheet is slow. One of 200,000 steps takes most of a minute to open.
+- A typed number that brings up "Too few to show" can make the click that left its field miss. The
+  number is taken, and a second click works.
 
 ## The rules
 
