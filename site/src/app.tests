@@ -1,6 +1,7 @@
 import test_tabs { TabStorageArea, css, open_tab }
-import ./reading { open_with, threads_drawn }
-import ./rules/samples { two_rings }
+import ./test_helpers/driving { open_with, slider }
+import ./test_helpers/reading { threads_drawn }
+import ./test_helpers/samples { two_rings }
 
 with test_tabs
 
@@ -85,8 +86,7 @@ test "tabbing to a slider brings it out from under the totals" {
   tab = open_tab("/")
   tab.resize(1280, 620)
   tab.press_in("Number of nails", "tab")
-  expect not tab.bounding_box(css("input[aria-label=Size]"))
-    .overlaps(tab.bounding_box(css("footer")))
+  expect not tab.bounding_box(slider("Size")).overlaps(tab.bounding_box(css("footer")))
 }
 
 test "on either screen, no control that Tab reaches is under the panel's footer" {

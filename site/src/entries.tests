@@ -1,17 +1,14 @@
 // A kept design changes only when the crafter recolors that very design, or undoes or redoes that.
 import json
 import test_tabs { BrowserTab, css, open_tab }
-import ./reading { kept_designs, open_with, saved_design, steps_as_text }
 import ./rules/design { Design }
 import ./rules/gallery { Example }
 import ./rules/materials { Board, Materials, Shade }
-import ./rules/samples { black_heart }
+import ./test_helpers/driving { click_all, open_with, rename, store_old_shelf }
+import ./test_helpers/reading { kept_designs, saved_design, steps_as_text }
+import ./test_helpers/samples { black_heart }
 
 with test_tabs
-
-fn click_all(tab: BrowserTab, buttons: [Str]) {
-  for button in buttons { tab.click(button) }
-}
 
 fn heart_in(shade: Shade, board: Board = :dark) -> Design {
   Design { ..Example.heart.design(), materials: Materials { board }.with_shade(:rose, shade) }
@@ -79,8 +76,7 @@ test "undoing the changes from before a design was kept leaves it as it was" {
   tab = open_tab("/")
   click_all(tab, ["Heart", "Rose"])
   tab.type("Thread's shade", "#111111")
-  tab.type("Thread's name", "Black")
-  tab.press("enter")
+  rename(tab, "Black")
   click_all(tab, ["Pale", "Clear the frame", "Undo", "Undo", "Undo", "Undo", "Undo"])
   expect saved_design(tab) == Example.whirl.design()
   tab.reload()
@@ -94,8 +90,7 @@ test "after an update, the entry on the screen is the one that's open, and no ot
   (black, pale) = (heart_in("#000000"), heart_in(rose, board: :pale))
   is_open = each(false, true)
   tab = open_with(if is_open { pale } else { heart_in(rose) })
-  pieces = [black, pale].map(design => "\{\"design\":{json.encode(design)},\"steps_done\":3}")
-  tab.store(:unsent, "shelf", "\{\"pieces\":[{pieces.join(",")}]}")
+  store_old_shelf(tab, [json.encode(black), json.encode(pale)], steps_done: 3)
   tab.reload()
   click_all(tab, ["Pale", "Dark"])
   expect kept_designs(tab) == [black, if is_open { heart_in(rose) } else { pale }]

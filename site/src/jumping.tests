@@ -1,23 +1,19 @@
 // One stray press never loses the place in "Wind by hand".
-import json
 import random
 import test_tabs { BrowserTab, css, open_tab }
-import ./reading { open_with }
-import ./rules/samples { two_rings }
-import ./rules/shelf { Piece, Shelf }
+import ./rules/shelf { Piece }
+import ./test_helpers/driving { click_all, open_with, step_row, store_shelf }
+import ./test_helpers/reading { shown_step }
+import ./test_helpers/samples { two_rings }
 
 with test_tabs
-
-fn row(step: Int) -> Text { css("button[aria-label^='Go to step {step}:']") }
-
-fn shown_step(tab: BrowserTab) -> Text { tab.texts(css(".step-card .count")).join("") }
 
 fn offers(tab: BrowserTab) -> List<Text> { tab.texts(css("button", showing: "Return to")) }
 
 fn whirl_at_step_65() -> BrowserTab {
   tab = open_tab("/")
   tab.click("Wind by hand")
-  tab.click(row(5))
+  tab.click(step_row(5))
   for _ in 0..60 { tab.press("n") }
   expect shown_step(tab) == "Jade, step 65 of 547"
   tab
@@ -35,7 +31,7 @@ test "Space and Enter don't go back to a row that was clicked earlier" {
 test "two jumps offer a return to the step that the first one left" {
   set_time_limit(120s)
   tab = whirl_at_step_65()
-  for step in [70, 80] { tab.click(row(step)) }
+  for step in [70, 80] { tab.click(step_row(step)) }
   expect shown_step(tab) == "Jade, step 80 of 547" and offers(tab) == ["Return to step 65"]
   tab.click("Return to step 65")
   for _ in 0..2 {
@@ -53,7 +49,7 @@ test "the way back is in view on any screen, and covers nothing" {
   tab.click("Wind by hand")
   for step in [4, 7] {
     tab.scroll_by(css("footer"), 0.0, 2000.0)
-    tab.click(row(step))
+    tab.click(step_row(step))
     offer = tab.bounding_box("Return to step 1")
     expect offer.y >= -1.0 and offer.y + offer.height <= F64(height) + 1.0
     for other in ["Next step", css("footer"), css(".steps")] {
@@ -65,10 +61,9 @@ test "the way back is in view on any screen, and covers nothing" {
 test "a jump from a finished piece offers a return to the end" {
   set_time_limit(120s)
   tab = open_with(two_rings())
-  shelf = Shelf.of([Piece { design: two_rings(), steps_done: 122 }])
-  tab.store(:unsent, "shelf", json.encode(shelf))
+  store_shelf(tab, [Piece { design: two_rings(), steps_done: 122 }])
   tab.click("Wind by hand")
-  tab.click(row(121))
+  tab.click(step_row(121))
   tab.click("Return to the end")
   expect tab.is_visible("All wound. Hang it up!") and offers(tab) == []
 }
@@ -77,8 +72,8 @@ test "a row that's pressed by a key keeps the focus until the place moves on" {
   set_time_limit(120s)
   tab = open_with(two_rings())
   tab.click("Wind by hand")
-  tab.press_in(row(3), "enter")
-  expect tab.is_focused(row(3))
+  tab.press_in(step_row(3), "enter")
+  expect tab.is_focused(step_row(3))
   tab.press("n")
   expect tab.is_focused(css(".steps"))
 }
@@ -110,9 +105,9 @@ test "only a step or a row moves the place, and after a jump the way back is off
       :click_a_row | :key_in_a_row => {
         target = max(step - 1 + rng.below(4), 1)
         if action == :click_a_row {
-          tab.click(row(target))
+          tab.click(step_row(target))
         } else {
-          tab.press_in(row(target), "enter")
+          tab.press_in(step_row(target), "enter")
         }
 
         if target != step { (step, left) = (target, left else step) }
@@ -130,9 +125,9 @@ test "only a step or a row moves the place, and after a jump the way back is off
         tab.click("Return to step {offered}")
         step = offered
       }
-      :recolor => for button in ["Draw", "Pale", "Dark", "Wind by hand"] { tab.click(button) }
+      :recolor => click_all(tab, ["Draw", "Pale", "Dark", "Wind by hand"])
       :change_the_steps_and_undo => {
-        for button in ["Draw", "Oval", "Undo", "Wind by hand"] { tab.click(button) }
+        click_all(tab, ["Draw", "Oval", "Undo", "Wind by hand"])
         left = none
       }
       :reload => {

@@ -1,21 +1,22 @@
 // Nothing that a crafter makes is lost, whether it's a design or their place in winding one.
 import random
 import test_tabs { BrowserTab, css, open_tab }
-import ./following { attribute, number }
-import ./reading { drag, open_with, saved_design }
 import ./rules/design { Design }
 import ./rules/frame { Shape }
 import ./rules/gallery { Example }
 import ./rules/link
-import ./rules/samples { black_heart, two_rings }
+import ./test_helpers/driving { click_all, drag, open_with }
+import ./test_helpers/following { attribute, number }
+import ./test_helpers/reading { saved_design }
+import ./test_helpers/samples { black_heart, two_rings }
 
 with test_tabs
 
 test "trying a step of another design doesn't lose the place in this one" {
   set_time_limit(120s)
   tab = open_with(two_rings())
-  for button in ["Get the steps", "Next step", "Next step", "Draw"] { tab.click(button) }
-  for button in ["Heart", "Get the steps", "Next step", "Draw", "Undo"] { tab.click(button) }
+  click_all(tab, ["Get the steps", "Next step", "Next step", "Draw"])
+  click_all(tab, ["Heart", "Get the steps", "Next step", "Draw", "Undo"])
   tab.click("Get the steps")
   expect tab.is_visible("Jade, step 3 of 122")
 }
@@ -45,7 +46,7 @@ test "a design's place moves only when that design is wound, in either tab" {
       }
       :change_shape => {
         shape = Shape.all[rng.below(Shape.all.size)]
-        for button in ["Draw", shape.label, "Get the steps"] { tab.click(button) }
+        click_all(tab, ["Draw", shape.label, "Get the steps"])
       }
       :reload => {
         tab.reload()
@@ -58,7 +59,7 @@ test "a design's place moves only when that design is wound, in either tab" {
   }
 
   for wound, place in places {
-    for button in ["Draw", wound.label, "Get the steps"] { tabs[0].click(button) }
+    click_all(tabs[0], ["Draw", wound.label, "Get the steps"])
     expect steps_done(tabs[0]) == place
   }
 }
@@ -84,7 +85,7 @@ test "a design outlasts a look at an example" {
 test "a piece that's partly wound outlasts a stray drag of its curve" {
   set_time_limit(120s)
   tab = open_with(two_rings())
-  for button in ["Get the steps", "Next step", "Draw", "Curve 2"] { tab.click(button) }
+  click_all(tab, ["Get the steps", "Next step", "Draw", "Curve 2"])
   drag(tab, [(1500, 0), (1700, 0)])
   expect designs_after_reload(tab)[1..] == [two_rings()]
   tab.click("Get the steps")
@@ -94,7 +95,7 @@ test "a piece that's partly wound outlasts a stray drag of its curve" {
 test "winding an example leaves a recoloring of it as it was, in one entry" {
   set_time_limit(120s)
   tab = open_with(black_heart())
-  for button in ["Heart", "Get the steps", "Next step"] { tab.click(button) }
+  click_all(tab, ["Heart", "Get the steps", "Next step"])
   expect designs_after_reload(tab) == [Example.heart.design(), black_heart()]
   tab.click("Get the steps")
   expect tab.is_visible("Black, step 2 of 342")
@@ -103,7 +104,7 @@ test "winding an example leaves a recoloring of it as it was, in one entry" {
 test "going back and forth between two colorings by Undo and Redo overwrites neither" {
   set_time_limit(120s)
   tab = open_with(black_heart())
-  for button in ["Heart", "Undo", "Redo", "Open design 1", "Undo"] { tab.click(button) }
+  click_all(tab, ["Heart", "Undo", "Redo", "Open design 1", "Undo"])
   expect designs_after_reload(tab) == [Example.heart.design(), black_heart()]
 }
 
@@ -152,7 +153,7 @@ test "a design is still there on the next visit, whatever has taken its place" {
 test "the place outlasts a crash of the browser" {
   set_time_limit(120s)
   tab = open_tab("/")
-  for button in ["Heart", "Get the steps", "Next step", "Next step"] { tab.click(button) }
+  click_all(tab, ["Heart", "Get the steps", "Next step", "Next step"])
   for key in tab.stored_keys(:local) { tab.store(:local, key, none, is_heard: false) }
   tab.reload()
   tab.click("Get the steps")
@@ -162,7 +163,7 @@ test "the place outlasts a crash of the browser" {
 test "whatever is done, all that the page saves is in the area that outlasts a crash" {
   set_time_limit(120s)
   tab = open_tab("/")
-  for button in ["Oval", "Heart", "Get the steps", "Next step"] { tab.click(button) }
+  click_all(tab, ["Oval", "Heart", "Get the steps", "Next step"])
   tab.run_random_steps(30)
   expect tab.stored_keys(:local).filter(key => not key.starts_with("stet-")) == []
   expect tab.stored_keys(:unsent).has("design") and tab.stored_keys(:unsent).has("shelf")

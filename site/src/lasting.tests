@@ -10,16 +10,16 @@ import fnv
 import json
 import random
 import test_tabs { css, open_blank_tab, open_tab }
-
-import ./following { printed_list }
-import ./reading { steps_as_text }
 import ./rules/color { Color }
 import ./rules/curve { Curve }
 import ./rules/design { Design, Motif, Style }
 import ./rules/frame { Frame, NailCount, Shape }
 import ./rules/geometry { Point }
 import ./rules/plan { Plan }
-import ./rules/samples { rectangle }
+import ./test_helpers/driving { click_all, store_old_shelf }
+import ./test_helpers/following { printed_list }
+import ./test_helpers/reading { steps_as_text }
+import ./test_helpers/samples { rectangle }
 
 const golden = embed "golden/"
 
@@ -160,9 +160,9 @@ test "a place that was saved on another day leads to the same step" with test_ta
     and tab.texts(css(".move")) == ["224 across to 164"]
 
   // It's still there once another design has been wound.
-  for button in ["Draw", "Heart", "Get the steps", "Next step"] { tab.click(button) }
+  click_all(tab, ["Draw", "Heart", "Get the steps", "Next step"])
   tab.reload()
-  for button in ["Whirl", "Get the steps"] { tab.click(button) }
+  click_all(tab, ["Whirl", "Get the steps"])
   expect tab.is_visible("Rose, step 300 of 547")
 }
 
@@ -200,7 +200,7 @@ test "an old link, kept design or place has the usual swatches and board, and th
   )
   tab = open_tab("/")
   if source == "design" { tab.store(:unsent, "design", saved_text(name)) }
-  tab.store(:unsent, "shelf", "\{\"pieces\":[\{\"design\":{saved_text(name)},\"steps_done\":9}]}")
+  store_old_shelf(tab, [saved_text(name)], steps_done: 9)
   tab.reload()
   if source == "link" { tab.visit("/#{codec.base64_url(saved_text(name))}") }
   if source == "shelf" { tab.click("Open design 1") }

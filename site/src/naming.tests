@@ -1,27 +1,21 @@
 // A crafter knows a color by its name, so no two threads have the same one.
 import codec
 import json
-import test_tabs { BrowserTab, css, open_tab }
-import ./reading { open_with, saved_design, steps_as_text }
+import test_tabs { css, open_tab }
 import ./rules/design { Design }
 import ./rules/gallery { Example }
-import ./rules/samples { two_rings }
+import ./test_helpers/driving { click_all, open_with, rename, store_old_shelf }
+import ./test_helpers/reading { count_in_shade, refusals, saved_design, steps_as_text }
+import ./test_helpers/samples { two_rings }
 
 with test_tabs
-
-fn rename(tab: BrowserTab, name: Str) {
-  tab.type("Thread's name", name)
-  tab.press("enter")
-}
-
-fn refusals(tab: BrowserTab) -> List<Text> { tab.texts(css(".danger")) }
 
 test "a name that another swatch has is refused, whether that's in use or not, but a shade isn't" {
   set_time_limit(120s)
   tab = open_tab("/")
-  for button in ["Clear the frame", "Jade", "Add an arc"] { tab.click(button) }
+  click_all(tab, ["Clear the frame", "Jade", "Add an arc"])
   rename(tab, "Black")
-  for button in ["Add an arc", "Gold"] { tab.click(button) }
+  click_all(tab, ["Add an arc", "Gold"])
   before = saved_design(tab)
   for (typed, taken) in [("Black", "Black"), (" black ", "Black"), ("Ivory", "Ivory")] {
     rename(tab, typed)
@@ -39,7 +33,7 @@ test "a name that another swatch has is refused, whether that's in use or not, b
     tab.type("Thread's shade", "#111111")
   }
 
-  expect tab.count(css(".board line")) == tab.count(css(".board line[stroke='#111111ff']"))
+  expect tab.count(css(".board line")) == count_in_shade(tab, ".board line", "#111111")
   tab.click("Pattern sheet")
   cells = tab.texts(css("tbody td"))
   expect [0, 1, 3, 4, 5, 7].map(i => cells[i]) == ["Black", "135", "42 m", "Gold", "136", "43 m"]
@@ -56,11 +50,11 @@ test "a first name is free once it's given up, and then Reset is refused" {
   named = saved_design(tab)
   expect (named.materials.label(:gold), named.materials.label(:jade)) == ("Amber", "Gold")
 
-  for button in ["Amber", "Reset"] { tab.click(button) }
+  click_all(tab, ["Amber", "Reset"])
   expect saved_design(tab) == named and tab.value("Thread's shade") == "#c2b280"
   expect refusals(tab) == ["“Amber” can't be reset while another swatch is called “Gold”."]
 
-  for button in ["Gold", "Reset", "Amber", "Reset"] { tab.click(button) }
+  click_all(tab, ["Gold", "Reset", "Amber", "Reset"])
   expect saved_design(tab) == Example.whirl.design() and refusals(tab) == []
 }
 
@@ -95,7 +89,7 @@ test "an old kept design with one name twice is still one entry, with its place"
   set_time_limit(120s)
   tab = open_with(Design {})
   whirl = old_whirl(both_black)
-  tab.store(:unsent, "shelf", "\{\"pieces\":[\{\"design\":{whirl},\"steps_done\":3}]}")
+  store_old_shelf(tab, [whirl], steps_done: 3)
   if each(false, true) {
     tab.visit("/#{codec.base64_url(whirl)}")
   } else {
@@ -105,7 +99,7 @@ test "an old kept design with one name twice is still one entry, with its place"
   tab.click("Wind by hand")
   expect tab.is_visible("Black, step 4 of 547")
   expect tab.texts(css(".to-cut li")).count(line => line.ends_with(" m Black 2")) == 1
-  for button in ["Draw", "Heart"] { tab.click(button) }
+  click_all(tab, ["Draw", "Heart"])
   expect tab.texts(css(".kept li")) == ["Design 1 3 steps wound"]
 }
 

@@ -1,26 +1,25 @@
 // A crafter's own thread and board are the same wherever they appear, and belong to the design.
 import test_tabs { BrowserTab, css, open_tab }
-import ./following { attribute }
-import ./reading { arch, begin_drag, open_with, saved_design, steps_as_text }
 import ./rules/color { Color }
 import ./rules/design { Design }
 import ./rules/gallery { Example }
 import ./rules/materials { Materials }
 import ./rules/names { Name }
-import ./rules/samples { black_heart, navy_whirl, ring, saved_with_names, two_rings }
+import ./test_helpers/driving {
+  arch, begin_drag, click_all, open_its_link_elsewhere, open_with, rename,
+}
+import ./test_helpers/following { attribute }
+import ./test_helpers/reading { count_in_shade, is_on_pale, saved_design, steps_as_text }
+import ./test_helpers/samples { black_heart, navy_whirl, ring, saved_with_names, two_rings }
 
 with test_tabs
-
-fn count_in(tab: BrowserTab, selector: Str, shade: Str) -> Int {
-  tab.count(css("{selector}[stroke='{shade}ff']"))
-}
 
 test "Whirl in navy has the same steps, and the first 178 are navy" {
   set_time_limit(120s)
   tab = open_with(navy_whirl())
   expect tab.count(css(".board .threads > *")) == 547
-  expect count_in(tab, ".board .threads > *", "#1b2a49") == 178
-  expect count_in(tab, ".board .threads > :nth-child(-n+178)", "#1b2a49") == 178
+  expect count_in_shade(tab, ".board .threads > *", "#1b2a49") == 178
+  expect count_in_shade(tab, ".board .threads > :nth-child(-n+178)", "#1b2a49") == 178
 
   expect steps_as_text(tab)
       .lines()
@@ -35,7 +34,7 @@ test "Whirl in navy has the same steps, and the first 178 are navy" {
 
   tab.click("Pattern sheet")
   expect tab.texts(css("tbody td"))[..4] == ["Navy 823", "178", "59.0 m", "62 m"]
-  expect count_in(tab, ".pattern-sheet .threads > :nth-child(-n+178)", "#1b2a49") == 178
+  expect count_in_shade(tab, ".pattern-sheet .threads > :nth-child(-n+178)", "#1b2a49") == 178
 }
 
 // The swatches and the examples aren't part of the design that's shown.
@@ -63,7 +62,7 @@ test "no screen shows a swatch's first name or shade, once it has its own" {
 
   tab.click("nAvy")
   begin_drag(tab, arch())
-  expect count_in(tab, ".board line", "#1b2a49") > 48
+  expect count_in_shade(tab, ".board line", "#1b2a49") > 48
   expect_no_trace_of(color, tab)
   tab.press("escape")
   tab.pointer_up()
@@ -76,7 +75,7 @@ test "no screen shows a swatch's first name or shade, once it has its own" {
   expect_dots(tab, ".pattern-sheet .dot", 1)
   expect_no_trace_of(color, tab)
 
-  for button in ["Close", "Get the steps", "Next step", "Back"] { tab.click(button) }
+  click_all(tab, ["Close", "Get the steps", "Next step", "Back"])
   expect tab.is_visible("nAvy, step 1 of 63") and tab.texts(css(".to-cut li")) == ["19 m nAvy"]
   expect tab.texts(css(".step-card .note"))[0].starts_with("Tie on nAvy at nail ")
   expect tab.texts(css(".knot")).map(note => note.contains(" nAvy at")) == [true, true]
@@ -84,7 +83,7 @@ test "no screen shows a swatch's first name or shade, once it has its own" {
   expect_no_trace_of(color, tab)
 
   tab.click("Draw")
-  expect count_in(tab, ".kept polyline", "#1b2a49") == 1
+  expect count_in_shade(tab, ".kept polyline", "#1b2a49") == 1
 }
 
 test "two swatches that were saved with one name are still two threads" {
@@ -95,39 +94,24 @@ test "two swatches that were saved with one name are still two threads" {
     == ["Navy", "63", "17.0 m", "19 m", "Navy 2", "59", "13.9 m", "15 m"]
 }
 
-fn click_all(tab: BrowserTab, buttons: [Str]) {
-  for button in buttons { tab.click(button) }
-}
-
-fn rename(tab: BrowserTab, swatch: Str, name: Str) {
-  tab.click(swatch)
-  tab.type("Thread's name", name)
-  tab.press("enter")
-}
-
-fn has_pale(tab: BrowserTab, picture: Str) -> Bool {
-  is_pale = tab.count(css("{picture}.on-pale")) == 1
-  expect is_pale != (tab.count(css("{picture}.on-dark")) == 1)
-  is_pale
-}
-
 test "recoloring a piece partway, or undoing that, keeps its place and its one entry" {
   set_time_limit(240s)
   tab = open_tab("/")
   click_all(tab, ["Get the steps", "Next step", "Next step", "Next step", "Draw"])
-  rename(tab, "Jade", "Navy 823")
+  tab.click("Jade")
+  rename(tab, "Navy 823")
   click_all(tab, ["Pale", "Wind by hand"])
-  expect tab.is_visible("Navy 823, step 4 of 547") and has_pale(tab, ".board")
+  expect tab.is_visible("Navy 823, step 4 of 547") and is_on_pale(tab, ".board")
   expect tab.texts(css(".move")) == ["133 around counterclockwise to 132"]
 
   click_all(tab, ["Next step", "Next step", "Draw"])
-  expect tab.texts(css(".kept li")) == ["Design 1 5 steps wound"] and has_pale(tab, ".kept svg")
+  expect tab.texts(css(".kept li")) == ["Design 1 5 steps wound"] and is_on_pale(tab, ".kept svg")
   click_all(tab, ["Undo", "Undo"])
   for _ in 0..2 {
     expect tab.texts(css(".kept li")) == ["Design 1 5 steps wound"]
-    expect not has_pale(tab, ".kept .current svg")
+    expect not is_on_pale(tab, ".kept .current svg")
     tab.click("Wind by hand")
-    expect tab.is_visible("Jade, step 6 of 547") and not has_pale(tab, ".board")
+    expect tab.is_visible("Jade, step 6 of 547") and not is_on_pale(tab, ".board")
     tab.reload()
   }
 }
@@ -136,7 +120,8 @@ test "a piece that's recolored in one tab is wound on in another, and reopens in
   set_time_limit(240s)
   (tab, other) = (open_with(two_rings()), open_tab("/"))
   click_all(other, ["Get the steps", "Next step"])
-  rename(tab, "Jade", "Navy")
+  tab.click("Jade")
+  rename(tab, "Navy")
   other.click("Next step")
   tab.type("Thread's shade", "#1b2a49")
   other.click("Next step")
@@ -151,31 +136,33 @@ test "a black heart on a pale board travels in its link" {
   set_time_limit(240s)
   tab = open_tab("/")
   tab.click("Heart")
-  rename(tab, "Rose", "Black")
+  tab.click("Rose")
+  rename(tab, "Black")
   tab.type("Thread's shade", "#111111")
-  click_all(tab, ["Pale", "Copy link"])
+  tab.click("Pale")
 
-  friend = open_tab("/#{(tab.copied() else "").cut('#').1 else ""}", browser: "friend")
+  friend = open_its_link_elsewhere(tab)
   expect saved_design(friend) == black_heart()
-  expect has_pale(friend, ".board") and count_in(friend, ".board .threads > *", "#111111") == 342
+  expect is_on_pale(friend, ".board")
+    and count_in_shade(friend, ".board .threads > *", "#111111") == 342
   expect steps_as_text(friend).lines().has("Cut 145 m of Black.")
   friend.click("Pattern sheet")
-  expect has_pale(friend, ".overview > svg")
-  expect count_in(friend, ".overview .threads > *", "#111111") == 342
+  expect is_on_pale(friend, ".overview > svg")
+  expect count_in_shade(friend, ".overview .threads > *", "#111111") == 342
 }
 
 test "the swatches and the board outlast a clearing, and an example brings the usual ones" {
   set_time_limit(240s)
   tab = open_with(black_heart())
   tab.click("Clear the frame")
-  expect has_pale(tab, ".board") and tab.is_visible("Black") and not tab.is_visible("Rose")
+  expect is_on_pale(tab, ".board") and tab.is_visible("Black") and not tab.is_visible("Rose")
   expect tab.count(css(".on-pale .examples, .examples .on-pale")) == 0
 
   tab.click("Star")
-  expect not has_pale(tab, ".board") and tab.is_visible("595 / 595")
+  expect not is_on_pale(tab, ".board") and tab.is_visible("595 / 595")
   expect Color.all.all(color => tab.is_visible(color.label))
   expect saved_design(tab) == Example.star.design()
-  expect has_pale(tab, ".kept svg") and count_in(tab, ".kept polyline", "#111111") == 2
+  expect is_on_pale(tab, ".kept svg") and count_in_shade(tab, ".kept polyline", "#111111") == 2
 
   tab.reload()
   tab.click("Open design 1")
@@ -206,8 +193,7 @@ test "twenty of the widest letters fit a small phone, on every screen" {
   tab = open_with(Design { ..two_rings(), materials })
   tab.resize(320, 740)
   tab.click("Curve 1")
-  tab.type("Thread's name", name)
-  tab.press("enter")
+  rename(tab, name)
   expect tab.is_visible("Another swatch is already called “{name}”.")
   expect_to_fit(tab, ["html", ".panel", ".style"])
 

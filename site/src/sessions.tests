@@ -1,12 +1,13 @@
 // Random sessions in two tabs, beside a plain model of what "Kept designs" should hold.
 import random
 import test_tabs { BrowserTab, css, open_tab }
-import ./reading { kept_designs, open_with, saved_design }
 import ./rules/design { Design }
 import ./rules/frame { Shape }
 import ./rules/link
 import ./rules/materials { Board, Materials, Shade }
-import ./rules/samples { two_rings }
+import ./test_helpers/driving { click_all, open_with }
+import ./test_helpers/reading { kept_designs, saved_design }
+import ./test_helpers/samples { two_rings }
 
 with test_tabs
 
@@ -127,12 +128,12 @@ fn take_action(action: Action, choice: Int, tab: BrowserTab, edit model: Model) 
       model.open(Design { ..design, motifs: [] })
     }
     :wind => if not design.motifs.is_empty() {
-      for button in ["Get the steps", "Next step", "Draw"] { tab.click(button) }
+      click_all(tab, ["Get the steps", "Next step", "Draw"])
       model.wind()
     }
     :discard => if not listed.is_empty() {
       row = choice % listed.size
-      for button in ["Discard design {row + 1}", "Discard"] { tab.click(button) }
+      click_all(tab, ["Discard design {row + 1}", "Discard"])
       model.entries[listed[row]] = none
     }
     :undo | :redo => {

@@ -1,18 +1,15 @@
 // On a phone, a swipe that scrolls the page changes nothing, wherever it begins.
-import test_tabs { BrowserTab, css, open_blank_tab }
-import ./reading { saved_design }
+import test_tabs { BrowserTab, css }
+import ./test_helpers/driving { click_all, open_on_a_touch_screen, slider }
+import ./test_helpers/reading { saved_design }
 
 with test_tabs
 
 fn open_on_a_phone() -> BrowserTab {
-  tab = open_blank_tab()
-  tab.add_touch_screen()
+  tab = open_on_a_touch_screen()
   tab.resize(390, 844)
-  tab.visit("/")
   tab
 }
-
-fn slider(label: Str) -> Text { css("input[type=range][aria-label='{label}']") }
 
 fn scroll_to_the_bottom(tab: BrowserTab) { tab.scroll_by(css("footer"), 0.0, 2000.0) }
 
@@ -21,9 +18,7 @@ fn page_top(tab: BrowserTab) -> F64 { tab.bounding_box(css("h1")).y }
 test "scrolling from a slider leaves the frame and the place as they were" {
   set_time_limit(120s)
   tab = open_on_a_phone()
-  for button in ["Get the steps", "Next step", "Next step", "Next step", "Draw"] {
-    tab.click(button)
-  }
+  click_all(tab, ["Get the steps", "Next step", "Next step", "Next step", "Draw"])
 
   for (label, amount) in [
     ("Nails", "240"), ("Size", "60"), ("Tolerance", "20"), ("Density", "80"),
@@ -84,7 +79,7 @@ fn everything(tab: BrowserTab) -> (Text, List<Text?>) {
 test "no swipe that scrolls changes anything, from any slider" {
   set_time_limit(240s)
   tab = open_on_a_phone()
-  for button in ["Heart", "Rectangle", "Pale", "Undo"] { tab.click(button) }
+  click_all(tab, ["Heart", "Rectangle", "Pale", "Undo"])
   if each(false, true) { tab.click("Curve 1") }
   tab.type("Steps shown", "7")
   labels = ["Steps shown", "Density", "Copies", "Nails", "Width", "Height", "Tolerance"]

@@ -1,7 +1,7 @@
 import ./curve { Curve }
 import ./frame { Frame, NailCount, Shape, Sides }
 import ./geometry { clock_hand, nearest_point }
-import ./samples { rectangle }
+import ../test_helpers/samples { rectangle }
 
 fn circle(radius: F64) -> List<Point> {
   List.filled_by(203, i => nearest_point(clock_hand(F64(i) / 200.0) * radius))

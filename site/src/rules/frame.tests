@@ -1,4 +1,4 @@
-import ./samples { rectangle }
+import ../test_helpers/samples { rectangle }
 
 test "a circle's nails run clockwise from the top" {
   nails = Frame { nail_count: 48 }.nails()
@@ -14,8 +14,9 @@ test "a square and a hexagon have a nail on each corner" {
   expect hexagon[10] == Point { x: 2598, y: -1500 } and hexagon[30] == Point { x: 0, y: 3000 }
 }
 
-// Someone may have nailed a board from the template already, so no nail may ever move.
-fn each_nail_count() -> Int { 12 * each(4..=30) }
+// These counts put a nail at each quarter of an oval, and as many on every side of a square or a
+// hexagon. The tests that begin "with any count" try the others.
+fn each_multiple_of_twelve() -> Int { 12 * each(4..=30) }
 
 test "a circle's nails are at equal angles" {
   nails = Frame { nail_count: each(48..=360) }.nails()
@@ -26,7 +27,7 @@ test "a circle's nails are at equal angles" {
 }
 
 test "an oval is an ellipse that's 0.78 as high as it's wide, numbered clockwise from the top" {
-  nails = Frame { shape: :oval, nail_count: each_nail_count() }.nails()
+  nails = Frame { shape: :oval, nail_count: each_multiple_of_twelve() }.nails()
   expect [0, 1, 2, 3].map(quarter => nails[quarter * nails.size / 4]).map(nail => (nail.x, nail.y))
     == [(0, -2340), (3000, 0), (0, 2340), (-3000, 0)]
   for nail in nails {
@@ -48,7 +49,7 @@ test "a square's and a hexagon's nails divide each side equally" {
   shape = each(Shape.square, Shape.hexagon)
   corners = (if shape == :square { square } else { hexagon }).map(((x, y)) => vector(x, y) * 3000.0)
 
-  nails = Frame { shape, nail_count: each_nail_count() }.nails()
+  nails = Frame { shape, nail_count: each_multiple_of_twelve() }.nails()
   to_a_side = nails.size / corners.size
   for i, nail in nails {
     (from, to) = (corners[i / to_a_side], corners[(i / to_a_side + 1) % corners.size])

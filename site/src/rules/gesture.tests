@@ -1,6 +1,6 @@
 import ./design { most_motifs }
 import ./geometry { Point, vector }
-import ./samples { ring, two_rings }
+import ../test_helpers/samples { ring, two_rings }
 
 fn dragged(selected: Int?, places: [(F64, F64)]) -> Gesture {
   var gesture = Gesture(two_rings(), selected, vector(places[0].0, places[0].1), 100.0)

@@ -1,6 +1,6 @@
 import ./frame { Shape }
 import ./geometry { Vector }
-import ./samples { rectangle, two_rings }
+import ../test_helpers/samples { rectangle, two_rings }
 
 test "the template is true to size, and has every nail with its number" {
   template = nail_template(Frame { shape: :square, nail_count: 120, size: 30 })

@@ -1,5 +1,5 @@
 import ./gallery { Example }
-import ./samples { black_heart }
+import ../test_helpers/samples { black_heart }
 
 test "a design comes back from its link" {
   design = each(Example.all).design()

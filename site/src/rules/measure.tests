@@ -1,6 +1,6 @@
 import ./design { Design }
 import ./frame { Frame }
-import ./samples { rectangle, two_rings }
+import ../test_helpers/samples { rectangle, two_rings }
 
 // On a radius of 20 cm, a triangle's side is 34.64 cm, a square's is 28.28 cm, and the next nail is
 // 2.62 cm away. Jade makes 16 triangles, with a hop of one nail between each and the next. Gold

@@ -1,5 +1,5 @@
 import ./materials { Materials }
-import ./samples { saved_with_names }
+import ../test_helpers/samples { saved_with_names }
 
 test parse_name {
   "  Écru <No. 5> & Co  "   => "Écru <No. 5> & Co"

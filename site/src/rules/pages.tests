@@ -1,6 +1,6 @@
 import ./frame { Centimeters, NailCount, Shape, Sides }
 import ./geometry { distance_to_path }
-import ./samples { rectangle }
+import ../test_helpers/samples { rectangle }
 
 fn places(frame: Frame, paper: Paper) -> List<(Int, Int)> {
   pages(frame, paper).map(page => (page.tile.row, page.tile.column))

@@ -4,7 +4,7 @@ import ./fan { Density }
 import ./frame { NailCount, Shape, Sides }
 import ./gallery { Example }
 import ./geometry { clock_hand, distance_to_path, nearest_point, vector }
-import ./samples { rectangle, ring, two_rings }
+import ../test_helpers/samples { rectangle, ring, two_rings }
 
 test "each ring is strung with its own family of threads, in its own color" {
   plan = Plan(two_rings())

@@ -1,5 +1,5 @@
 import ./gallery { Example }
-import ./samples { black_heart }
+import ../test_helpers/samples { black_heart }
 
 test "a piece that's recolored partway keeps its place, and stays one entry" {
   (heart, black) = (Example.heart.design(), black_heart())

@@ -1,6 +1,7 @@
 import test_tabs { css }
-import ../reading { arch, begin_drag, open_with, saved_design, threads_drawn }
-import ../rules/samples { two_rings }
+import ../test_helpers/driving { arch, begin_drag, click_all, open_with }
+import ../test_helpers/reading { saved_design, threads_drawn }
+import ../test_helpers/samples { two_rings }
 
 with test_tabs
 
@@ -65,13 +66,9 @@ test "any key that's held down acts once, apart from Undo and Redo" {
   set_time_limit(120s)
   command = each(drawing_commands + winding_commands)
   tab = open_with(two_rings())
-  for button in ["Oval", "Square", "Hexagon", "Circle", "Undo", "Undo", "Curve 1"] {
-    tab.click(button)
-  }
+  click_all(tab, ["Oval", "Square", "Hexagon", "Circle", "Undo", "Undo", "Curve 1"])
 
-  if winding_commands.has(command) {
-    for button in ["Get the steps", "Next step", "Next step"] { tab.click(button) }
-  }
+  if winding_commands.has(command) { click_all(tab, ["Get the steps", "Next step", "Next step"]) }
 
   keys = command.keys.replace("mod", "ctrl")
   before = tab.screen()

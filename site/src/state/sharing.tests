@@ -1,15 +1,13 @@
-import test_tabs { open_tab }
-import ../reading { open_with, saved_design, threads_drawn }
+import test_tabs
 import ../rules/gallery { Example }
-import ../rules/samples { two_rings }
+import ../test_helpers/driving { open_its_link_elsewhere, open_with }
+import ../test_helpers/reading { saved_design, threads_drawn }
+import ../test_helpers/samples { two_rings }
 
 with test_tabs
 
 test "a friend who opens the link sees the design, and a reload keeps their changes" {
-  tab = open_with(two_rings())
-  tab.click("Copy link")
-  (_, fragment) = (tab.copied() else panic("nothing was copied")).cut('#')
-  friend = open_tab("/#{fragment else ""}", browser: "friend")
+  friend = open_its_link_elsewhere(open_with(two_rings()))
   expect saved_design(friend) == two_rings() and threads_drawn(friend) == 96
   friend.click("Delete curve 1")
   friend.reload()

@@ -1,7 +1,8 @@
-import test_tabs { css, open_blank_tab, open_tab }
-import ../reading { arch, begin_drag, drag, open_with, saved_design, threads_drawn }
+import test_tabs { css, open_tab }
 import ../rules/design { Design }
-import ../rules/samples { ring, two_rings }
+import ../test_helpers/driving { arch, begin_drag, drag, open_on_a_touch_screen, open_with }
+import ../test_helpers/reading { saved_design, threads_drawn }
+import ../test_helpers/samples { ring, two_rings }
 
 with test_tabs
 
@@ -81,9 +82,7 @@ test "the arrow keys move a handle" {
 
 test "a second finger doesn't disturb a stroke, and a canceled touch leaves nothing behind" {
   set_time_limit(120s)
-  tab = open_blank_tab()
-  tab.add_touch_screen()
-  tab.visit("/")
+  tab = open_on_a_touch_screen()
   tab.click("Clear the frame")
   for i, place in arch() {
     (x, y) = (F64(place.0), F64(place.1))

@@ -1,11 +1,10 @@
 import test_tabs { BrowserTab, css }
-import ../reading { open_with }
 import ../rules/design { Design }
-import ../rules/samples { rectangle }
+import ../test_helpers/driving { open_with }
+import ../test_helpers/reading { refusals }
+import ../test_helpers/samples { rectangle }
 
 with test_tabs
-
-fn refusal_count(tab: BrowserTab) -> Int { tab.count(css(".danger")) }
 
 // A click goes to what's under the mouse when it's let go, so nothing may move until then.
 fn expect_a_steady_click(tab: BrowserTab) {
@@ -24,10 +23,10 @@ test "no control moves during the click that leaves a field, as a refusal comes 
   fields = css("input:not([type])")
   expect tab.count(fields) == 4
   for field in ["Thread's name", "Number of nails", "Width in cm", "Height in cm"] {
-    for (text, refusals) in [("", 1), ("49", 0)] {
+    for (text, count) in [("", 1), ("49", 0)] {
       tab.type(field, text)
       expect_a_steady_click(tab)
-      expect refusal_count(tab) == refusals
+      expect refusals(tab).size == count
     }
   }
 }

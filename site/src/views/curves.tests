@@ -1,8 +1,9 @@
 import test_tabs { css }
-import ../reading { open_with, saved_design, threads_drawn }
 import ../rules/design { Design }
 import ../rules/frame { Frame }
-import ../rules/samples { ring, two_rings }
+import ../test_helpers/driving { open_with }
+import ../test_helpers/reading { count_in_shade, saved_design, threads_drawn }
+import ../test_helpers/samples { ring, two_rings }
 
 with test_tabs
 
@@ -27,11 +28,11 @@ test "a style goes to the selected curve, and to no other" {
   tab = open_with(two_rings())
   tab.click("Curve 2")
   tab.click("Rose")
-  expect tab.count(css(".threads line[stroke='#ff77b0ff']")) == 48
+  expect count_in_shade(tab, ".threads line", "#ff77b0") == 48
   tab.type("Density", "10")
   [gold, rose] = saved_design(tab).motifs else panic("a curve was lost")
   expect gold == two_rings().motifs[0] and rose.style.density == 10
-  expect tab.count(css(".threads line[stroke='#ff77b0ff']")) < 30
+  expect count_in_shade(tab, ".threads line", "#ff77b0") < 30
 }
 
 test "with nothing selected, a style goes to the next curve" {

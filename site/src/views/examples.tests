@@ -1,5 +1,5 @@
 import test_tabs { css, open_tab }
-import ../following { attribute, nails_drawn, printed_list }
+import ../test_helpers/following { attribute, nails_drawn, printed_list }
 
 test "a thumbnail has just the threads that its example lists" with test_tabs {
   set_time_limit(120s)

@@ -1,9 +1,10 @@
 import test_tabs { css, open_tab }
-import ../following { nails_drawn, printed_list }
-import ../reading { open_with, saved_design, threads_drawn }
 import ../rules/design { Design }
 import ../rules/geometry { vector }
-import ../rules/samples { rectangle, ring, two_rings }
+import ../test_helpers/driving { click_all, open_its_link_elsewhere, open_with, slider }
+import ../test_helpers/following { nails_drawn, printed_list }
+import ../test_helpers/reading { refusals, saved_design, threads_drawn }
+import ../test_helpers/samples { rectangle, ring, two_rings }
 
 with test_tabs
 
@@ -32,9 +33,8 @@ test "the tolerance is in real millimeters" {
 test "one pull of a slider is undone in one step" {
   tab = open_with(two_rings())
   tab.type("Size", "70")
-  slider = css("input[aria-label=Size]")
   for x in [90.0, 60.0, 30.0, 1.0] {
-    tab.point_at(slider, x, 8.0)
+    tab.point_at(slider("Size"), x, 8.0)
     if x == 90.0 { tab.pointer_down() }
   }
 
@@ -61,8 +61,8 @@ test "a rectangle has a width and a height, and the next shape takes the longer"
   tab = open_with(two_rings())
   tab.click("Rectangle")
   expect (tab.value("Width"), tab.value("Height"), tab.is_visible("Size")) == ("40", "27", false)
-  for (slider, amount) in [("Width", "50"), ("Height", "70"), ("Nails", "101")] {
-    tab.type(slider, amount)
+  for (label, amount) in [("Width", "50"), ("Height", "70"), ("Nails", "101")] {
+    tab.type(label, amount)
   }
 
   tab.click("Rectangle")
@@ -76,20 +76,17 @@ test "a rectangle's link opens as the same design, with the same steps" {
   set_time_limit(120s)
   tab = open_with(Design { ..two_rings(), frame: rectangle(60, 40, 200) })
   expect tab.is_visible("A nail every 10.0 mm")
-  tab.click("Copy link")
-  other = open_tab("/#{(tab.copied() else "").cut('#').1 else ""}", browser: "phone")
+  other = open_its_link_elsewhere(tab)
   expect saved_design(other) == saved_design(tab) and printed_list(other) == printed_list(tab)
 }
 
 test "trying a rectangle doesn't lose the place on the circle" {
   set_time_limit(120s)
   tab = open_tab("/")
-  for button in ["Get the steps", "Next step", "Next step", "Next step", "Draw", "Rectangle"] {
-    tab.click(button)
-  }
+  click_all(tab, ["Get the steps", "Next step", "Next step", "Next step", "Draw", "Rectangle"])
 
   expect (tab.value("Width"), tab.value("Height")) == ("60", "40")
-  for button in ["Circle", "Wind by hand"] { tab.click(button) }
+  click_all(tab, ["Circle", "Wind by hand"])
   expect tab.is_visible("Jade, step 4 of 547")
   expect tab.texts(css(".move")) == ["133 around counterclockwise to 132"]
 }
@@ -124,10 +121,10 @@ test "each size can be typed, and is refused outside its range" {
   tab.type("Height in cm", "121")
   tab.press("tab")
   expect saved_design(tab).frame == rectangle(45, 60, 240)
-  expect tab.texts(css(".danger")) == ["Height must be a whole number from 20 to 120 cm."]
+  expect refusals(tab) == ["Height must be a whole number from 20 to 120 cm."]
   tab.type("Height in cm", "120")
   tab.press("enter")
-  expect saved_design(tab).frame == rectangle(45, 120, 240) and tab.count(css(".danger")) == 0
+  expect saved_design(tab).frame == rectangle(45, 120, 240) and refusals(tab) == []
 }
 
 test "keys in a field leave the curves alone, but Undo's works once the value has taken effect" {

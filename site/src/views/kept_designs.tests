@@ -1,29 +1,24 @@
-import json
 import test_tabs { css }
-import ../reading { open_with, saved_design }
-import ../rules/samples { coarse, two_rings }
-import ../rules/shelf { Shelf }
+import ../test_helpers/driving { click_all, open_with, store_shelf }
+import ../test_helpers/reading { saved_design }
+import ../test_helpers/samples { coarse, two_rings }
 
 with test_tabs
 
 test "a design is kept once, and an example or an empty frame isn't kept" {
   tab = open_with(Design {})
-  for button in ["Heart", "Clear the frame", "Eye"] { tab.click(button) }
+  click_all(tab, ["Heart", "Clear the frame", "Eye"])
   expect not tab.is_visible("Kept designs")
-  for button in ["Square", "Heart", "Undo", "Star"] { tab.click(button) }
+  click_all(tab, ["Square", "Heart", "Undo", "Star"])
   expect tab.is_visible("Kept designs") and tab.texts(css(".kept li")) == ["Design 1"]
 }
 
 test "a kept design shows its place, and is discarded only after a yes" {
   tab = open_with(Design {})
-  pieces: List<Piece> = [
-    Piece { design: coarse(:eye) },
-    Piece { design: two_rings(), steps_done: 7 },
-  ]
-  tab.store(:unsent, "shelf", json.encode(Shelf.of(pieces)))
-  for button in ["Discard design 1", "Cancel"] { tab.click(button) }
+  store_shelf(tab, [Piece { design: coarse(:eye) }, Piece { design: two_rings(), steps_done: 7 }])
+  click_all(tab, ["Discard design 1", "Cancel"])
   expect tab.texts(css(".kept li")) == ["Design 1", "Design 2 7 steps wound"]
-  for button in ["Discard design 1", "Discard", "Open design 1"] { tab.click(button) }
+  click_all(tab, ["Discard design 1", "Discard", "Open design 1"])
   expect saved_design(tab) == two_rings()
   tab.click("Heart")
   expect tab.texts(css(".kept li")) == ["Design 1 7 steps wound"]

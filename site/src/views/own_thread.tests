@@ -1,19 +1,15 @@
-import test_tabs { BrowserTab, css, open_blank_tab, open_tab }
-import ../following { attribute }
-import ../reading { drag, open_with, saved_design, steps_as_text }
+import test_tabs { css, open_tab }
 import ../rules/design { Design }
 import ../rules/gallery { Example }
 import ../rules/materials { Materials }
-import ../rules/samples { navy_whirl, ring, two_rings }
+import ../test_helpers/driving { drag, open_on_a_touch_screen, open_with, rename }
+import ../test_helpers/following { attribute }
+import ../test_helpers/reading { count_in_shade, saved_design, steps_as_text }
+import ../test_helpers/samples { navy_whirl, ring, two_rings }
 
 with test_tabs
 
 const refusal = "A name must have 1 to 20 characters, not counting spaces at its ends."
-
-fn rename(tab: BrowserTab, name: Str, key: Str = "enter") {
-  tab.type("Thread's name", name)
-  tab.press(key)
-}
 
 test "Jade can be made Navy 823, which outlasts a reload" {
   set_time_limit(120s)
@@ -32,8 +28,8 @@ test "every curve that has the swatch takes its shade, and no other does" {
   tab = open_with(two_rings().adding(ring(1500.0, :gold)))
   tab.click("Curve 1")
   tab.type("Thread's shade", "#000000")
-  expect tab.count(css(".board line[stroke='#000000ff']")) == 96
-  expect tab.count(css(".board line[stroke='#4fdcb4ff']")) == 48
+  expect count_in_shade(tab, ".board line", "#000000") == 96
+  expect count_in_shade(tab, ".board line", "#4fdcb4") == 48
 }
 
 test "a name is shown as typed, one that's empty or too long is refused, and Reset undoes it all" {
@@ -130,9 +126,7 @@ test "keys in the name leave the curves alone, but Undo's works once a change ha
 
 test "a tap on another curve doesn't lose a name that's being typed" {
   set_time_limit(120s)
-  tab = open_blank_tab()
-  tab.add_touch_screen()
-  tab.visit("/")
+  tab = open_on_a_touch_screen()
   tab.click("Rose")
   tab.type("Thread's name", "Black")
   tab.finger_down(css(".board"), 0.0, -2750.0)

@@ -1,15 +1,15 @@
 import test_tabs { BrowserTab, css }
-import ../following { attribute }
-import ../reading { open_with }
 import ../rules/design { Design }
 import ../rules/handouts
-import ../rules/samples { rectangle, two_rings }
+import ../test_helpers/driving { click_all, open_with }
+import ../test_helpers/following { attribute }
+import ../test_helpers/samples { rectangle, two_rings }
 
 with test_tabs
 
 fn open_pages(frame: Frame, paper: Paper) -> BrowserTab {
   tab = open_with(Design { ..two_rings(), frame, tolerance: 50 })
-  for button in ["Pattern sheet", "Template on pages", paper.label] { tab.click(button) }
+  click_all(tab, ["Pattern sheet", "Template on pages", paper.label])
   tab
 }
 

@@ -1,11 +1,12 @@
 import test_tabs { BoundingBox, BrowserTab, css }
-import ../following { corners_drawn, nails_drawn, number, place_drawn, printed_list }
-import ../reading { open_with, saved_design, threads_drawn }
 import ../rules/design { Design }
 import ../rules/frame { Shape }
 import ../rules/gallery { Example }
 import ../rules/geometry { distance, distance_to_path, path_length, vector }
-import ../rules/samples { coarse, rectangle, two_rings }
+import ../test_helpers/driving { open_with }
+import ../test_helpers/following { corners_drawn, nails_drawn, number, place_drawn, printed_list }
+import ../test_helpers/reading { saved_design, threads_drawn }
+import ../test_helpers/samples { coarse, rectangle, two_rings }
 
 with test_tabs
 

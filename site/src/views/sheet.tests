@@ -1,11 +1,11 @@
 import test_tabs { css }
-import ../following { expect_threads, nails_drawn, printed_list }
-import ../reading { open_with }
 import ../rules/color { Color }
 import ../rules/design { Design }
 import ../rules/frame { Frame }
 import ../rules/gallery { Example }
-import ../rules/samples { coarse, rectangle, two_rings }
+import ../test_helpers/driving { open_with }
+import ../test_helpers/following { expect_threads, nails_drawn, printed_list }
+import ../test_helpers/samples { coarse, rectangle, two_rings }
 
 with test_tabs
 

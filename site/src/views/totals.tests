@@ -1,6 +1,6 @@
 import test_tabs { css }
-import ../reading { open_with }
-import ../rules/samples { two_rings }
+import ../test_helpers/driving { open_with }
+import ../test_helpers/samples { two_rings }
 
 test "the totals count the threads, the steps and the meters" with test_tabs {
   tab = open_with(two_rings())

@@ -1,7 +1,10 @@
 import test_tabs { css, wait }
-import ../following { expect_pulling, expect_threads, nails_drawn, number, printed_list }
-import ../reading { arch, begin_drag, open_with, threads_drawn }
-import ../rules/samples { coarse, two_rings }
+import ../test_helpers/driving { arch, begin_drag, open_with }
+import ../test_helpers/following {
+  expect_pulling, expect_threads, nails_drawn, number, printed_list,
+}
+import ../test_helpers/reading { threads_drawn }
+import ../test_helpers/samples { coarse, two_rings }
 
 with test_tabs
 

@@ -1,10 +1,12 @@
-import json
 import test_tabs { BrowserTab, css, open_tab }
-import ../following { expect_pulled_all_the_way, expect_threads, nails_drawn, printed_list }
-import ../reading { open_with }
 import ../rules/design { Design }
-import ../rules/samples { coarse, two_rings }
-import ../rules/shelf { Piece, Shelf }
+import ../rules/shelf { Piece }
+import ../test_helpers/driving { open_with, step_row, store_shelf }
+import ../test_helpers/following {
+  expect_pulled_all_the_way, expect_threads, nails_drawn, printed_list,
+}
+import ../test_helpers/reading { shown_step }
+import ../test_helpers/samples { coarse, two_rings }
 
 with test_tabs
 
@@ -13,13 +15,6 @@ fn open_workbench() -> BrowserTab {
   tab.click("Get the steps")
   tab
 }
-
-fn resume_after(tab: BrowserTab, steps: Int) {
-  shelf = Shelf.of([Piece { design: two_rings(), steps_done: steps }])
-  tab.store(:unsent, "shelf", json.encode(shelf))
-}
-
-fn shown_step(tab: BrowserTab) -> Text { tab.texts(css(".step-card .count")).join("") }
 
 fn nails_of_move(tab: BrowserTab) -> List<Text> { tab.texts(css(".move .from, .move .to")) }
 
@@ -93,13 +88,13 @@ test "winding by hand gives every step of the printed list, in words and on the 
 
 test "it says when to change color, and when it's finished" {
   tab = open_workbench()
-  resume_after(tab, 62)
+  store_shelf(tab, [Piece { design: two_rings(), steps_done: 62 }])
   nail = nails_of_move(tab)[1]
   expect tab.texts(css(".step-card .note")).has("Tie off jade at nail {nail}.")
   tab.click("Next step")
   expect shown_step(tab) == "Gold, step 64 of 122"
   expect tab.texts(css(".step-card .note")).has("Tie on gold at nail {nail}.")
-  resume_after(tab, 121)
+  store_shelf(tab, [Piece { design: two_rings(), steps_done: 121 }])
   tab.click("Next step")
   expect tab.is_visible("All wound. Hang it up!") and tab.is_disabled("Next step")
   expect tab.count(css(".wound line")) == 96
@@ -107,7 +102,7 @@ test "it says when to change color, and when it's finished" {
 
 test "the place outlasts a reload, and a change of design that's undone" {
   tab = open_workbench()
-  tab.click(css("button[aria-label^='Go to step 7:']"))
+  tab.click(step_row(7))
   tab.reload()
   tab.click("Delete curve 2")
   tab.click("Wind by hand")
@@ -121,7 +116,7 @@ test "the place outlasts a reload, and a change of design that's undone" {
 test "a place isn't carried into the winding of another frame, tolerance or style" {
   set_time_limit(120s)
   tab = open_with(two_rings())
-  resume_after(tab, 6)
+  store_shelf(tab, [Piece { design: two_rings(), steps_done: 6 }])
   tab.click("Curve 1")
   (slider, amount) = each(("Nails", "96"), ("Size", "30"), ("Tolerance", "50"), ("Density", "10"))
   tab.type(slider, amount)

@@ -2,8 +2,8 @@
 //
 // They go only by what the page shows, and use none of the code that words or draws a step.
 import test_tabs { BrowserTab, css }
-import ./rules/color { Color }
-import ./rules/geometry { Vector, distance, distance_to_path, path_length, vector }
+import ../rules/color { Color }
+import ../rules/geometry { Vector, distance, distance_to_path, path_length, vector }
 
 // One line of the list. Its nails are counted from one, and `way` is the word that's printed.
 pub data Move { color: Color, from: Int, to: Int, way: Text }

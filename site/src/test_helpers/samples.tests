@@ -1,12 +1,12 @@
 // Designs that are simple enough to work out by hand, or small enough to read back in full.
-import ./color { Color }
-import ./curve { Curve }
-import ./design { Design, Motif, Style }
-import ./frame { Centimeters, Frame, NailCount, Sides }
-import ./gallery { Example }
-import ./geometry { clock_hand, nearest_point }
-import ./materials { Materials }
-import ./names { Name }
+import ../rules/color { Color }
+import ../rules/curve { Curve }
+import ../rules/design { Design, Motif, Style }
+import ../rules/frame { Centimeters, Frame, NailCount, Sides }
+import ../rules/gallery { Example }
+import ../rules/geometry { clock_hand, nearest_point }
+import ../rules/materials { Materials }
+import ../rules/names { Name }
 
 pub fn ring(radius: F64, color: Color) -> Motif {
   handles = List.filled_by(12, i => nearest_point(clock_hand(F64(i) / 12.0) * radius))
