@@ -1,14 +1,10 @@
 // Nothing that a crafter makes is lost, whether it's a design or their place in winding one.
 import random
-import test_tabs { BrowserTab, css, open_tab }
-import ./rules/design { Design }
+import test_tabs { BrowserTab, open_tab }
 import ./rules/frame { Shape }
-import ./rules/gallery { Example }
-import ./rules/link
-import ./test_helpers/driving { click_all, drag, open_with }
+import ./test_helpers/driving { click_all, open_with }
 import ./test_helpers/following { attribute, number }
-import ./test_helpers/reading { saved_design }
-import ./test_helpers/samples { black_heart, two_rings }
+import ./test_helpers/samples { two_rings }
 
 with test_tabs
 
@@ -62,91 +58,6 @@ test "a design's place moves only when that design is wound, in either tab" {
     click_all(tabs[0], ["Draw", wound.label, "Get the steps"])
     expect steps_done(tabs[0]) == place
   }
-}
-
-// The designs that the page offers on the next visit, beginning with the one that it opens with.
-fn designs_after_reload(tab: BrowserTab) -> List<Design> {
-  tab.reload()
-  var designs: List<Design> = [saved_design(tab)]
-  for row in 1..=tab.count(css(".kept li")) {
-    tab.click(css(".kept li:nth-child({row}) .open"))
-    designs.push(saved_design(tab))
-  }
-
-  designs
-}
-
-test "a design outlasts a look at an example" {
-  tab = open_with(two_rings())
-  tab.click("Heart")
-  expect designs_after_reload(tab) == [Example.heart.design(), two_rings()]
-}
-
-test "a piece that's partly wound outlasts a stray drag of its curve" {
-  set_time_limit(120s)
-  tab = open_with(two_rings())
-  click_all(tab, ["Get the steps", "Next step", "Draw", "Curve 2"])
-  drag(tab, [(1500, 0), (1700, 0)])
-  expect designs_after_reload(tab)[1..] == [two_rings()]
-  tab.click("Get the steps")
-  expect tab.is_visible("Jade, step 2 of 122")
-}
-
-test "winding an example leaves a recoloring of it as it was, in one entry" {
-  set_time_limit(120s)
-  tab = open_with(black_heart())
-  click_all(tab, ["Heart", "Get the steps", "Next step"])
-  expect designs_after_reload(tab) == [Example.heart.design(), black_heart()]
-  tab.click("Get the steps")
-  expect tab.is_visible("Black, step 2 of 342")
-}
-
-test "going back and forth between two colorings by Undo and Redo overwrites neither" {
-  set_time_limit(120s)
-  tab = open_with(black_heart())
-  click_all(tab, ["Heart", "Undo", "Redo", "Open design 1", "Undo"])
-  expect designs_after_reload(tab) == [Example.heart.design(), black_heart()]
-}
-
-test "a link to the same curves in other colors doesn't cost the crafter their own" {
-  set_time_limit(120s)
-  tab = open_with(black_heart())
-  red = Design { ..black_heart(), materials: black_heart().materials.with_shade(:rose, "#cc0000") }
-  accept_link(tab, red)
-  tab.click("Star")
-  expect designs_after_reload(tab)[1..] == [black_heart(), red]
-}
-
-type Replacing = example | clear | link | link_in_another_tab | kept_design
-
-fn accept_link(tab: BrowserTab, design: Design) {
-  tab.visit("/#{link.pack(design)}")
-  tab.click("Open it")
-}
-
-test "a design is still there on the next visit, whatever has taken its place" {
-  set_time_limit(240s)
-  tab = open_with(two_rings())
-  var made = List<Design>()
-  for i, way in [each(Replacing.all), each(Replacing.all)] {
-    tab.click("Add an arc")
-    made.push(saved_design(tab))
-    shared = Design { ..two_rings(), tolerance: 30 + i }
-    match way {
-      :example => tab.click("Nautilus")
-      :clear => tab.click("Clear the frame")
-      :link => accept_link(tab, shared)
-      :link_in_another_tab => accept_link(open_tab("/"), shared)
-      :kept_design => {
-        if tab.count(css(".kept li")) == 0 { return }
-        tab.click(css(".kept .open"))
-      }
-    }
-
-    expect saved_design(tab) != made[i]
-  }
-
-  expect designs_after_reload(tab)[1..] == made
 }
 
 // A browser that's killed may lose its latest writes to :local, but gets back those to :unsent.

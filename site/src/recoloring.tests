@@ -94,44 +94,6 @@ test "two swatches that were saved with one name are still two threads" {
     == ["Navy", "63", "17.0 m", "19 m", "Navy 2", "59", "13.9 m", "15 m"]
 }
 
-test "recoloring a piece partway, or undoing that, keeps its place and its one entry" {
-  set_time_limit(240s)
-  tab = open_tab("/")
-  click_all(tab, ["Get the steps", "Next step", "Next step", "Next step", "Draw"])
-  tab.click("Jade")
-  rename(tab, "Navy 823")
-  click_all(tab, ["Pale", "Wind by hand"])
-  expect tab.is_visible("Navy 823, step 4 of 547") and is_on_pale(tab, ".board")
-  expect tab.texts(css(".move")) == ["133 around counterclockwise to 132"]
-
-  click_all(tab, ["Next step", "Next step", "Draw"])
-  expect tab.texts(css(".kept li")) == ["Design 1 5 steps wound"] and is_on_pale(tab, ".kept svg")
-  click_all(tab, ["Undo", "Undo"])
-  for _ in 0..2 {
-    expect tab.texts(css(".kept li")) == ["Design 1 5 steps wound"]
-    expect not is_on_pale(tab, ".kept .current svg")
-    tab.click("Wind by hand")
-    expect tab.is_visible("Jade, step 6 of 547") and not is_on_pale(tab, ".board")
-    tab.reload()
-  }
-}
-
-test "a piece that's recolored in one tab is wound on in another, and reopens in its new colors" {
-  set_time_limit(240s)
-  (tab, other) = (open_with(two_rings()), open_tab("/"))
-  click_all(other, ["Get the steps", "Next step"])
-  tab.click("Jade")
-  rename(tab, "Navy")
-  other.click("Next step")
-  tab.type("Thread's shade", "#1b2a49")
-  other.click("Next step")
-  expect other.is_visible("Navy, step 4 of 122")
-
-  navy = saved_design(tab)
-  click_all(tab, ["Heart", "Open design 1"])
-  expect saved_design(tab) == navy and tab.texts(css(".kept li")) == ["Design 1 3 steps wound"]
-}
-
 test "a black heart on a pale board travels in its link" {
   set_time_limit(240s)
   tab = open_tab("/")

@@ -1,22 +1,18 @@
-// Random sessions in two tabs, beside a plain model of what "Kept designs" should hold.
-import random
-import test_tabs { BrowserTab, css, open_tab }
-import ./rules/design { Design }
-import ./rules/frame { Shape }
-import ./rules/link
-import ./rules/materials { Board, Materials, Shade }
-import ./test_helpers/driving { click_all, open_with }
-import ./test_helpers/reading { kept_designs, saved_design }
-import ./test_helpers/samples { two_rings }
-
-with test_tabs
+// A plain model of what "Kept designs" should hold, and random actions to take beside it.
+import test_tabs { BrowserTab }
+import ../rules/design { Design }
+import ../rules/frame { Shape }
+import ../rules/link
+import ../rules/materials { Board, Materials, Shade }
+import ./driving { click_all }
+import ./samples { two_rings }
 
 // What Undo or Redo brings back. An entry is known by its position in `Model.entries`.
-data Step { design: Design, working_on: Int?, recolored: Int? }
+pub data Step { design: Design, working_on: Int?, recolored: Int? }
 
-data History { back: List<Step> = [], forward: List<Step> = [] }
+pub data History { back: List<Step> = [], forward: List<Step> = [] }
 
-data Model {
+pub data Model {
   design: Design,
   // A discarded entry leaves a gap.
   entries: List<Design?> = [],
@@ -25,7 +21,7 @@ data Model {
   histories: List<History> = [History {}, History {}],
 }
 
-fn Model.kept(self) -> List<Design> { @entries.filter_map(entry => entry) }
+pub fn Model.kept(self) -> List<Design> { @entries.filter_map(entry => entry) }
 
 fn Model.listed(self) -> List<Int> {
   List.filled_by(@entries.size, i => i).filter(i => @entries[i] is not none)
@@ -78,25 +74,25 @@ fn Model.travel(edit self, is_back: Bool) {
 const shades: List<Shade> = ["#5cb8ff", "#000000"]
 const shapes: List<Shape> = [:circle, :oval]
 
-table Action | weight: Int {
-  board      | 4
-  shade      | 3
-  shape      | 1
-  link       | 3
-  open       | 2
-  clear      | 1
-  wind       | 1
-  discard    | 1
-  undo       | 4
-  redo       | 2
-  reload     | 1
-  change_tab | 1
+pub table Action | weight: Int {
+  board          | 4
+  shade          | 3
+  shape          | 1
+  link           | 3
+  open           | 2
+  clear          | 1
+  wind           | 1
+  discard        | 1
+  undo           | 4
+  redo           | 2
+  reload         | 1
+  change_tab     | 1
 }
 
-const actions = Action.all.flat_map(action => List.filled(action.weight, action))
+pub const actions = Action.all.flat_map(action => List.filled(action.weight, action))
 
 // It takes the action on the page and in the model. `choice` settles whatever that leaves open.
-fn take_action(action: Action, choice: Int, tab: BrowserTab, edit model: Model) {
+pub fn take_action(action: Action, choice: Int, tab: BrowserTab, edit model: Model) {
   (design, listed) = (copy model.design, model.listed())
   (board, shade) = (Board.all[choice % 2], shades[choice / 2 % 2])
   match action {
@@ -146,18 +142,5 @@ fn take_action(action: Action, choice: Int, tab: BrowserTab, edit model: Model) 
       model.histories[model.tab] = History {}
     }
     :change_tab => model.tab = 1 - model.tab
-  }
-}
-
-test "a kept design changes just when it's open and recolored, or that's undone or redone" {
-  set_time_limit(240s)
-  tabs = [open_with(two_rings()), open_tab("/")]
-  var model = Model { design: two_rings() }, rng = random.new(each(1..=6))
-  for _ in 0..80 {
-    tab = tabs[model.tab]
-    take_action(actions[rng.below(actions.size)], rng.below(60), tab, edit model)
-    expect saved_design(tab) == model.design
-    expect kept_designs(tab) == model.kept()
-    expect tab.count(css(".kept li")) == model.kept().size
   }
 }
