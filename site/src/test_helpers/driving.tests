@@ -3,6 +3,7 @@ import json
 import test_tabs { BrowserTab, css, open_blank_tab, open_tab }
 import ../rules/design { Design }
 import ../rules/shelf { Piece, Shelf }
+import ./samples { two_rings }
 
 pub fn open_with(design: Design) -> BrowserTab {
   tab = open_blank_tab()
@@ -16,6 +17,12 @@ pub fn open_on_a_touch_screen() -> BrowserTab {
   tab = open_blank_tab()
   tab.add_touch_screen()
   tab.visit("/")
+  tab
+}
+
+pub fn open_workbench() -> BrowserTab {
+  tab = open_with(two_rings())
+  tab.click("Get the steps")
   tab
 }
 

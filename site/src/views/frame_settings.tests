@@ -1,7 +1,7 @@
-import test_tabs { css, open_tab }
+import test_tabs { css }
 import ../rules/design { Design }
 import ../rules/geometry { vector }
-import ../test_helpers/driving { click_all, open_its_link_elsewhere, open_with, slider }
+import ../test_helpers/driving { open_its_link_elsewhere, open_with, slider }
 import ../test_helpers/following { nails_drawn, printed_list }
 import ../test_helpers/reading { refusals, saved_design, threads_drawn }
 import ../test_helpers/samples { rectangle, ring, two_rings }
@@ -78,17 +78,6 @@ test "a rectangle's link opens as the same design, with the same steps" {
   expect tab.is_visible("A nail every 10.0 mm")
   other = open_its_link_elsewhere(tab)
   expect saved_design(other) == saved_design(tab) and printed_list(other) == printed_list(tab)
-}
-
-test "trying a rectangle doesn't lose the place on the circle" {
-  set_time_limit(120s)
-  tab = open_tab("/")
-  click_all(tab, ["Get the steps", "Next step", "Next step", "Next step", "Draw", "Rectangle"])
-
-  expect (tab.value("Width"), tab.value("Height")) == ("60", "40")
-  click_all(tab, ["Circle", "Wind by hand"])
-  expect tab.is_visible("Jade, step 4 of 547")
-  expect tab.texts(css(".move")) == ["133 around counterclockwise to 132"]
 }
 
 test "a typed count takes effect on Enter or on leaving the field, as one step of Undo" {

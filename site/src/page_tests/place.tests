@@ -1,12 +1,120 @@
-// One stray press never loses the place in "Wind by hand".
+// The place in "Wind by hand" belongs to its design, and no change, crash or stray press loses it.
 import random
 import test_tabs { BrowserTab, css, open_tab }
-import ./rules/shelf { Piece }
-import ./test_helpers/driving { click_all, open_with, step_row, store_shelf }
-import ./test_helpers/reading { shown_step }
-import ./test_helpers/samples { two_rings }
+import ../rules/frame { Shape }
+import ../rules/shelf { Piece }
+import ../test_helpers/driving { click_all, open_with, open_workbench, step_row, store_shelf }
+import ../test_helpers/following { attribute, number }
+import ../test_helpers/reading { shown_step }
+import ../test_helpers/samples { two_rings }
 
 with test_tabs
+
+test "the place outlasts a reload, and a change of design that's undone" {
+  tab = open_workbench()
+  tab.click(step_row(7))
+  tab.reload()
+  tab.click("Delete curve 2")
+  tab.click("Wind by hand")
+  expect shown_step(tab) == "Gold, step 1 of 59"
+  tab.click("Draw")
+  tab.click("Undo")
+  tab.click("Wind by hand")
+  expect shown_step(tab) == "Jade, step 7 of 122"
+}
+
+test "a place isn't carried into the winding of another frame, tolerance or style" {
+  set_time_limit(120s)
+  tab = open_with(two_rings())
+  store_shelf(tab, [Piece { design: two_rings(), steps_done: 6 }])
+  tab.click("Curve 1")
+  (slider, amount) = each(("Nails", "96"), ("Size", "30"), ("Tolerance", "50"), ("Density", "10"))
+  tab.type(slider, amount)
+  tab.click("Wind by hand")
+  expect shown_step(tab).starts_with("Jade, step 1 of ")
+}
+
+test "two tabs keep one place between them" {
+  set_time_limit(120s)
+  (tab, other) = (open_workbench(), open_tab("/"))
+  other.click("Wind by hand")
+  for clicked in [tab, other, other, tab] { clicked.click("Next step") }
+  expect shown_step(tab) == "Jade, step 5 of 122" and shown_step(other) == shown_step(tab)
+}
+
+test "trying a rectangle doesn't lose the place on the circle" {
+  set_time_limit(120s)
+  tab = open_tab("/")
+  click_all(tab, ["Get the steps", "Next step", "Next step", "Next step", "Draw", "Rectangle"])
+
+  expect (tab.value("Width"), tab.value("Height")) == ("60", "40")
+  click_all(tab, ["Circle", "Wind by hand"])
+  expect tab.is_visible("Jade, step 4 of 547")
+  expect tab.texts(css(".move")) == ["133 around counterclockwise to 132"]
+}
+
+test "trying a step of another design doesn't lose the place in this one" {
+  set_time_limit(120s)
+  tab = open_with(two_rings())
+  click_all(tab, ["Get the steps", "Next step", "Next step", "Draw"])
+  click_all(tab, ["Heart", "Get the steps", "Next step", "Draw", "Undo"])
+  tab.click("Get the steps")
+  expect tab.is_visible("Jade, step 3 of 122")
+}
+
+type Winding = next | back | change_shape | reload | change_tab
+
+fn steps_done(tab: BrowserTab) -> Int { number(attribute(tab, "progress", "value")) }
+
+// Each shape of frame makes a different design. A session takes seconds, so there are only a few.
+test "a design's place moves only when that design is wound, in either tab" {
+  set_time_limit(240s)
+  tabs = [open_with(two_rings()), open_tab("/")]
+  var in_use = 0, shape = Shape.circle, places = Map<Shape, Int>()
+  for tab in tabs { tab.click("Get the steps") }
+
+  var rng = random.new(each(1..=3))
+  for _ in 0..30 {
+    tab = tabs[in_use]
+    match Winding.all[rng.below(Winding.all.size)] {
+      :next => {
+        tab.click("Next step")
+        places.get_or_insert(shape, 0) += 1
+      }
+      :back => {
+        tab.press("b")
+        places[shape] = max((places.get(shape) else 0) - 1, 0)
+      }
+      :change_shape => {
+        shape = Shape.all[rng.below(Shape.all.size)]
+        click_all(tab, ["Draw", shape.label, "Get the steps"])
+      }
+      :reload => {
+        tab.reload()
+        tab.click("Get the steps")
+      }
+      :change_tab => in_use = 1 - in_use
+    }
+
+    expect steps_done(tabs[in_use]) == (places.get(shape) else 0)
+  }
+
+  for wound, place in places {
+    click_all(tabs[0], ["Draw", wound.label, "Get the steps"])
+    expect steps_done(tabs[0]) == place
+  }
+}
+
+// A browser that's killed may lose its latest writes to :local, but gets back those to :unsent.
+test "the place outlasts a crash of the browser" {
+  set_time_limit(120s)
+  tab = open_tab("/")
+  click_all(tab, ["Heart", "Get the steps", "Next step", "Next step"])
+  for key in tab.stored_keys(:local) { tab.store(:local, key, none, is_heard: false) }
+  tab.reload()
+  tab.click("Get the steps")
+  expect tab.is_visible("Rose, step 3 of 342")
+}
 
 fn offers(tab: BrowserTab) -> List<Text> { tab.texts(css("button", showing: "Return to")) }
 

@@ -1,7 +1,8 @@
-import test_tabs { BrowserTab, css, open_tab }
+// "Wind by hand" gives the printed list, one step at a time.
+import test_tabs { BrowserTab, css }
 import ../rules/design { Design }
 import ../rules/shelf { Piece }
-import ../test_helpers/driving { open_with, step_row, store_shelf }
+import ../test_helpers/driving { open_with, open_workbench, store_shelf }
 import ../test_helpers/following {
   expect_pulled_all_the_way, expect_threads, nails_drawn, printed_list,
 }
@@ -9,12 +10,6 @@ import ../test_helpers/reading { shown_step }
 import ../test_helpers/samples { coarse, two_rings }
 
 with test_tabs
-
-fn open_workbench() -> BrowserTab {
-  tab = open_with(two_rings())
-  tab.click("Get the steps")
-  tab
-}
 
 fn nails_of_move(tab: BrowserTab) -> List<Text> { tab.texts(css(".move .from, .move .to")) }
 
@@ -98,38 +93,6 @@ test "it says when to change color, and when it's finished" {
   tab.click("Next step")
   expect tab.is_visible("All wound. Hang it up!") and tab.is_disabled("Next step")
   expect tab.count(css(".wound line")) == 96
-}
-
-test "the place outlasts a reload, and a change of design that's undone" {
-  tab = open_workbench()
-  tab.click(step_row(7))
-  tab.reload()
-  tab.click("Delete curve 2")
-  tab.click("Wind by hand")
-  expect shown_step(tab) == "Gold, step 1 of 59"
-  tab.click("Draw")
-  tab.click("Undo")
-  tab.click("Wind by hand")
-  expect shown_step(tab) == "Jade, step 7 of 122"
-}
-
-test "a place isn't carried into the winding of another frame, tolerance or style" {
-  set_time_limit(120s)
-  tab = open_with(two_rings())
-  store_shelf(tab, [Piece { design: two_rings(), steps_done: 6 }])
-  tab.click("Curve 1")
-  (slider, amount) = each(("Nails", "96"), ("Size", "30"), ("Tolerance", "50"), ("Density", "10"))
-  tab.type(slider, amount)
-  tab.click("Wind by hand")
-  expect shown_step(tab).starts_with("Jade, step 1 of ")
-}
-
-test "two tabs keep one place between them" {
-  set_time_limit(120s)
-  (tab, other) = (open_workbench(), open_tab("/"))
-  other.click("Wind by hand")
-  for clicked in [tab, other, other, tab] { clicked.click("Next step") }
-  expect shown_step(tab) == "Jade, step 5 of 122" and shown_step(other) == shown_step(tab)
 }
 
 test "it says how much of each color to cut" {
