@@ -236,6 +236,8 @@ than half an overlap, and each seam to have a clear place for its crosses.
 | site/src/rules | Plain functions and their claims. Start at plan.stet, which joins grazing.stet, fan.stet and winding.stet |
 | site/src/state | The design and its history, the gesture, the preview, the bookmark, links and keys |
 | site/src/views | The screens, and their styles |
+| site/src/page_tests | The tests that open the page, one file for each subject |
+| site/src/test_helpers | Their helpers, and sample designs |
 | site/src/golden | The examples as the page has saved them, for lasting.tests |
 | test | Scripts that print the built site and check its contrast, which `stet test --scripts` runs |
 

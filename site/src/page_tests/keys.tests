@@ -1,4 +1,6 @@
+// The keyboard's shortcuts, on both screens.
 import test_tabs { css }
+import ../state/screens { drawing_commands, winding_commands }
 import ../test_helpers/driving { arch, begin_drag, click_all, open_with }
 import ../test_helpers/reading { saved_design, threads_drawn }
 import ../test_helpers/samples { two_rings }

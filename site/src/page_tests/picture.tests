@@ -1,14 +1,25 @@
-import test_tabs { BoundingBox, BrowserTab, css }
+// The picture has the nails, the numbers and the sketch where they belong.
+import test_tabs { BoundingBox, BrowserTab, css, open_tab }
 import ../rules/design { Design }
-import ../rules/frame { Shape }
+import ../rules/frame { Frame, Shape }
 import ../rules/gallery { Example }
-import ../rules/geometry { distance, distance_to_path, path_length, vector }
+import ../rules/geometry { Vector, distance, distance_to_path, path_length, vector }
 import ../test_helpers/driving { open_with }
-import ../test_helpers/following { corners_drawn, nails_drawn, number, place_drawn, printed_list }
-import ../test_helpers/reading { saved_design, threads_drawn }
+import ../test_helpers/following {
+  attribute, corners_drawn, nails_drawn, number, place_drawn, printed_list,
+}
 import ../test_helpers/samples { coarse, rectangle, two_rings }
 
 with test_tabs
+
+test "the nails are numbered from one" {
+  tab = open_with(two_rings())
+  expect tab.texts(css(".nails text")) == ["1", "5", "10", "15", "20", "25", "30", "35", "40", "45"]
+
+  // Of 48 nails, the 25th is at the very bottom.
+  number = css(".nails text", text: "25")
+  expect tab.attribute(number, "x") == "0" and tab.attribute(number, "y") == "3215"
+}
 
 fn sketch_drawn(tab: BrowserTab) -> List<List<Vector>> {
   List.filled_by(tab.count(css(".guide")), i => corners_drawn(tab, ".guide:nth-of-type({i + 1})"))
@@ -132,15 +143,25 @@ test "a thin rectangle's numbers are all in the picture, and none runs into anot
   }
 }
 
-test "a thin rectangle has no room for the invitation, and a new arc is made to fit it" {
-  expect open_with(Design { frame: rectangle(60, 40, 200) }).count(css(".invitation")) == 1
-  (width, height) = each((120, 20), (20, 120))
-  tab = open_with(Design { frame: rectangle(width, height, 360) })
-  expect tab.count(css(".invitation")) == 0
-  tab.click("Add an arc")
-  for handle in saved_design(tab).motifs[0].curve.handles {
-    expect handle.x.abs() < width * 25 and handle.y.abs() < height * 25
+test "a thumbnail has just the threads that its example lists" {
+  set_time_limit(120s)
+  tab = open_tab("/")
+  button = ".examples button:nth-child({each(1..=Example.all.size)})"
+  var shown = Set<Text>()
+  for i in 1..=tab.count(css("{button} path")) {
+    fan = "{button} path:nth-of-type({i})"
+    (paint, lines) = (attribute(tab, fan, "stroke"), attribute(tab, fan, "d"))
+    for line in lines.split('M').list()[1..] {
+      shown.add("{paint} {line.split('L').list().sorted().join(" to ")}")
+    }
   }
 
-  expect threads_drawn(tab) > 20
+  tab.click(css(button))
+  nails = nails_drawn(tab, ".board").map(nail => "{nail.x} {nail.y}")
+  listed = printed_list(tab).filter(move => move.way == "across")
+  expect shown.size == listed.size
+  for move in listed {
+    ends: List<Text> = [nails[move.from - 1], nails[move.to - 1]]
+    expect shown.has("{move.color.paint} {ends.sorted().join(" to ")}")
+  }
 }

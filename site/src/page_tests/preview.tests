@@ -1,3 +1,4 @@
+// "Watch it wind" shows the steps of the printed list, in order.
 import test_tabs { css, wait }
 import ../test_helpers/driving { arch, begin_drag, open_with }
 import ../test_helpers/following {

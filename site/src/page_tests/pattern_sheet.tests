@@ -1,3 +1,4 @@
+// The totals, the pattern sheet and the steps as text.
 import test_tabs { css }
 import ../rules/color { Color }
 import ../rules/design { Design }
@@ -8,6 +9,15 @@ import ../test_helpers/following { expect_threads, nails_drawn, printed_list }
 import ../test_helpers/samples { coarse, rectangle, two_rings }
 
 with test_tabs
+
+test "the totals count the threads, the steps and the meters" {
+  tab = open_with(two_rings())
+  expect tab.texts(css(".totals dd")) == ["96", "122", "30.9 m"]
+  tab.type("Size", "80")
+  expect tab.texts(css(".totals dd")) == ["96", "122", "61.8 m"]
+  tab.click("Clear the frame")
+  expect tab.texts(css(".totals dd")) == ["0", "0", "0.0 m"]
+}
 
 test "the list is one unbroken winding, which reproduces the preview and the sheet's picture" {
   set_time_limit(120s)
@@ -95,15 +105,6 @@ test "the sheet and the text give the board in words" {
   landmarks = "Nail 1 is at the top. The corners are nails 1, 18, 35, 51, 68 and 85."
   expect tab.is_visible("{board}.") and tab.is_visible(landmarks)
   expect tab.downloads()[0].text().lines()[1..3] == [board, landmarks]
-}
-
-test "the template that's downloaded is of the frame that was chosen" {
-  tab = open_with(two_rings())
-  tab.click("Oval")
-  tab.click("Pattern sheet")
-  tab.click("Nail template")
-  expect tab.downloads()[0].text()
-    == handouts.nail_template(Frame { shape: :oval, nail_count: 48, size: 40 })
 }
 
 test "the downloads have the same steps as the sheet, and every nail" {

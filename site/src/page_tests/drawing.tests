@@ -1,8 +1,9 @@
+// Drawing on the board, and selecting and reshaping a curve there.
 import test_tabs { css, open_tab }
 import ../rules/design { Design }
 import ../test_helpers/driving { arch, begin_drag, drag, open_on_a_touch_screen, open_with }
 import ../test_helpers/reading { saved_design, threads_drawn }
-import ../test_helpers/samples { ring, two_rings }
+import ../test_helpers/samples { rectangle, ring, two_rings }
 
 with test_tabs
 
@@ -107,4 +108,17 @@ test "a drag ends harmlessly if another tab removes its curve" {
   other.click("Clear the frame")
   tab.pointer_up()
   expect threads_drawn(tab) == 0 and saved_design(tab).motifs.is_empty()
+}
+
+test "a thin rectangle has no room for the invitation, and a new arc is made to fit it" {
+  expect open_with(Design { frame: rectangle(60, 40, 200) }).count(css(".invitation")) == 1
+  (width, height) = each((120, 20), (20, 120))
+  tab = open_with(Design { frame: rectangle(width, height, 360) })
+  expect tab.count(css(".invitation")) == 0
+  tab.click("Add an arc")
+  for handle in saved_design(tab).motifs[0].curve.handles {
+    expect handle.x.abs() < width * 25 and handle.y.abs() < height * 25
+  }
+
+  expect threads_drawn(tab) > 20
 }

@@ -1,9 +1,27 @@
-// On a phone, a swipe that scrolls the page changes nothing, wherever it begins.
+// A pull of a slider is one change. On a phone, a swipe that scrolls the page changes nothing,
+// wherever it begins.
 import test_tabs { BrowserTab, css }
-import ./test_helpers/driving { click_all, open_on_a_touch_screen, slider }
-import ./test_helpers/reading { saved_design }
+import ../test_helpers/driving { click_all, open_on_a_touch_screen, open_with, slider }
+import ../test_helpers/reading { saved_design }
+import ../test_helpers/samples { two_rings }
 
 with test_tabs
+
+test "one pull of a slider is undone in one step" {
+  tab = open_with(two_rings())
+  tab.type("Size", "70")
+  for x in [90.0, 60.0, 30.0, 1.0] {
+    tab.point_at(slider("Size"), x, 8.0)
+    if x == 90.0 { tab.pointer_down() }
+  }
+
+  tab.pointer_up()
+  expect saved_design(tab).frame.size == 20
+  tab.click("Undo")
+  expect saved_design(tab).frame.size == 70
+  tab.click("Undo")
+  expect saved_design(tab) == two_rings() and tab.value("Size") == "40"
+}
 
 fn open_on_a_phone() -> BrowserTab {
   tab = open_on_a_touch_screen()

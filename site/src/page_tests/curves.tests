@@ -1,3 +1,4 @@
+// The list of curves, their styles and their handles.
 import test_tabs { css }
 import ../rules/design { Design }
 import ../rules/frame { Frame }

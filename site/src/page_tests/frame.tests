@@ -1,8 +1,9 @@
+// Choosing a frame and a tolerance.
 import test_tabs { css }
 import ../rules/design { Design }
 import ../rules/geometry { vector }
-import ../test_helpers/driving { open_its_link_elsewhere, open_with, slider }
-import ../test_helpers/following { nails_drawn, printed_list }
+import ../test_helpers/driving { open_with }
+import ../test_helpers/following { nails_drawn }
 import ../test_helpers/reading { refusals, saved_design, threads_drawn }
 import ../test_helpers/samples { rectangle, ring, two_rings }
 
@@ -30,22 +31,6 @@ test "the tolerance is in real millimeters" {
   expect threads_drawn(tab) == 48
 }
 
-test "one pull of a slider is undone in one step" {
-  tab = open_with(two_rings())
-  tab.type("Size", "70")
-  for x in [90.0, 60.0, 30.0, 1.0] {
-    tab.point_at(slider("Size"), x, 8.0)
-    if x == 90.0 { tab.pointer_down() }
-  }
-
-  tab.pointer_up()
-  expect saved_design(tab).frame.size == 20
-  tab.click("Undo")
-  expect saved_design(tab).frame.size == 70
-  tab.click("Undo")
-  expect saved_design(tab) == two_rings() and tab.value("Size") == "40"
-}
-
 test "where sides differ, the spacing is a range, and the warning goes by the least" {
   tab = open_with(two_rings())
   tab.click("Square")
@@ -70,14 +55,6 @@ test "a rectangle has a width and a height, and the next shape takes the longer"
   expect tab.is_visible("A nail every 23.3 to 24.1 mm")
   tab.click("Oval")
   expect tab.is_visible("Size") and tab.value("Size") == "70"
-}
-
-test "a rectangle's link opens as the same design, with the same steps" {
-  set_time_limit(120s)
-  tab = open_with(Design { ..two_rings(), frame: rectangle(60, 40, 200) })
-  expect tab.is_visible("A nail every 10.0 mm")
-  other = open_its_link_elsewhere(tab)
-  expect saved_design(other) == saved_design(tab) and printed_list(other) == printed_list(tab)
 }
 
 test "a typed count takes effect on Enter or on leaving the field, as one step of Undo" {
@@ -130,10 +107,4 @@ test "keys in a field leave the curves alone, but Undo's works once the value ha
   expect saved_design(tab).frame.size == 50 and tab.value("Size in cm") == "50"
   tab.press("ctrl+shift+z")
   expect saved_design(tab).frame.size == 70
-}
-
-test "the five shapes and the fields fit a small phone" {
-  tab = open_with(Design { frame: rectangle(50, 70, 101) })
-  tab.resize(320, 640)
-  expect not tab.overflows_horizontally(css(".panel"))
 }

@@ -1,8 +1,12 @@
+// A link holds a whole design.
 import test_tabs
+import ../rules/design { Design }
 import ../rules/gallery { Example }
+import ../rules/link
 import ../test_helpers/driving { open_its_link_elsewhere, open_with }
+import ../test_helpers/following { printed_list }
 import ../test_helpers/reading { saved_design, threads_drawn }
-import ../test_helpers/samples { two_rings }
+import ../test_helpers/samples { rectangle, two_rings }
 
 with test_tabs
 
@@ -33,4 +37,12 @@ test "a damaged link is explained, and changes nothing" {
   tab.visit("/#eyJmcmFt")
   expect tab.is_visible("That link doesn't hold a design. It may have been cut short.")
   expect saved_design(tab) == two_rings()
+}
+
+test "a rectangle's link opens as the same design, with the same steps" {
+  set_time_limit(120s)
+  tab = open_with(Design { ..two_rings(), frame: rectangle(60, 40, 200) })
+  expect tab.is_visible("A nail every 10.0 mm")
+  other = open_its_link_elsewhere(tab)
+  expect saved_design(other) == saved_design(tab) and printed_list(other) == printed_list(tab)
 }

@@ -1,11 +1,23 @@
+// The nail template, as one drawing and on pages.
 import test_tabs { BrowserTab, css }
 import ../rules/design { Design }
+import ../rules/frame { Frame }
 import ../rules/handouts
+import ../rules/tiling { Paper }
 import ../test_helpers/driving { click_all, open_with }
 import ../test_helpers/following { attribute }
 import ../test_helpers/samples { rectangle, two_rings }
 
 with test_tabs
+
+test "the template that's downloaded is of the frame that was chosen" {
+  tab = open_with(two_rings())
+  tab.click("Oval")
+  tab.click("Pattern sheet")
+  tab.click("Nail template")
+  expect tab.downloads()[0].text()
+    == handouts.nail_template(Frame { shape: :oval, nail_count: 48, size: 40 })
+}
 
 fn open_pages(frame: Frame, paper: Paper) -> BrowserTab {
   tab = open_with(Design { ..two_rings(), frame, tolerance: 50 })
