@@ -122,3 +122,19 @@ test "a thin rectangle has no room for the invitation, and a new arc is made to 
 
   expect threads_drawn(tab) > 20
 }
+
+test "a rectangle that's 60 cm wide has room for the invitation from 24 cm high" {
+  for (height, has_room) in [(24, true), (23, false)] {
+    tab = open_with(Design { frame: rectangle(60, height, 240) })
+    expect tab.is_visible("Draw a sweeping curve") == has_room
+  }
+}
+
+test "the hint says what a drag would do" {
+  tab = open_tab("/")
+  expect tab.texts(css(".hint")) == ["Drag to draw a curve. Click one to reshape it."]
+  tab.click("Curve 1")
+  expect tab.texts(css(".hint")) == ["Drag a handle to bend the curve, or the line to move it."]
+  tab.click("Clear the frame")
+  expect tab.texts(css(".hint")) == ["Drag inside the frame to draw."]
+}

@@ -10,7 +10,7 @@ import ../rules/materials { Board, Materials, Shade }
 import ../rules/shelf { Piece }
 import ../test_helpers/driving { click_all, drag, open_with, rename, store_old_shelf, store_shelf }
 import ../test_helpers/kept_designs_model { Model, actions, take_action }
-import ../test_helpers/reading { is_on_pale, kept_designs, saved_design, steps_as_text }
+import ../test_helpers/reading { is_on_pale, kept_designs, saved_design, shown_step, steps_as_text }
 import ../test_helpers/samples { black_heart, coarse, two_rings }
 
 with test_tabs
@@ -250,6 +250,39 @@ test "an example opens the entry that's identical to it" {
   tab = open_tab("/")
   click_all(tab, ["Heart", "Get the steps", "Next step", "Draw", "Eye", "Heart", "Pale"])
   expect kept_designs(tab) == [heart_in(rose, board: :pale)]
+}
+
+// Whether each kept design is marked as the design on the screen.
+fn marks(tab: BrowserTab) -> List<Bool> {
+  List.filled_by(tab.count(css(".kept li")), i => {
+    tab.count(css(".kept li.current:nth-child({i + 1})")) == 1
+  })
+}
+
+test "one that's recolored to match another is still its own entry, after a reload too" {
+  set_time_limit(120s)
+  tab = open_tab("/")
+  click_all(tab, ["Heart", "Pale", "Heart", "Rose"])
+  tab.type("Thread's shade", "#000000")
+  click_all(tab, ["Heart", "Open design 2", "Rose", "Reset", "Pale"])
+  pale = heart_in(rose, board: :pale)
+  expect kept_designs(tab) == [pale, pale] and marks(tab) == [true, true]
+  tab.reload()
+  tab.click("Dark")
+  expect kept_designs(tab) == [pale, heart_in(rose)] and marks(tab) == [false, true]
+}
+
+test "a kept design doesn't follow a recoloring that's made on another frame" {
+  set_time_limit(120s)
+  tab = open_tab("/")
+  click_all(tab, ["Wind by hand", "Next step", "Next step", "Next step"])
+  click_all(tab, ["Draw", "Oval", "Pale", "Circle"])
+  expect tab.texts(css(".kept li")) == ["Design 1 3 steps wound"]
+  expect not is_on_pale(tab, ".kept svg")
+  tab.click("Wind by hand")
+  expect shown_step(tab) == "Jade, step 4 of 547"
+  click_all(tab, ["Draw", "Undo", "Undo", "Undo", "Pale"])
+  expect is_on_pale(tab, ".kept svg")
 }
 
 test "a kept design changes just when it's open and recolored, or that's undone or redone" {

@@ -1,5 +1,5 @@
 // The totals, the pattern sheet and the steps as text.
-import test_tabs { css }
+import test_tabs { css, open_tab }
 import ../rules/color { Color }
 import ../rules/design { Design }
 import ../rules/frame { Frame }
@@ -118,4 +118,18 @@ test "the downloads have the same steps as the sheet, and every nail" {
   expect text.lines().filter_map(line => line.cut_text(".  ").1.map(rest => "{rest}"))
     == tab.texts(css(".sentence"))
   expect template.text().lines().count(line => line.starts_with("<circle")) == 48
+}
+
+// README.md gives this as its example.
+test "Heart takes 145 m of rose, from nail 11 to nail 182" {
+  set_time_limit(120s)
+  tab = open_tab("/")
+  tab.click("Heart")
+  expect tab.texts(css(".totals dd")) == ["263", "342", "140.9 m"]
+  tab.click("Pattern sheet")
+  expect tab.texts(css("tbody td")) == ["Rose", "342", "140.9 m", "145 m"]
+  list = tab.texts(css(".pattern-sheet li :is(strong, .sentence)"))
+  expect list[..4]
+    == ["Tie on rose at nail 11.", "11 across to 138", "138 across to 52", "52 across to 217"]
+  expect list.last() == "Tie off rose at nail 182."
 }

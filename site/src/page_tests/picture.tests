@@ -21,6 +21,13 @@ test "the nails are numbered from one" {
   expect tab.attribute(number, "x") == "0" and tab.attribute(number, "y") == "3215"
 }
 
+test "every fifth nail is numbered, or past 120 every tenth, but none that's too near the first" {
+  (nail_count, interval, last) = each((120, 5, 115), (121, 10, 110), (123, 10, 120))
+  tab = open_with(Design { frame: Frame { nail_count } })
+  expect tab.texts(css(".board .nails text")).map(number)
+    == [1] + List.filled_by(last / interval, i => (i + 1) * interval)
+}
+
 fn sketch_drawn(tab: BrowserTab) -> List<List<Vector>> {
   List.filled_by(tab.count(css(".guide")), i => corners_drawn(tab, ".guide:nth-of-type({i + 1})"))
 }

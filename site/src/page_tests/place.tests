@@ -149,6 +149,19 @@ test "two jumps offer a return to the step that the first one left" {
   }
 }
 
+test "the way back outlasts a recoloring, but not a visit to another page" {
+  set_time_limit(120s)
+  tab = open_tab("/")
+  click_all(tab, ["Wind by hand", "Next step", "Next step", "Next step", step_row(9)])
+  expect offers(tab) == ["Return to step 4"]
+  click_all(tab, ["Draw", "Pale", "Wind by hand"])
+  expect offers(tab) == ["Return to step 4"]
+  tab.visit("/elsewhere")
+  tab.back()
+  tab.click("Wind by hand")
+  expect shown_step(tab) == "Jade, step 9 of 547" and offers(tab) == []
+}
+
 test "the way back is in view on any screen, and covers nothing" {
   set_time_limit(120s)
   tab = open_with(two_rings())

@@ -1,11 +1,43 @@
 // A pull of a slider is one change. On a phone, a swipe that scrolls the page changes nothing,
 // wherever it begins.
-import test_tabs { BrowserTab, css }
+import test_tabs { BrowserTab, css, open_tab }
 import ../test_helpers/driving { click_all, open_on_a_touch_screen, open_with, slider }
 import ../test_helpers/reading { saved_design }
 import ../test_helpers/samples { two_rings }
 
 with test_tabs
+
+fn reading_after(tab: BrowserTab, label: Str, key: Str) -> Text? {
+  tab.press_in(slider(label), key)
+  tab.attribute(slider(label), "aria-valuetext")
+}
+
+test "each slider runs from one of its limits to the other" {
+  set_time_limit(120s)
+  tab = open_tab("/")
+  tab.click("Clear the frame")
+  for (label, least, most) in [
+    ("Nails", "48", "360"),
+    ("Size", "20 cm", "120 cm"),
+    ("Tolerance", "0.5 mm", "5.0 mm"),
+    ("Copies", "just one", "8 around"),
+  ] {
+    expect reading_after(tab, label, "home") == least and reading_after(tab, label, "end") == most
+  }
+}
+
+test "Density has twelve stops, and a word for each three" {
+  set_time_limit(120s)
+  tab = open_tab("/")
+  tab.click("Clear the frame")
+  for stop in 0..12 {
+    reading = reading_after(tab, "Density", if stop == 0 { "home" } else { "right" })
+    expect reading == ["airy", "light", "full", "dense"][stop / 3]
+    expect tab.value("Density") == "{10 + 10 * stop}"
+  }
+
+  expect reading_after(tab, "Density", "end") == "dense" and tab.value("Density") == "120"
+}
 
 test "one pull of a slider is undone in one step" {
   tab = open_with(two_rings())

@@ -179,6 +179,23 @@ test "an old link with one name twice opens with the same steps, under two names
   expect text.lines().has("Tie on {gold} at nail 165.")
 }
 
+test "in an old link with one name twice, the number outlasts a new name for the other swatch" {
+  set_time_limit(120s)
+  tab = open_tab("/#{codec.base64_url(old_whirl(both_black))}")
+  tab.click("Black")
+  rename(tab, "Navy")
+  tab.click("Pattern sheet")
+  expect tab.texts(css("tbody td:nth-child(-n+2)"))
+    == ["Navy", "178", "Rose", "183", "Black 2", "186"]
+
+  click_all(tab, ["Close", "Rose"])
+  rename(tab, "black  2")
+  expect refusals(tab) == ["Another swatch is already called “Black 2”."]
+  tab.click("Undo")
+  expect List.filled_by(7, i => attribute(tab, ".swatches button:nth-child({i + 1})", "aria-label"))
+    == ["Violet", "Sky", "Black", "Rose", "Coral", "Black 2", "Ivory"]
+}
+
 test "an old kept design with one name twice is still one entry, with its place" {
   set_time_limit(120s)
   tab = open_with(Design {})
