@@ -44,8 +44,8 @@ pub fn press(key: KeyEvent) {
   pressed = @listener.press(key, commands) else return
   if key.repeat and not (pressed is :undo | :redo) { return }
   match pressed {
-    :undo => if hand.gesture is none { studio.go_back() } else { hand.let_go() }
-    :redo => studio.go_forward()
+    :undo => if hand.gesture is none { studio.undo() } else { hand.let_go() }
+    :redo => studio.redo()
     :delete => if studio.selected is some(motif) { studio.delete(motif) }
     :escape => if hand.gesture is none { studio.select(none) } else { hand.let_go() }
     :play => if hand.gesture is none { player.toggle() }

@@ -1,6 +1,5 @@
 // The design that's being worked on, with its history and what's selected in it.
 import storage
-import extra/undo
 
 import ../rules/curve { Curve }
 import ../rules/design { Design, Motif, Style }
@@ -9,6 +8,7 @@ import ../rules/materials { Materials }
 import ../rules/plan { Plan }
 import ../rules/shelf { EntryId }
 import ./hand
+import ./history { Change, Version }
 import ./kept
 import ./player
 
@@ -27,15 +27,7 @@ pub live plan = Plan(@pattern)
 // How many threads each motif has.
 pub live thread_counts = List.filled_by(@design.motifs.size, i => @plan.thread_count_for(i))
 
-// `entry` is the kept design that's being worked on. `recolored` is the one that the change to this
-// version recolored, which is the only one that undoing or redoing that change may touch.
-pub data Version { design: Design, entry: EntryId?, recolored: EntryId? = none }
-
-live entry = kept.working_entry(@design)
-var recolored: EntryId? = none
-live version = Version { design: @design, entry: @entry, recolored: @recolored }
-
-pub var history = undo.History<Version>.new()
+live version = Version { design: @design, working_on: kept.working_entry(@design) }
 
 var chosen: Int? = none
 
@@ -51,81 +43,66 @@ pub var pen = Style { color: :sky }
 // The style that the controls show and change.
 pub live style = if @selected is some(index) { @design.motifs[index].style } else { @pen }
 
-// Whether a slider is partway through a change.
-var is_unsettled = false
-
 pub fn select(motif: Int?) {
   hand.let_go()
   player.finish()
   @chosen = motif
 }
 
-pub fn change(next: Design) {
+// A slider passes `is_sliding`, and calls `history.settle` when it's let go.
+pub fn change(next: Design, is_sliding: Bool = false) {
   if next == @design { return }
-  is_recoloring_entry = next.pattern() == @pattern and kept.shelf.holds(@entry, @design)
-  @history.record(@version)
-  advance_to(Version {
-    design: next,
-    entry: @entry,
-    recolored: if is_recoloring_entry { @entry } else { none },
-  })
-}
+  working_on = @version.working_on
+  is_recoloring_it = next.pattern() == @pattern and kept.shelf.holds(working_on, @design)
+  made = Change {
+    to: Version { design: next, working_on },
+    recolors: if is_recoloring_it { working_on } else { none },
+  }
 
-// All the changes from one pull of a slider make one step of the history.
-pub fn slide(next: Design) {
-  if next == @design { return }
-  if @is_unsettled { advance_to(Version { ..@version, design: next }) } else { change(next) }
-  @is_unsettled = true
-}
-
-pub fn settle() { @is_unsettled = false }
-
-pub fn go_back() {
-  var restored = copy @version
-  if @history.undo(edit restored) { show(restored, recoloring: @recolored) }
-}
-
-pub fn go_forward() {
-  var restored = copy @version
-  if @history.redo(edit restored) { advance_to(restored) }
-}
-
-fn advance_to(next: Version) { show(next, recoloring: next.recolored) }
-
-fn show(next: Version, recoloring: EntryId?) {
-  player.finish()
-  settle()
-
-  // The selection is a position, which may now be another motif's.
-  if next.design.motifs.size != @design.motifs.size { @chosen = none }
-
-  // A gesture outlasts a recoloring, since the press that began it may have just entered a name.
-  if next.design.pattern() != @pattern { hand.let_go() }
-
-  if recoloring is some(id) { kept.recolor(id, @design, next.design.materials) }
-  kept.work_on(next.entry)
-  @recolored = next.recolored
-  @saved.set(next.design)
-}
-
-// Another tab has changed the design. If the history outlived that, Undo would erase its work.
-fn forget() {
-  select(none)
-  settle()
-  @history.clear()
+  carry_out(history.record(made, from: @version, is_sliding))
 }
 
 // The design that gives way is kept, since the history lasts only until the page is left. An
 // example or a link opens the entry that's identical to it, and a `row` of the list opens itself.
 pub fn start_from(next: Design, row: EntryId? = none) {
   select(none)
-  settle()
-  opened = kept.shelf.entry_of(next, if row is none { @entry } else { row })
+  history.settle()
+  opened = kept.shelf.entry_of(next, if row is none { @version.working_on } else { row })
   if next == @design { return kept.work_on(opened) }
 
-  @history.record(@version)
+  made = history.record(Change { to: Version { design: next, working_on: opened } }, from: @version)
   if is_own_work(@design) { kept.keep(@design) }
-  advance_to(Version { design: next, entry: opened })
+  carry_out(made)
+}
+
+pub fn undo() {
+  if history.go_back(from: @version) is some(back) { carry_out(back) }
+}
+
+pub fn redo() {
+  if history.go_forward(from: @version) is some(forward) { carry_out(forward) }
+}
+
+// Every change to the design that's made in this tab comes through here.
+fn carry_out(made: Change) {
+  next = made.to.design
+  player.finish()
+
+  // The selection is a position, which may now be another motif's.
+  if next.motifs.size != @design.motifs.size { @chosen = none }
+
+  // A gesture outlasts a recoloring, since the press that began it may have just entered a name.
+  if next.pattern() != @pattern { hand.let_go() }
+
+  if made.recolors is some(id) { kept.recolor(id, @design, next.materials) }
+  kept.work_on(made.to.working_on)
+  @saved.set(next)
+}
+
+// Another tab has changed the design. If the history outlived that, Undo would erase its work.
+fn forget() {
+  select(none)
+  history.clear()
 }
 
 pub fn clear() { start_from(Design { ..@design, motifs: [] }) }
@@ -140,8 +117,7 @@ pub fn add_arc() {
 }
 
 pub fn recolor(next: Materials, is_sliding: Bool = false) {
-  changed = Design { ..@design, materials: next }
-  if is_sliding { slide(changed) } else { change(changed) }
+  change(Design { ..@design, materials: next }, is_sliding)
 }
 
 pub fn reshape(motif: Int, curve: Curve) {
@@ -154,6 +130,5 @@ pub fn restyle(next: Style, is_sliding: Bool = false) {
     return
   }
 
-  restyled = @design.replacing(index, Motif { ..@design.motifs[index], style: next })
-  if is_sliding { slide(restyled) } else { change(restyled) }
+  change(@design.replacing(index, Motif { ..@design.motifs[index], style: next }), is_sliding)
 }

@@ -4,6 +4,7 @@ import icons { Icon }
 import ../rules/color { Color }
 import ../rules/curve { Curve, fewest_handles, most_handles }
 import ../rules/design { Style }
+import ../state/history
 import ../state/studio
 import ./board { fewest_clear_threads }
 import ./controls { Dot, Slider }
@@ -137,7 +138,7 @@ view StyleControls(style: Style) {
       most={120}
       step={10}
       on.slide={studio.restyle(Style { ..style, density: value }, is_sliding: true)}
-      on.settle={studio.settle()}
+      on.settle={history.settle()}
     />
     <Slider
       label="Copies"
@@ -146,7 +147,7 @@ view StyleControls(style: Style) {
       least={1}
       most={8}
       on.slide={studio.restyle(Style { ..style, copies: value }, is_sliding: true)}
-      on.settle={studio.settle()}
+      on.settle={history.settle()}
     />
   </div>
 }

@@ -2,6 +2,7 @@ import ../rules/design { Design }
 import ../rules/dimension { Dimension }
 import ../rules/frame { Shape, Spacing }
 import ../rules/materials { Board, Materials }
+import ../state/history
 import ../state/screens
 import ../state/studio
 import ./controls { Refusal, Slider }
@@ -53,8 +54,8 @@ pub view FrameSettings(design: Design) {
       amount={design.tolerance}
       least={5}
       most={50}
-      on.slide={studio.slide(Design { ..design, tolerance: value })}
-      on.settle={studio.settle()}
+      on.slide={studio.change(Design { ..design, tolerance: value }, is_sliding: true)}
+      on.settle={history.settle()}
     />
     <small class="muted">
       "A thread is used only if it grazes its curve within the tolerance."
@@ -92,8 +93,8 @@ view Setting(dimension: Dimension, amount: Int) {
     amount={amount}
     least={dimension.least}
     most={dimension.most}
-    on.slide={studio.slide(resized(dimension, value))}
-    on.settle={studio.settle()}
+    on.slide={studio.change(resized(dimension, value), is_sliding: true)}
+    on.settle={history.settle()}
   >
     view field() {
       <input

@@ -2,6 +2,7 @@
 import ../rules/color { Color }
 import ../rules/materials { Shade }
 import ../rules/names { NameTaken, longest_name, parse_name }
+import ../state/history
 import ../state/screens
 import ../state/studio
 import ./controls { Refusal }
@@ -61,8 +62,8 @@ pub view OwnThread(color: Color) {
       data-tip="Choose your own shade"
       value={studio.materials.shade(color)}
       on.input={pick(value)}
-      on.change={studio.settle()}
-      on.blur={studio.settle()}
+      on.change={history.settle()}
+      on.blur={history.settle()}
     />
     <input
       autocomplete="off"

@@ -1,4 +1,5 @@
 import icons { Icon }
+import ../state/history
 import ../state/studio
 
 pub view Toolbar(edit shows_sketch: Bool) {
@@ -7,8 +8,8 @@ pub view Toolbar(edit shows_sketch: Bool) {
       class="ghost icon"
       aria-label="Undo"
       data-tip="Undo"
-      disabled={not studio.history.can_undo()}
-      on.click={studio.go_back()}
+      disabled={not history.can_undo}
+      on.click={studio.undo()}
     >
       <Icon name={icons.undo_2}/>
     </button>
@@ -16,8 +17,8 @@ pub view Toolbar(edit shows_sketch: Bool) {
       class="ghost icon"
       aria-label="Redo"
       data-tip="Redo"
-      disabled={not studio.history.can_redo()}
-      on.click={studio.go_forward()}
+      disabled={not history.can_redo}
+      on.click={studio.redo()}
     >
       <Icon name={icons.redo_2}/>
     </button>
