@@ -25,6 +25,12 @@ pub fn working_entry(on_screen: Design) -> EntryId? {
   if @work.found is some(found) { found.entry } else { @shelf.entry_of(on_screen, none) }
 }
 
+// That entry follows a recoloring only while it's the very design on the screen.
+pub fn entry_following(on_screen: Design) -> EntryId? {
+  working_on = working_entry(on_screen)
+  if @shelf.holds(working_on, on_screen) { working_on } else { none }
+}
+
 pub fn work_on(entry: EntryId?) {
   if @work.found != (Work { entry }) { @work.set(Work { entry }) }
 }

@@ -1,5 +1,4 @@
-// The animated preview.
-import ./studio
+// The animated preview. Each `total` is the number of steps in the winding that it shows.
 
 // The first steps go slowly enough to watch, and then it gathers pace up to a limit.
 const opening_steps_a_second = 2.0
@@ -8,40 +7,39 @@ const seconds_at_full_pace = 9.0
 // How many steps have been shown, with a fraction of the next. It's none for the finished picture.
 var position: F64? = none
 
-pub var is_playing = false
+// While it plays, this is the number of steps to play up to. A change of design finishes it.
+var playing_to: Int? = none
 
-live total = studio.plan.steps().size
+pub live is_playing = @playing_to is not none
 
-pub live steps_shown: Int = if @position is some(reached) {
-  reached.floor().to_int_clamped(0, @total)
-} else {
-  @total
+pub fn steps_shown(total: Int) -> Int {
+  if @position is some(reached) { reached.floor().to_int_clamped(0, total) } else { total }
 }
 
 pub live fraction_of_next = (@position else 0.0).floor_mod(1.0)
 
-pub fn play() {
-  if @total == 0 { return }
+fn play(total: Int) {
+  if total == 0 { return }
   @position = @position else 0.0
-  @is_playing = true
+  @playing_to = total
 }
 
-pub fn toggle() {
-  if @is_playing { @is_playing = false } else { play() }
+pub fn toggle(total: Int) {
+  if @is_playing { @playing_to = none } else { play(total) }
 }
 
-pub fn seek(steps: Int) {
-  @is_playing = false
-  @position = if steps < @total { F64(steps) } else { none }
+pub fn seek(steps: Int, total: Int) {
+  @playing_to = none
+  @position = if steps < total { F64(steps) } else { none }
 }
 
 pub fn finish() {
-  @is_playing = false
+  @playing_to = none
   @position = none
 }
 
 task advance {
-  run while @is_playing
+  run while @playing_to is some(total)
 
   var last_frame = await Window.next_frame()
   loop {
@@ -49,8 +47,8 @@ task advance {
     reached = @position else break
 
     // A hidden tab gets no frames, so a long gap counts as a short one.
-    next = reached + pace(reached) * min(now - last_frame, 250.0) / 1000.0
-    if next >= F64(@total) { break }
+    next = reached + pace(reached, total) * min(now - last_frame, 250.0) / 1000.0
+    if next >= F64(total) { break }
     @position = next
     last_frame = now
   }
@@ -58,6 +56,6 @@ task advance {
   finish()
 }
 
-fn pace(reached: F64) -> F64 {
-  opening_steps_a_second + min(reached * 0.8, F64(@total) / seconds_at_full_pace)
+fn pace(reached: F64, total: Int) -> F64 {
+  opening_steps_a_second + min(reached * 0.8, F64(total) / seconds_at_full_pace)
 }

@@ -2,8 +2,10 @@
 import widgets/shortcuts { Command }
 
 import ./bookmark
+import ./editing
 import ./hand
 import ./player
+import ./selection
 import ./studio
 
 pub table Screen | label: Str {
@@ -14,7 +16,7 @@ pub table Screen | label: Str {
 pub var screen = Screen.draw
 
 pub fn open(next: Screen) {
-  studio.select(none)
+  selection.select(none)
   @screen = next
 }
 
@@ -46,9 +48,9 @@ pub fn press(key: KeyEvent) {
   match pressed {
     :undo => if hand.gesture is none { studio.undo() } else { hand.let_go() }
     :redo => studio.redo()
-    :delete => if studio.selected is some(motif) { studio.delete(motif) }
-    :escape => if hand.gesture is none { studio.select(none) } else { hand.let_go() }
-    :play => if hand.gesture is none { player.toggle() }
+    :delete => if editing.selected is some(motif) { editing.delete(motif) }
+    :escape => if hand.gesture is none { selection.select(none) } else { hand.let_go() }
+    :play => if hand.gesture is none { player.toggle(studio.plan.steps().size) }
     :next_step => bookmark.advance()
     :previous_step => bookmark.retreat()
   }

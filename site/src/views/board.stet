@@ -2,6 +2,8 @@
 import ../rules/curve { Curve }
 import ../rules/gallery { arc_scale }
 import ../rules/geometry { Vector, vector }
+import ../state/drawing
+import ../state/editing
 import ../state/hand
 import ../state/player
 import ../state/studio
@@ -14,24 +16,28 @@ const arrow_key_distance = 40.0
 const shifted_arrow_key_distance = 5.0
 
 pub view Board(shows_sketch: Bool) {
+  live steps_shown = player.steps_shown(studio.plan.steps().size)
+
   <svg
     class="board drawable on-{studio.materials.board.name}"
     viewBox={picture.view_box}
     role="group"
     aria-label="The frame"
-    on.pointerdown={if event.button == 0 { hand.press(event.id, place_of(event), slack_of(event)) }}
+    on.pointerdown={
+      if event.button == 0 { drawing.press(event.id, place_of(event), slack_of(event)) }
+    }
     on.pointermove={hand.move_to(event.id, place_of(event))}
-    on.pointerup={hand.release(event.id)}
+    on.pointerup={drawing.release(event.id)}
     on.pointercancel={hand.cancel(event.id)}
   >
     <picture.Backing frame={studio.plan.frame}/>
     <picture.Threads
-      nails={hand.resting_plan.nails}
-      steps={hand.resting_plan.winding.steps}
-      count={if hand.lifted is none { player.steps_shown } else { hand.resting_plan.steps().size }}
+      nails={drawing.resting_plan.nails}
+      steps={drawing.resting_plan.winding.steps}
+      count={if drawing.lifted is none { @steps_shown } else { drawing.resting_plan.steps().size }}
       materials={studio.materials}
     />
-    if hand.moving_plan is some(plan) {
+    if drawing.moving_plan is some(plan) {
       <picture.Threads
         nails={plan.nails}
         steps={plan.winding.steps}
@@ -40,7 +46,7 @@ pub view Board(shows_sketch: Bool) {
       />
     }
     <picture.Nails frame={studio.plan.frame}/>
-    if studio.plan.steps().get(player.steps_shown) is some(step) {
+    if studio.plan.steps().get(@steps_shown) is some(step) {
       <picture.NextStep
         nails={studio.plan.nails}
         step={step}
@@ -51,11 +57,11 @@ pub view Board(shows_sketch: Bool) {
     <Guides shows_all={shows_sketch}/>
     if hand.gesture is some(gesture) and gesture.grip == :pencil {
       <Line kind="stroke" places={gesture.stroke}/>
-    } else if hand.draft.motifs.is_empty() and arc_scale(studio.plan.frame) == 1.0 {
+    } else if drawing.draft.motifs.is_empty() and arc_scale(studio.plan.frame) == 1.0 {
       <Invitation/>
     }
-    if studio.selected is some(motif) {
-      <Handles motif={motif} curve={hand.draft.motifs[motif].curve}/>
+    if editing.selected is some(motif) {
+      <Handles motif={motif} curve={drawing.draft.motifs[motif].curve}/>
     }
   </svg>
 }
@@ -80,9 +86,9 @@ view Line(kind: Literal, places: List<Vector>) {
 
 view Guides(shows_all: Bool) {
   for i, fan in studio.plan.fans key i {
-    if hand.lifted == fan.trace.motif { continue }
+    if drawing.lifted == fan.trace.motif { continue }
     is_faint = studio.thread_counts[fan.trace.motif] < fewest_clear_threads
-    if shows_all or is_faint or studio.selected == fan.trace.motif {
+    if shows_all or is_faint or editing.selected == fan.trace.motif {
       <Line kind="guide" places={fan.trace.path.map(point => point.vector())}/>
     }
   }

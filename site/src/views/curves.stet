@@ -4,7 +4,9 @@ import icons { Icon }
 import ../rules/color { Color }
 import ../rules/curve { Curve, fewest_handles, most_handles }
 import ../rules/design { Style }
+import ../state/editing
 import ../state/history
+import ../state/selection
 import ../state/studio
 import ./board { fewest_clear_threads }
 import ./controls { Dot, Slider }
@@ -17,7 +19,7 @@ pub view Curves() {
       <button
         class="ghost small end"
         disabled={studio.design.is_full()}
-        on.click={studio.add_arc()}
+        on.click={editing.add_arc()}
       >
         <Icon name={icons.plus}/>
         "Add an arc"
@@ -31,22 +33,22 @@ pub view Curves() {
     if studio.design.motifs.is_empty() {
       <p class="muted">"None yet. Wide, open bends make the clearest edges."</p>
     }
-    <StyleControls style={studio.style}/>
-    if studio.selected is some(motif) {
+    <StyleControls style={editing.style}/>
+    if editing.selected is some(motif) {
       <HandleControls motif={motif} curve={studio.design.motifs[motif].curve}/>
     }
   </section>
 }
 
 view CurveRow(index: Int, color: Color, count: Int) {
-  live is_selected = studio.selected == index
+  live is_selected = editing.selected == index
 
   <li class.selected={@is_selected}>
     <button
       class="plain name"
       aria-label="Curve {index + 1}"
       aria-pressed={@is_selected}
-      on.click={studio.select(if @is_selected { none } else { index })}
+      on.click={selection.select(if @is_selected { none } else { index })}
     >
       <Dot paint={studio.materials.paint(color)}/>
       "Curve {index + 1}"
@@ -55,7 +57,7 @@ view CurveRow(index: Int, color: Color, count: Int) {
     <button
       class="ghost icon small"
       aria-label="Delete curve {index + 1}"
-      on.click={studio.delete(index)}
+      on.click={editing.delete(index)}
     >
       <Icon name={icons.x}/>
     </button>
@@ -74,7 +76,7 @@ view HandleControls(motif: Int, curve: Curve) {
       class="icon small"
       aria-label="Remove a handle"
       disabled={curve.handles.size == fewest_handles}
-      on.click={studio.reshape(motif, curve.with_one_less_handle())}
+      on.click={editing.reshape(motif, curve.with_one_less_handle())}
     >
       <Icon name={icons.minus}/>
     </button>
@@ -83,7 +85,7 @@ view HandleControls(motif: Int, curve: Curve) {
       class="icon small"
       aria-label="Add a handle"
       disabled={curve.handles.size == most_handles}
-      on.click={studio.reshape(motif, curve.with_one_more_handle())}
+      on.click={editing.reshape(motif, curve.with_one_more_handle())}
     >
       <Icon name={icons.plus}/>
     </button>
@@ -92,7 +94,7 @@ view HandleControls(motif: Int, curve: Curve) {
         type="checkbox"
         role="switch"
         checked={curve.is_closed}
-        on.change={studio.reshape(motif, Curve { ..curve, is_closed: checked })}
+        on.change={editing.reshape(motif, Curve { ..curve, is_closed: checked })}
       />
       "Loop"
     </label>
@@ -102,7 +104,7 @@ view HandleControls(motif: Int, curve: Curve) {
 view StyleControls(style: Style) {
   <div class="style">
     <h3>
-      if studio.selected is some(index) {
+      if editing.selected is some(index) {
         "Style of curve {index + 1}"
       } else {
         "Style of the next curve you draw"
@@ -116,7 +118,7 @@ view StyleControls(style: Style) {
           data-tip={studio.materials.label(color)}
           aria-pressed={color == style.color}
           style.background-color={studio.materials.paint(color)}
-          on.click={studio.restyle(Style { ..style, color })}
+          on.click={editing.restyle(Style { ..style, color })}
         ></button>
       }
       <label>
@@ -124,7 +126,7 @@ view StyleControls(style: Style) {
           type="checkbox"
           role="switch"
           checked={style.is_mirrored}
-          on.change={studio.restyle(Style { ..style, is_mirrored: checked })}
+          on.change={editing.restyle(Style { ..style, is_mirrored: checked })}
         />
         "Mirror"
       </label>
@@ -137,7 +139,7 @@ view StyleControls(style: Style) {
       least={10}
       most={120}
       step={10}
-      on.slide={studio.restyle(Style { ..style, density: value }, is_sliding: true)}
+      on.slide={editing.restyle(Style { ..style, density: value }, is_sliding: true)}
       on.settle={history.settle()}
     />
     <Slider
@@ -146,7 +148,7 @@ view StyleControls(style: Style) {
       amount={style.copies}
       least={1}
       most={8}
-      on.slide={studio.restyle(Style { ..style, copies: value }, is_sliding: true)}
+      on.slide={editing.restyle(Style { ..style, copies: value }, is_sliding: true)}
       on.settle={history.settle()}
     />
   </div>

@@ -2,6 +2,7 @@ import ../rules/design { Design }
 import ../rules/dimension { Dimension }
 import ../rules/frame { Shape, Spacing }
 import ../rules/materials { Board, Materials }
+import ../state/editing
 import ../state/history
 import ../state/screens
 import ../state/studio
@@ -34,7 +35,7 @@ pub view FrameSettings(design: Design) {
         for board in Board.all {
           <button
             aria-pressed={board == design.materials.board}
-            on.click={studio.recolor(Materials { ..design.materials, board })}
+            on.click={editing.recolor(Materials { ..design.materials, board })}
           >
             {board.label}
           </button>

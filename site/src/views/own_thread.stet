@@ -2,6 +2,7 @@
 import ../rules/color { Color }
 import ../rules/materials { Shade }
 import ../rules/names { NameTaken, longest_name, parse_name }
+import ../state/editing
 import ../state/history
 import ../state/screens
 import ../state/studio
@@ -25,7 +26,7 @@ pub view OwnThread(color: Color) {
 
   fn pick(text: Str) {
     shade = Shade.of(text) else panic("the picker gave {text}")
-    studio.recolor(studio.materials.with_shade(color, shade), is_sliding: true)
+    editing.recolor(studio.materials.with_shade(color, shade), is_sliding: true)
   }
 
   fn enter(text: Str) {
@@ -41,7 +42,7 @@ pub view OwnThread(color: Color) {
     }
 
     @refusal = none
-    studio.recolor(named)
+    editing.recolor(named)
   }
 
   fn reset() {
@@ -51,7 +52,7 @@ pub view OwnThread(color: Color) {
     }
 
     @refusal = none
-    studio.recolor(untouched)
+    editing.recolor(untouched)
   }
 
   <div class="own-thread" role="group" aria-label="Your own thread">

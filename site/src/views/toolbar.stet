@@ -1,4 +1,5 @@
 import icons { Icon }
+import ../state/editing
 import ../state/history
 import ../state/studio
 
@@ -22,7 +23,7 @@ pub view Toolbar(edit shows_sketch: Bool) {
     >
       <Icon name={icons.redo_2}/>
     </button>
-    <button disabled={studio.design.motifs.is_empty()} on.click={studio.clear()}>
+    <button disabled={studio.design.motifs.is_empty()} on.click={editing.clear()}>
       <Icon name={icons.eraser}/>
       "Clear the frame"
     </button>
@@ -35,7 +36,7 @@ pub view Toolbar(edit shows_sketch: Bool) {
 }
 
 fn hint() -> Str {
-  if studio.selected is not none {
+  if editing.selected is not none {
     "Drag a handle to bend the curve, or the line to move it."
   } else if studio.design.motifs.is_empty() {
     "Drag inside the frame to draw."

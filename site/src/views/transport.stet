@@ -7,9 +7,10 @@ import ./controls { Range }
 
 pub view Transport() {
   live total = studio.plan.steps().size
+  live shown = player.steps_shown(@total)
 
   <div class="transport">
-    <button disabled={@total == 0} on.click={player.toggle()}>
+    <button disabled={@total == 0} on.click={player.toggle(@total)}>
       if player.is_playing {
         <Icon name={icons.pause}/>
         "Pause"
@@ -21,11 +22,11 @@ pub view Transport() {
     <Range
       aria-label="Steps shown"
       disabled={@total == 0}
-      amount={player.steps_shown}
+      amount={@shown}
       least={0}
       most={@total}
-      on.slide={player.seek(value)}
+      on.slide={player.seek(value, @total)}
     />
-    <span class="position">"{player.steps_shown.with_commas()} / {@total.with_commas()}"</span>
+    <span class="position">"{@shown.with_commas()} / {@total.with_commas()}"</span>
   </div>
 }
