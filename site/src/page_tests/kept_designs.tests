@@ -7,7 +7,7 @@ import ../rules/design { Design }
 import ../rules/gallery { Example }
 import ../rules/link
 import ../rules/materials { Board, Materials, Shade }
-import ../rules/shelf { Piece }
+import ../rules/shelf { Entry }
 import ../test_helpers/driving { click_all, drag, open_with, rename, store_old_shelf, store_shelf }
 import ../test_helpers/kept_designs_model { Model, actions, take_action }
 import ../test_helpers/reading { is_on_pale, kept_designs, saved_design, shown_step, steps_as_text }
@@ -25,7 +25,7 @@ test "a design is kept once, and an example or an empty frame isn't kept" {
 
 test "a kept design shows its place, and is discarded only after a yes" {
   tab = open_with(Design {})
-  store_shelf(tab, [Piece { design: coarse(:eye) }, Piece { design: two_rings(), steps_done: 7 }])
+  store_shelf(tab, [Entry { design: coarse(:eye) }, Entry { design: two_rings(), steps_done: 7 }])
   click_all(tab, ["Discard design 1", "Cancel"])
   expect tab.texts(css(".kept li")) == ["Design 1", "Design 2 7 steps wound"]
   click_all(tab, ["Discard design 1", "Discard", "Open design 1"])
@@ -38,8 +38,8 @@ test "a kept design shows its place, and is discarded only after a yes" {
 fn designs_after_reload(tab: BrowserTab) -> List<Design> {
   tab.reload()
   var designs: List<Design> = [saved_design(tab)]
-  for row in 1..=tab.count(css(".kept li")) {
-    tab.click(css(".kept li:nth-child({row}) .open"))
+  for position in 1..=tab.count(css(".kept li")) {
+    tab.click(css(".kept li:nth-child({position}) .open"))
     designs.push(saved_design(tab))
   }
 
@@ -52,7 +52,7 @@ test "a design outlasts a look at an example" {
   expect designs_after_reload(tab) == [Example.heart.design(), two_rings()]
 }
 
-test "a piece that's partly wound outlasts a stray drag of its curve" {
+test "a design that's partly wound outlasts a stray drag of its curve" {
   set_time_limit(120s)
   tab = open_with(two_rings())
   click_all(tab, ["Get the steps", "Next step", "Draw", "Curve 2"])
@@ -119,7 +119,7 @@ test "a link to the same curves in other colors doesn't cost the crafter their o
   expect designs_after_reload(tab)[1..] == [black_heart(), red]
 }
 
-test "recoloring a piece partway, or undoing that, keeps its place and its one entry" {
+test "recoloring a design partway, or undoing that, keeps its place and its one entry" {
   set_time_limit(240s)
   tab = open_tab("/")
   click_all(tab, ["Get the steps", "Next step", "Next step", "Next step", "Draw"])
@@ -141,7 +141,7 @@ test "recoloring a piece partway, or undoing that, keeps its place and its one e
   }
 }
 
-test "a piece that's recolored in one tab is wound on in another, and reopens in its new colors" {
+test "a design that's recolored in one tab is wound on in another, and reopens in its new colors" {
   set_time_limit(240s)
   (tab, other) = (open_with(two_rings()), open_tab("/"))
   click_all(other, ["Get the steps", "Next step"])

@@ -2,7 +2,7 @@
 import random
 import test_tabs { BrowserTab, css, open_tab }
 import ../rules/frame { Shape }
-import ../rules/shelf { Piece }
+import ../rules/shelf { Entry }
 import ../test_helpers/driving { click_all, open_with, open_workbench, step_row, store_shelf }
 import ../test_helpers/following { attribute, number }
 import ../test_helpers/reading { shown_step }
@@ -26,7 +26,7 @@ test "the place outlasts a reload, and a change of design that's undone" {
 test "a place isn't carried into the winding of another frame, tolerance or style" {
   set_time_limit(120s)
   tab = open_with(two_rings())
-  store_shelf(tab, [Piece { design: two_rings(), steps_done: 6 }])
+  store_shelf(tab, [Entry { design: two_rings(), steps_done: 6 }])
   tab.click("Curve 1")
   (slider, amount) = each(("Nails", "96"), ("Size", "30"), ("Tolerance", "50"), ("Density", "10"))
   tab.type(slider, amount)
@@ -182,7 +182,7 @@ test "the way back is in view on any screen, and covers nothing" {
 test "a jump from a finished piece offers a return to the end" {
   set_time_limit(120s)
   tab = open_with(two_rings())
-  store_shelf(tab, [Piece { design: two_rings(), steps_done: 122 }])
+  store_shelf(tab, [Entry { design: two_rings(), steps_done: 122 }])
   tab.click("Wind by hand")
   tab.click(step_row(121))
   tab.click("Return to the end")

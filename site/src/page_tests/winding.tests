@@ -1,7 +1,7 @@
 // "Wind by hand" gives the printed list, one step at a time.
 import test_tabs { BrowserTab, css }
 import ../rules/design { Design }
-import ../rules/shelf { Piece }
+import ../rules/shelf { Entry }
 import ../test_helpers/driving { open_with, open_workbench, store_shelf }
 import ../test_helpers/following {
   expect_pulled_all_the_way, expect_threads, nails_drawn, printed_list,
@@ -83,13 +83,13 @@ test "winding by hand gives every step of the printed list, in words and on the 
 
 test "it says when to change color, and when it's finished" {
   tab = open_workbench()
-  store_shelf(tab, [Piece { design: two_rings(), steps_done: 62 }])
+  store_shelf(tab, [Entry { design: two_rings(), steps_done: 62 }])
   nail = nails_of_move(tab)[1]
   expect tab.texts(css(".step-card .note")).has("Tie off jade at nail {nail}.")
   tab.click("Next step")
   expect shown_step(tab) == "Gold, step 64 of 122"
   expect tab.texts(css(".step-card .note")).has("Tie on gold at nail {nail}.")
-  store_shelf(tab, [Piece { design: two_rings(), steps_done: 121 }])
+  store_shelf(tab, [Entry { design: two_rings(), steps_done: 121 }])
   tab.click("Next step")
   expect tab.is_visible("All wound. Hang it up!") and tab.is_disabled("Next step")
   expect tab.count(css(".wound line")) == 96

@@ -1,4 +1,5 @@
-// The designs that a crafter may come back to, and how far each has been wound.
+// The designs that a crafter may come back to, and how far each has been wound. Each of these kept
+// designs is an entry on the shelf.
 import json { Json }
 import ./design { Design }
 import ./materials { Materials }
@@ -8,18 +9,18 @@ pub type EntryId = Int
 
 // A place goes with its whole pattern, so that it never points into another winding. Designs that
 // differ only in their materials have the same steps, and so they share a place.
-pub data Piece is Json { design: Design = Design {}, steps_done: Int = 0, id: EntryId = 0 }
+pub data Entry is Json { design: Design = Design {}, steps_done: Int = 0, id: EntryId = 0 }
 
-pub type Shelf { pub readonly pieces: List<Piece> = [], next_id: EntryId = 0 }
-  claim are_numbered(@pieces, @next_id)
+pub type Shelf { pub readonly entries: List<Entry> = [], next_id: EntryId = 0 }
+  claim are_numbered(@entries, @next_id)
 
-fn are_numbered(pieces: [Piece], next_id: EntryId) -> Bool {
-  claim result == every j, later in pieces {
-    later.id < next_id and every i in 0..j { pieces[i].id != later.id }
+fn are_numbered(entries: [Entry], next_id: EntryId) -> Bool {
+  claim result == every j, later in entries {
+    later.id < next_id and every i in 0..j { entries[i].id != later.id }
   }
 
-  for j, later in pieces {
-    if later.id >= next_id or pieces[..j].any(piece => piece.id == later.id) { return false }
+  for j, later in entries {
+    if later.id >= next_id or entries[..j].any(entry => entry.id == later.id) { return false }
   }
 
   true
@@ -27,61 +28,65 @@ fn are_numbered(pieces: [Piece], next_id: EntryId) -> Bool {
 
 // Earlier versions of the page gave no ids, so those are given as it's read. This isn't a new
 // version of the type, which a tab that's been left open would fail to read, and then save over.
-pub data SavedShelf is Json { pieces: List<Piece> = [], next_id: EntryId = 0 }
+// The entries have always been saved as `pieces`.
+pub data SavedShelf is Json { pieces: List<Entry> = [], next_id: EntryId = 0 }
 
 pub Shelf is Json
 
 pub Shelf is StandIn {
-  fn stand_in(self) -> SavedShelf { SavedShelf { pieces: @pieces, next_id: @next_id } }
+  fn stand_in(self) -> SavedShelf { SavedShelf { pieces: @entries, next_id: @next_id } }
 
   fn from_stand_in(take saved: SavedShelf) -> Shelf? {
     // Every saved entry opens, with its design and its place.
-    claim result is some(shelf) and are_alike_but_for_ids(shelf.pieces, old saved.pieces)
+    claim result is some(shelf) and are_alike_but_for_ids(shelf.entries, old saved.pieces)
 
     if not are_numbered(saved.pieces, saved.next_id) { return Shelf.of(saved.pieces) }
-    Shelf { pieces: saved.pieces, next_id: saved.next_id }
+    Shelf { entries: saved.pieces, next_id: saved.next_id }
   }
 }
 
-spec fn are_alike_but_for_ids(a: [Piece], b: [Piece]) -> Bool {
-  a.size == b.size and every i, piece in a {
-    (piece.design, piece.steps_done) == (b[i].design, b[i].steps_done)
+spec fn are_alike_but_for_ids(a: [Entry], b: [Entry]) -> Bool {
+  a.size == b.size and every i, entry in a {
+    (entry.design, entry.steps_done) == (b[i].design, b[i].steps_done)
   }
 }
 
-pub fn Shelf.of(pieces: [Piece]) -> Shelf {
-  claim are_alike_but_for_ids(result.pieces, pieces)
+pub fn Shelf.of(entries: [Entry]) -> Shelf {
+  claim are_alike_but_for_ids(result.entries, entries)
 
   Shelf {
-    pieces: List.filled_by(pieces.size, id => Piece { ..pieces[id], id }),
-    next_id: pieces.size,
+    entries: List.filled_by(entries.size, id => Entry { ..entries[id], id }),
+    next_id: entries.size,
   }
 }
 
-// Whether it has this very design, in the same materials.
-pub fn Shelf.has(self, design: Design) -> Bool { @pieces.any(piece => piece.design == design) }
-
-// The entry that has this very design. Recoloring can make two alike, and then it's the `preferred`
-// one, or else the first.
-pub fn Shelf.entry_of(self, design: Design, preferred: EntryId?) -> EntryId? {
-  claim (result is none) == not @has(design)
-  claim result is none or @holds(result, design)
-  claim if @holds(preferred, design) { result == preferred }
-
-  if @holds(preferred, design) { return preferred }
-  @pieces[try @pieces.find_where(piece => piece.design == design)].id
+// Whether any entry has this very design, in the same materials.
+pub fn Shelf.has_design(self, design: Design) -> Bool {
+  @entries.any(entry => entry.design == design)
 }
 
-pub fn Shelf.holds(self, entry: EntryId?, design: Design) -> Bool {
-  @pieces.any(piece => piece.id == entry and piece.design == design)
+// The id of the entry that has this very design. Recoloring can make two alike, and then it's the
+// `preferred` one, or else the first.
+pub fn Shelf.entry_of(self, design: Design, preferred: EntryId?) -> EntryId? {
+  claim (result is none) == not @has_design(design)
+  claim result is none or @entry_has_design(result, design)
+  claim if @entry_has_design(preferred, design) { result == preferred }
+
+  if @entry_has_design(preferred, design) { return preferred }
+  @entries[try @entries.find_where(entry => entry.design == design)].id
+}
+
+// Whether the entry with this id has it.
+pub fn Shelf.entry_has_design(self, id: EntryId?, design: Design) -> Bool {
+  @entries.any(entry => entry.id == id and entry.design == design)
 }
 
 // How many of a design's steps have been wound, or none if its pattern isn't on the shelf.
 pub fn Shelf.place_in(self, design: Design) -> Int? {
-  @pieces[try @pieces.find_where(piece => piece.design.pattern() == design.pattern())].steps_done
+  @entries[try @entries.find_where(entry => entry.design.pattern() == design.pattern())].steps_done
 }
 
-// Returns the entry that it made, if the pattern had none.
+// Returns the id of the entry that it made, if the pattern had none.
 pub fn Shelf.mark(edit self, design: Design, steps_done: Int) -> ignorable EntryId? {
   claim @place_in(design) == steps_done
 
@@ -90,67 +95,69 @@ pub fn Shelf.mark(edit self, design: Design, steps_done: Int) -> ignorable Entry
     other.pattern() == design.pattern() or @place_in(other) == (old self).place_in(other)
   }
 
-  // It never changes a kept design, and adds no second entry for a piece that's been recolored.
-  claim every i, piece in old @pieces {
-    (@pieces[i].id, @pieces[i].design) == (piece.id, piece.design)
+  // It never changes a kept design, and adds no second entry for a design that's been recolored.
+  claim every i, entry in old @entries {
+    (@entries[i].id, @entries[i].design) == (entry.id, entry.design)
   }
 
-  claim @pieces.size == old @pieces.size + if (old self).place_in(design) is none { 1 } else { 0 }
+  claim @entries.size == old @entries.size + if (old self).place_in(design) is none { 1 } else { 0 }
   claim result == if (old self).place_in(design) is none { some(old @next_id) } else { none }
-  claim result is none or @holds(result, design)
+  claim result is none or @entry_has_design(result, design)
 
   made = if @place_in(design) is none { some(@add(design, steps_done)) } else { none }
-  @pieces = @pieces.map(piece => {
-    if piece.design.pattern() == design.pattern() { Piece { ..piece, steps_done } } else { piece }
+  @entries = @entries.map(entry => {
+    if entry.design.pattern() == design.pattern() { Entry { ..entry, steps_done } } else { entry }
   })
 
   made
 }
 
 pub fn Shelf.keep(edit self, design: Design) {
-  claim @has(design) and every piece in old @pieces { @pieces.has(piece) }
+  claim @has_design(design) and every entry in old @entries { @entries.has(entry) }
   claim @place_in(design) == ((old self).place_in(design) else 0)
   claim every other: Design {
     other.pattern() == design.pattern() or @place_in(other) == (old self).place_in(other)
   }
 
-  if not @has(design) { _ = @add(design, @place_in(design) else 0) }
+  if not @has_design(design) { _ = @add(design, @place_in(design) else 0) }
 }
 
 fn Shelf.add(edit self, design: Design, steps_done: Int) -> EntryId {
   id = @next_id
-  @pieces.push(Piece { design, steps_done, id })
+  @entries.push(Entry { design, steps_done, id })
   @next_id += 1
   id
 }
 
 // An entry takes new materials, provided that it has the design that's being recolored.
-pub fn Shelf.recolor(edit self, entry: EntryId, design: Design, materials: Materials) {
-  claim if (old self).holds(entry, design) { @holds(entry, Design { ..design, materials }) }
+pub fn Shelf.recolor(edit self, id: EntryId, design: Design, materials: Materials) {
+  claim if (old self).entry_has_design(id, design) {
+    @entry_has_design(id, Design { ..design, materials })
+  }
 
   // No place moves, no entry comes or goes, and no other entry is touched, even if it's alike.
   claim every any_design: Design { @place_in(any_design) == (old self).place_in(any_design) }
-  claim @pieces.size == old @pieces.size
-  claim every i, piece in old @pieces {
-    (piece.id == entry and piece.design == design) or @pieces[i] == piece
+  claim @entries.size == old @entries.size
+  claim every i, entry in old @entries {
+    (entry.id == id and entry.design == design) or @entries[i] == entry
   }
 
-  position = @pieces.find_where(piece => piece.id == entry and piece.design == design) else return
-  @pieces[position].design.materials = materials
+  position = @entries.find_where(entry => entry.id == id and entry.design == design) else return
+  @entries[position].design.materials = materials
 }
 
-pub fn Shelf.discard(edit self, entry: EntryId) {
-  claim every piece in @pieces { piece.id != entry }
-  claim every piece in old @pieces { piece.id == entry or @pieces.has(piece) }
+pub fn Shelf.discard(edit self, id: EntryId) {
+  claim every entry in @entries { entry.id != id }
+  claim every entry in old @entries { entry.id == id or @entries.has(entry) }
 
   // Its place goes too, unless another entry has the same pattern.
   claim every design: Design {
-    (@place_in(design) is none) == every piece in old @pieces {
-      piece.id == entry or piece.design.pattern() != design.pattern()
+    (@place_in(design) is none) == every entry in old @entries {
+      entry.id == id or entry.design.pattern() != design.pattern()
     }
   }
 
-  @pieces.retain(piece => piece.id != entry)
+  @entries.retain(entry => entry.id != id)
 }
 
 pub proof fn recoloring_keeps_the_place(shelf: Shelf, design: Design, materials: Materials) {

@@ -4,11 +4,11 @@ import storage
 
 import ../rules/design { Design }
 import ../rules/materials { Materials }
-import ../rules/shelf { EntryId, Piece, Shelf }
+import ../rules/shelf { Entry, EntryId, Shelf }
 
-// Earlier versions of the page kept just one piece. The shelf begins with that.
-live only_piece = storage.slot("bookmark", Piece {})
-live first_shelf = Shelf.of(if @only_piece.found is some(piece) { [piece] } else { [] })
+// Earlier versions of the page kept just one entry. The shelf begins with that.
+live only_entry = storage.slot("bookmark", Entry {})
+live first_shelf = Shelf.of(if @only_entry.found is some(entry) { [entry] } else { [] })
 
 live saved = storage.slot("shelf", @first_shelf, area: :unsent)
 
@@ -28,11 +28,11 @@ pub fn working_entry(on_screen: Design) -> EntryId? {
 // That entry follows a recoloring only while it's the very design on the screen.
 pub fn entry_following(on_screen: Design) -> EntryId? {
   working_on = working_entry(on_screen)
-  if @shelf.holds(working_on, on_screen) { working_on } else { none }
+  if @shelf.entry_has_design(working_on, on_screen) { working_on } else { none }
 }
 
-pub fn work_on(entry: EntryId?) {
-  if @work.found != (Work { entry }) { @work.set(Work { entry }) }
+pub fn work_on(id: EntryId?) {
+  if @work.found != (Work { entry: id }) { @work.set(Work { entry: id }) }
 }
 
 pub fn mark(design: Design, steps_done: Int) {
@@ -41,8 +41,8 @@ pub fn mark(design: Design, steps_done: Int) {
 
 pub fn keep(design: Design) { @saved.change(it => it.keep(design)) }
 
-pub fn recolor(entry: EntryId, design: Design, materials: Materials) {
-  @saved.change(it => it.recolor(entry, design, materials))
+pub fn recolor(id: EntryId, design: Design, materials: Materials) {
+  @saved.change(it => it.recolor(id, design, materials))
 }
 
-pub fn discard(entry: EntryId) { @saved.change(it => it.discard(entry)) }
+pub fn discard(id: EntryId) { @saved.change(it => it.discard(id)) }

@@ -43,11 +43,11 @@ pub fn change(next: Design, is_sliding: Bool = false) {
 }
 
 // The design that gives way is kept, since the history lasts only until the page is left. An
-// example or a link opens the entry that's identical to it, and a `row` of the list opens itself.
-pub fn start_from(next: Design, row: EntryId? = none) {
+// example or a link opens the entry that's identical to it, unless one was `chosen` from the list.
+pub fn start_from(next: Design, chosen: EntryId? = none) {
   selection.select(none)
   history.settle()
-  opened = kept.shelf.entry_of(next, if row is none { @version.working_on } else { row })
+  opened = kept.shelf.entry_of(next, if chosen is none { @version.working_on } else { chosen })
   if next == @design { return kept.work_on(opened) }
 
   made = history.record(Change { to: Version { design: next, working_on: opened } }, from: @version)

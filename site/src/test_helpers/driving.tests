@@ -2,7 +2,7 @@
 import json
 import test_tabs { BrowserTab, css, open_blank_tab, open_tab }
 import ../rules/design { Design }
-import ../rules/shelf { Piece, Shelf }
+import ../rules/shelf { Entry, Shelf }
 import ./samples { two_rings }
 
 pub fn open_with(design: Design) -> BrowserTab {
@@ -33,8 +33,8 @@ pub fn open_its_link_elsewhere(tab: BrowserTab) -> BrowserTab {
   open_tab("/#{fragment else panic("the link holds no design")}", browser: "friend")
 }
 
-pub fn store_shelf(tab: BrowserTab, pieces: [Piece]) {
-  tab.store(:unsent, "shelf", json.encode(Shelf.of(pieces)))
+pub fn store_shelf(tab: BrowserTab, entries: [Entry]) {
+  tab.store(:unsent, "shelf", json.encode(Shelf.of(entries)))
 }
 
 // It's spelled as the page saved it before there were ids. Each design is given as JSON.

@@ -115,9 +115,9 @@ pub fn take_action(action: Action, choice: Int, tab: BrowserTab, edit model: Mod
       model.open(shared)
     }
     :open => if not listed.is_empty() {
-      row = choice % listed.size
-      tab.click("Open design {row + 1}")
-      model.open(model.kept()[row], entry: listed[row])
+      position = choice % listed.size
+      tab.click("Open design {position + 1}")
+      model.open(model.kept()[position], entry: listed[position])
     }
     :clear => if not design.motifs.is_empty() {
       tab.click("Clear the frame")
@@ -128,9 +128,9 @@ pub fn take_action(action: Action, choice: Int, tab: BrowserTab, edit model: Mod
       model.wind()
     }
     :discard => if not listed.is_empty() {
-      row = choice % listed.size
-      click_all(tab, ["Discard design {row + 1}", "Discard"])
-      model.entries[listed[row]] = none
+      position = choice % listed.size
+      click_all(tab, ["Discard design {position + 1}", "Discard"])
+      model.entries[listed[position]] = none
     }
     :undo | :redo => {
       button = if action == :undo { "Undo" } else { "Redo" }

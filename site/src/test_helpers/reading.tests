@@ -27,7 +27,7 @@ pub fn saved_design(tab: BrowserTab) -> Design {
 
 pub fn kept_designs(tab: BrowserTab) -> List<Design> {
   saved = tab.stored(:unsent, "shelf") else return []
-  json.decode_saved<Shelf>(saved).pieces.map(piece => piece.design)
+  json.decode_saved<Shelf>(saved).entries.map(entry => entry.design)
 }
 
 pub fn steps_as_text(tab: BrowserTab) -> Text {

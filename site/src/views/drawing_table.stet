@@ -22,7 +22,7 @@ pub view DrawingTable(on.finish) {
   </div>
   <aside class="panel">
     <Examples/>
-    if not kept.shelf.pieces.is_empty() { <KeptDesigns/> }
+    if not kept.shelf.entries.is_empty() { <KeptDesigns/> }
     <Curves/>
     <FrameSettings design={studio.design}/>
     <footer class="row">

@@ -3,7 +3,7 @@ import icons { Icon }
 import widgets/dialog
 
 import ../rules/design { Design }
-import ../rules/shelf { EntryId, Piece }
+import ../rules/shelf { EntryId, Entry }
 import ../state/kept
 import ../state/studio
 import ./picture { svg_points }
@@ -12,35 +12,35 @@ pub view KeptDesigns() {
   <section>
     <h2>"Kept designs"</h2>
     <ul class="kept" tabindex="-1">
-      for i, piece in kept.shelf.pieces key i { <Row number={i + 1} piece={piece}/> }
+      for i, entry in kept.shelf.entries key i { <EntryItem number={i + 1} entry={entry}/> }
     </ul>
   </section>
 }
 
-view Row(number: Int, piece: Piece) {
-  <li class.current={piece.design == studio.design}>
+view EntryItem(number: Int, entry: Entry) {
+  <li class.current={entry.design == studio.design}>
     <button
       class="plain open"
       aria-label="Open design {number}"
-      on.click={studio.start_from(piece.design, row: piece.id)}
+      on.click={studio.start_from(entry.design, chosen: entry.id)}
     >
-      <Sketch design={piece.design}/>
+      <Sketch design={entry.design}/>
       "Design {number}"
     </button>
     <small class="muted">
-      if piece.steps_done > 0 { "{piece.steps_done.with_noun("step", "steps")} wound" }
+      if entry.steps_done > 0 { "{entry.steps_done.with_noun("step", "steps")} wound" }
     </small>
     <button
       class="ghost icon small"
       aria-label="Discard design {number}"
-      on.click={ask_to_discard(number, piece.id)}
+      on.click={ask_to_discard(number, entry.id)}
     >
       <Icon name={icons.x}/>
     </button>
   </li>
 }
 
-action ask_to_discard(number: Int, entry: EntryId) {
+action ask_to_discard(number: Int, id: EntryId) {
   skip if running
 
   is_sure = await dialog.confirm(
@@ -50,7 +50,7 @@ action ask_to_discard(number: Int, entry: EntryId) {
     is_destructive: true,
   )
 
-  if is_sure { kept.discard(entry) }
+  if is_sure { kept.discard(id) }
 }
 
 // It has the curves and no threads, since planning every kept design would slow the page.
