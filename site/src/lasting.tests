@@ -206,7 +206,7 @@ test "an old link, kept design or place has the usual swatches and board, and th
   if source == "shelf" { tab.click("Open design 1") }
 
   expect fingerprint(steps_as_text(tab).lines().map(line => "{line}")) == old_text(name)
-  for color in Color.all { expect tab.is_visible(color.label) }
+  for color in Color.all { expect tab.is_visible(color.first_label) }
   expect tab.count(css(".board.on-dark")) == 1
   tab.click("Wind by hand")
   expect tab.texts(css("[aria-current=step] .ordinal")) == ["10."]

@@ -169,6 +169,6 @@ test "a thumbnail has just the threads that its example lists" {
   expect shown.size == listed.size
   for move in listed {
     ends: List<Text> = [nails[move.from - 1], nails[move.to - 1]]
-    expect shown.has("{move.color.paint} {ends.sorted().join(" to ")}")
+    expect shown.has("{move.color.first_shade} {ends.sorted().join(" to ")}")
   }
 }

@@ -337,8 +337,8 @@ test "Whirl in navy has the same steps, and the first 178 are navy" {
 // The swatches and the examples aren't part of the design that's shown.
 fn expect_no_trace_of(color: Color, tab: BrowserTab) {
   expect not tab.screen().lower_ascii().contains(color.name)
-  expect tab.count(css("[stroke^='{color.paint}'], [fill^='{color.paint}']"))
-    == tab.count(css(".examples [stroke^='{color.paint}']"))
+  expect tab.count(css("[stroke^='{color.first_shade}'], [fill^='{color.first_shade}']"))
+    == tab.count(css(".examples [stroke^='{color.first_shade}']"))
 }
 
 fn expect_dots(tab: BrowserTab, selector: Str, count: Int) {
@@ -411,7 +411,7 @@ test "the swatches and the board outlast a clearing, and an example brings the u
 
   tab.click("Star")
   expect not is_on_pale(tab, ".board") and tab.is_visible("595 / 595")
-  expect Color.all.all(color => tab.is_visible(color.label))
+  expect Color.all.all(color => tab.is_visible(color.first_label))
   expect saved_design(tab) == Example.star.design()
   expect is_on_pale(tab, ".kept svg") and count_in_shade(tab, ".kept polyline", "#111111") == 2
 

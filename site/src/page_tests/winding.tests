@@ -55,7 +55,7 @@ test "winding by hand gives every step of the printed list, in words and on the 
   expect_threads(tab, ".to-come", moves, nails)
 
   for done, move in moves {
-    expect shown_step(tab) == "{move.color.label}, step {done + 1} of {moves.size}"
+    expect shown_step(tab) == "{move.color.first_label}, step {done + 1} of {moves.size}"
     expect tab.texts(css(".move")) == [move.sentence()]
     expect tab.texts(css("[aria-current=step] > *")) == ["{done + 1}.", move.sentence()]
 

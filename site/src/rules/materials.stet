@@ -7,7 +7,7 @@ import unicode
 
 import ./color { Color }
 import ./names {
-  Name, are_all_apart, are_same_but_for, is_taken, label_in, making_room, told_apart,
+  Name, Names, are_all_apart, are_same_but_for, is_taken, label_in, refuse_if_taken, told_apart,
 }
 
 const hex_digits = ascii_set("0123456789abcdef")
@@ -24,16 +24,17 @@ pub table Board | label: Str {
 
 pub Board is Json
 
-// A swatch has a shade or a name here only if it's been given one of the crafter's own. Old
-// `names` may clash, so a thread is always named by `name` or `label`.
-pub data Materials is Json {
+// A swatch has a shade or a name here only if it's been given one of the crafter's own.
+pub data Materials {
   shades: Map<Color, Shade> = Map(),
-  names: Map<Color, Name> = Map(),
+  saved_names: Map<Color, Name> = Map(),
   board: Board = :dark,
 }
 
+pub Materials is Json { saved_names as "names" }
+
 pub fn Materials.shade(self, color: Color) -> Shade {
-  if @shades.get(color) is some(own) { own } else { "{color.paint}" }
+  if @shades.get(color) is some(own) { own } else { "{color.first_shade}" }
 }
 
 // The same, in the form that markup takes.
@@ -41,63 +42,75 @@ pub fn Materials.paint(self, color: Color) -> Paint {
   colors.parse(@shade(color)) else panic("a shade isn't a color")
 }
 
-// What a thread is called inside a sentence.
+// An old design's saved names may clash, and then they're shown with numbers.
+fn Materials.shown_names(self) -> Names {
+  claim are_all_apart(result)
+
+  told_apart(@saved_names)
+}
+
+// What a swatch is called inside a sentence.
 pub fn Materials.name(self, color: Color) -> Text {
-  if told_apart(@names).get(color) is some(own) { own } else { "{color.name}" }
+  if @shown_names().get(color) is some(own) { own } else { "{color.name}" }
 }
 
 // What it's called on its own, or at the start of a line.
-pub fn Materials.label(self, color: Color) -> Text { label_in(told_apart(@names), color) }
+pub fn Materials.label(self, color: Color) -> Text { label_in(@shown_names(), color) }
 
 pub fn Materials.with_shade(self, color: Color, shade: Shade) -> Materials {
-  claim result.shade(color) == shade and result.names == @names and result.board == @board
+  claim result.shade(color) == shade
+    and result.saved_names == @saved_names
+    and result.board == @board
   claim every other: Color { other == color or result.shade(other) == @shade(other) }
 
   var shades = @shades
-  if shade == color.paint { _ = shades.swap_remove(color) } else { shades[color] = shade }
+  if shade == color.first_shade { _ = shades.swap_remove(color) } else { shades[color] = shade }
   Materials { ..self, shades }
 }
 
 pub fn Materials.with_name(self, color: Color, name: Name) -> Materials {
-  claim fails == is_taken(told_apart(@names), color, name)
+  claim fails == is_taken(@shown_names(), color, name)
   claim if succeeds { result.shades == @shades and result.board == @board }
-  claim if succeeds and told_apart(result.names) returns shown {
+  claim if succeeds and result.shown_names() returns shown {
     result.name(color) == name
       and result.label(color) == name
-      and are_same_but_for(color, shown, told_apart(@names))
+      and are_same_but_for(color, shown, @shown_names())
   }
 
-  var names = making_room(@names, color, name)
+  // The names are saved as they're shown, so that this can't take the number off another swatch.
+  var names = @shown_names()
+  refuse_if_taken(names, color, name)
   names[color] = name
   prove are_all_apart(names)
-  Materials { ..self, names }
+  Materials { ..self, saved_names: names }
 }
 
 pub fn Materials.resetting(self, color: Color) -> Materials {
-  claim fails == is_taken(told_apart(@names), color, color.label)
+  claim fails == is_taken(@shown_names(), color, color.first_label)
   claim if succeeds {
-    result.shade(color) == color.paint and result.board == @board
+    result.shade(color) == color.first_shade and result.board == @board
   }
 
   claim if succeeds {
     every other: Color { other == color or result.shade(other) == @shade(other) }
   }
 
-  claim if succeeds and told_apart(result.names) returns shown {
+  claim if succeeds and result.shown_names() returns shown {
     result.name(color) == color.name
-      and result.label(color) == color.label
-      and are_same_but_for(color, shown, told_apart(@names))
+      and result.label(color) == color.first_label
+      and are_same_but_for(color, shown, @shown_names())
   }
 
-  var reset = Materials { ..self, names: making_room(@names, color, color.label) }
+  var reset = Materials { ..self, saved_names: @shown_names() }
+  refuse_if_taken(reset.saved_names, color, color.first_label)
   _ = reset.shades.swap_remove(color)
-  _ = reset.names.swap_remove(color)
-  prove are_all_apart(reset.names)
+  _ = reset.saved_names.swap_remove(color)
+  prove are_all_apart(reset.saved_names)
   reset
 }
 
 pub fn Materials.is_untouched(self, color: Color) -> Bool {
-  not @shades.has(color) and not @names.has(color)
+  not @shades.has(color) and not @saved_names.has(color)
 }
 
 // Black or white, whichever is easier to see against this paint.
@@ -112,6 +125,10 @@ pub proof fn no_two_swatches_share_a_name(materials: Materials, a: Color, b: Col
 }
 
 // Their labels differ in more than case, and so do their names.
+//
+// This doesn't use `reading_of` in names.stet, so that a slip there can't weaken the claim along
+// with the code. It goes by the library's plainer key, which `reading_of` begins with. So names
+// that read differently pass here, and it's only tested that invisible differences are ignored too.
 pub spec fn are_named_apart(materials: Materials, a: Color, b: Color) -> Bool {
   if keys_of(materials, a) returns first and keys_of(materials, b) returns second {
     first.0 != second.0 and first.1 != second.1

@@ -21,10 +21,11 @@ pub fn parse_name(typed: Str) -> Name? {
 }
 
 pub fn label_in(names: Names, color: Color) -> Text {
-  if names.get(color) is some(own) { own } else { "{color.label}" }
+  if names.get(color) is some(own) { own } else { "{color.first_label}" }
 }
 
 // Two names are the same to a crafter if this is. It ignores case, and whatever can't be seen.
+// `are_named_apart` in materials.stet judges the outcome without it, on purpose.
 fn reading_of(name: Str) -> Text { visible_words(unicode.name_key(name)) }
 
 fn visible_words(text: Str) -> Text {
@@ -102,18 +103,13 @@ fn numbered(names: Names, color: Color, name: Str) -> Name {
 // `name` is as the swatch that has it is labeled.
 pub data NameTaken { name: Text }
 
-// Fails if `color` can't be given this name. Otherwise it returns the names as they're shown, so
-// that the change can't take the number off another swatch.
-pub fn making_room(given: Names, color: Color, name: Str) -> Names {
-  claim fails == is_taken(told_apart(given), color, name)
-  claim if succeeds { identical(result, told_apart(given)) }
+// Fails if a swatch other than `color` goes by this name.
+pub fn refuse_if_taken(names: Names, color: Color, name: Str) {
+  claim fails == is_taken(names, color, name)
 
-  names = told_apart(given)
   if namesakes(names, color, name).first() is some(other) {
     fail NameTaken { name: label_in(names, other) }
   }
-
-  names
 }
 
 pub spec fn is_taken(names: Names, color: Color, name: Str) -> Bool {

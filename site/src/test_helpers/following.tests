@@ -95,7 +95,7 @@ pub fn expect_threads(tab: BrowserTab, picture: Str, moves: [Move], nails: [Vect
   for i, move in moves {
     drawn = "{picture} .threads > :nth-child({i + 1})"
     passed = move.nails_passed(nails)
-    expect attribute(tab, drawn, "stroke") == "{move.color.paint}ff"
+    expect attribute(tab, drawn, "stroke") == "{move.color.first_shade}ff"
     if move.way == "across" {
       expect place_drawn(tab, drawn, "x1", "y1") == passed[0]
       expect place_drawn(tab, drawn, "x2", "y2") == passed[1]
@@ -112,7 +112,7 @@ pub fn expect_threads(tab: BrowserTab, picture: Str, moves: [Move], nails: [Vect
 pub fn expect_pulling(tab: BrowserTab, move: Move, nails: [Vector]) -> F64 {
   passed = move.nails_passed(nails)
   corners = corners_drawn(tab, ".next-step polyline")
-  expect attribute(tab, ".next-step polyline", "stroke") == "{move.color.paint}ff"
+  expect attribute(tab, ".next-step polyline", "stroke") == "{move.color.first_shade}ff"
   expect distance(corners[0], passed[0]) <= move.leeway()
   expect corners.all(corner => distance_to_path(corner, passed) <= move.leeway())
   expect place_drawn(tab, ".next-step .tip", "cx", "cy") == corners[corners.size - 1]

@@ -40,7 +40,7 @@ pub fn black_heart() -> Design {
 
 // An earlier version of the page let these clash.
 pub fn saved_with_names(names: [(Color, Name)]) -> Materials {
-  Materials { names: Map.of(names, pair => pair) }
+  Materials { saved_names: Map.of(names, pair => pair) }
 }
 
 pub fn rectangle(width: Centimeters, height: Centimeters, nail_count: NailCount) -> Frame {

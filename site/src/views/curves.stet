@@ -8,7 +8,7 @@ import ../state/editing
 import ../state/history
 import ../state/selection
 import ../state/studio
-import ./board { fewest_clear_threads }
+import ./drawing_board { fewest_clear_threads }
 import ./controls { Dot, Slider }
 import ./own_thread { OwnThread }
 

@@ -3,7 +3,7 @@ import icons { Icon }
 
 import ../state/kept
 import ../state/studio
-import ./board { Board }
+import ./drawing_board { DrawingBoard }
 import ./curves { Curves }
 import ./examples { Examples }
 import ./frame_settings { FrameSettings }
@@ -17,7 +17,7 @@ pub view DrawingTable(on.finish) {
 
   <div class="stage">
     <Toolbar shows_sketch={edit @shows_sketch}/>
-    <div class="easel"><Board shows_sketch={@shows_sketch}/></div>
+    <div class="easel"><DrawingBoard shows_sketch={@shows_sketch}/></div>
     <Transport/>
   </div>
   <aside class="panel">

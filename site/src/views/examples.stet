@@ -26,7 +26,7 @@ view Thumbnail(plan: Plan) {
         (from, to) = (plan.nails[thread.low], plan.nails[thread.high])
         "M{from.x} {from.y}L{to.x} {to.y}"
       })
-      <path d={lines.join("")} stroke={fan.trace.style.color.paint}/>
+      <path d={lines.join("")} stroke={fan.trace.style.color.first_shade}/>
     }
   </svg>
 }

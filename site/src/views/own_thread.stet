@@ -19,7 +19,7 @@ pub view OwnThread(color: Color) {
 
   // It outlasts a change of shade or board, which the click that left the field may have made.
   task forget_the_refusal {
-    restart on studio.materials.names
+    restart on studio.materials.saved_names
 
     @refusal = none
   }

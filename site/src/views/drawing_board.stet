@@ -15,7 +15,7 @@ pub const fewest_clear_threads = 6
 const arrow_key_distance = 40.0
 const shifted_arrow_key_distance = 5.0
 
-pub view Board(shows_sketch: Bool) {
+pub view DrawingBoard(shows_sketch: Bool) {
   live steps_shown = player.steps_shown(studio.plan.steps().size)
 
   <svg
