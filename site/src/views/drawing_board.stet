@@ -7,7 +7,7 @@ import ../state/editing
 import ../state/hand
 import ../state/player
 import ../state/studio
-import ./picture { svg_points }
+import ./picture { NextStep, Picture, Threads, svg_points }
 
 // A motif with fewer threads than this has no edge to see, so its curve is drawn as a guide.
 pub const fewest_clear_threads = 6
@@ -18,9 +18,10 @@ const shifted_arrow_key_distance = 5.0
 pub view DrawingBoard(shows_sketch: Bool) {
   live steps_shown = player.steps_shown(studio.plan.steps().size)
 
-  <svg
-    class="board drawable on-{studio.materials.board.name}"
-    viewBox={picture.view_box}
+  <Picture
+    class="board drawable"
+    frame={studio.plan.frame}
+    board={studio.materials.board}
     role="group"
     aria-label="The frame"
     on.pointerdown={
@@ -30,30 +31,20 @@ pub view DrawingBoard(shows_sketch: Bool) {
     on.pointerup={drawing.release(event.id)}
     on.pointercancel={hand.cancel(event.id)}
   >
-    <picture.Backing frame={studio.plan.frame}/>
-    <picture.Threads
-      nails={drawing.resting_plan.nails}
-      steps={drawing.resting_plan.winding.steps}
-      count={if drawing.lifted is none { @steps_shown } else { drawing.resting_plan.steps().size }}
-      materials={studio.materials}
-    />
-    if drawing.moving_plan is some(plan) {
-      <picture.Threads
-        nails={plan.nails}
-        steps={plan.winding.steps}
-        count={plan.steps().size}
+    view threads() {
+      <Threads
+        plan={drawing.resting_plan}
         materials={studio.materials}
+        count={if drawing.lifted is none { @steps_shown } else { none }}
       />
+      if drawing.moving_plan is some(plan) { <Threads plan={plan} materials={studio.materials}/> }
     }
-    <picture.Nails frame={studio.plan.frame}/>
-    if studio.plan.steps().get(@steps_shown) is some(step) {
-      <picture.NextStep
-        nails={studio.plan.nails}
-        step={step}
-        fraction={player.fraction_of_next}
-        paint={studio.materials.paint(step.color)}
-      />
-    }
+    <NextStep
+      plan={studio.plan}
+      materials={studio.materials}
+      done={@steps_shown}
+      fraction={player.fraction_of_next}
+    />
     <Guides shows_all={shows_sketch}/>
     if hand.gesture is some(gesture) and gesture.grip == :pencil {
       <Line kind="stroke" places={gesture.stroke}/>
@@ -63,7 +54,7 @@ pub view DrawingBoard(shows_sketch: Bool) {
     if editing.selected is some(motif) {
       <Handles motif={motif} curve={drawing.draft.motifs[motif].curve}/>
     }
-  </svg>
+  </Picture>
 }
 
 fn units_per_pixel(event: PointerEvent) -> F64 { F64(2 * picture.extent) / event.width }

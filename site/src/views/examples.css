@@ -14,7 +14,6 @@ button {
   text-align: center;
 }
 
-svg { width: 100%; height: auto; transition: scale 120ms; }
-button:hover svg { scale: 1.08; }
-polygon { fill: var(--felt); }
+button :global(svg) { width: 100%; height: auto; transition: scale 120ms; }
+button:hover :global(svg) { scale: 1.08; }
 path { fill: none; stroke-width: 9; }

@@ -1,7 +1,7 @@
 import ../rules/gallery { Example }
 import ../rules/plan { Plan }
 import ../state/studio
-import ./picture
+import ./picture { Miniature }
 
 pub view Examples() {
   <section>
@@ -19,8 +19,7 @@ pub view Examples() {
 
 // A fan is one element here, since a thumbnail is too small to show where threads overlap.
 view Thumbnail(plan: Plan) {
-  <svg viewBox="-3050 -3050 6100 6100" aria-hidden="true">
-    <polygon points={picture.svg_points(plan.frame.outline())}/>
+  <Miniature frame={plan.frame}>
     for i, fan in plan.fans key i {
       lines = fan.threads.map(thread => {
         (from, to) = (plan.nails[thread.low], plan.nails[thread.high])
@@ -28,5 +27,5 @@ view Thumbnail(plan: Plan) {
       })
       <path d={lines.join("")} stroke={fan.trace.style.color.first_shade}/>
     }
-  </svg>
+  </Miniature>
 }

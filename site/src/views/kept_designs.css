@@ -22,5 +22,4 @@ li:hover, li.current { background: var(--paper); }
 .open { display: flex; align-items: center; justify-content: start; gap: 0.5rem; background: none; }
 
 svg { width: 2.4rem; height: 2.4rem; }
-polygon { fill: var(--felt); }
 polyline { fill: none; stroke-width: 200; }

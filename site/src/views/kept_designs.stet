@@ -6,7 +6,7 @@ import ../rules/design { Design }
 import ../rules/shelf { EntryId, Entry }
 import ../state/kept
 import ../state/studio
-import ./picture { svg_points }
+import ./picture { Miniature, svg_points }
 
 pub view KeptDesigns() {
   <section>
@@ -55,11 +55,10 @@ action ask_to_discard(number: Int, id: EntryId) {
 
 // It has the curves and no threads, since planning every kept design would slow the page.
 view Sketch(design: Design) {
-  <svg class="on-{design.materials.board.name}" viewBox="-3050 -3050 6100 6100" aria-hidden="true">
-    <polygon points={svg_points(design.frame.outline())}/>
+  <Miniature class="on-{design.materials.board.name}" frame={design.frame}>
     for i, trace in design.traces() key i {
       places = trace.path.map(point => point.vector())
       <polyline points={svg_points(places)} stroke={design.materials.paint(trace.style.color)}/>
     }
-  </svg>
+  </Miniature>
 }

@@ -2,6 +2,7 @@
 .rim-edge { stroke: var(--rim-edge); stroke-width: 720; }
 .rim { stroke: var(--rim); stroke-width: 690; }
 .felt { fill: var(--felt); stroke: var(--felt); stroke-width: 160; stroke-linejoin: round; }
+.bare-felt { fill: var(--felt); }
 
 .nails { fill: var(--nail); }
 .nails circle { stroke: var(--felt); stroke-width: 18; paint-order: stroke; }

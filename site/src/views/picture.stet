@@ -1,21 +1,49 @@
-// The layers of the picture, to be drawn inside an <svg> whose units are the board's.
+// The pictures of a design, and their layers. Their units are the board's.
 import ../rules/color { Color }
 import ../rules/frame { Frame, nail_number, outside_of }
-import ../rules/geometry { Point, Vector, divide }
-import ../rules/materials { Materials, Paint, ink_on }
+import ../rules/geometry { Point, Vector, divide, frame_span }
+import ../rules/materials { Board, Materials, Paint, ink_on }
+import ../rules/plan { Plan }
 import ../rules/winding { Step }
 
 // The picture reaches this far from the middle, to leave room for the numbers.
 pub const extent = 3440
 
-pub const view_box = "{-extent} {-extent} {2 * extent} {2 * extent}"
+// A miniature has no numbers, so it reaches only a little past the frame.
+const miniature_extent = frame_span / 2 + 50
+
+fn view_box(reach: Int) -> Text { "{-reach} {-reach} {2 * reach} {2 * reach}" }
 
 pub fn svg_points(places: [Vector]) -> Text {
   places.map(place => "{place.x.round()},{place.y.round()}").join(" ")
 }
 
+// The `threads` lie on the board and under the nails, and any children are drawn over them all.
+pub view Picture(
+  frame: Frame,
+  board: Board,
+  threads: view(),
+  children: view() = view() {},
+  ...svg,
+) {
+  <svg class="on-{board.name}" viewBox={view_box(extent)} ...>
+    <Backing frame={frame}/>
+    threads()
+    <Nails frame={frame}/>
+    children()
+  </svg>
+}
+
+// A small picture for a button. Its children are drawn on the bare shape of the frame.
+pub view Miniature(frame: Frame, children: view(), ...svg) {
+  <svg viewBox={view_box(miniature_extent)} aria-hidden="true" ...>
+    <polygon class="bare-felt" points={svg_points(frame.outline())}/>
+    children()
+  </svg>
+}
+
 // A broad stroke along the outline makes a rim of even width, whatever the shape.
-pub view Backing(frame: Frame) {
+view Backing(frame: Frame) {
   live outline = svg_points(frame.outline())
 
   <polygon class="rim-edge" points={@outline}/>
@@ -24,7 +52,7 @@ pub view Backing(frame: Frame) {
 }
 
 // There's only room for some of the numbers, and the nails that have one are made to stand out.
-pub view Nails(frame: Frame) {
+view Nails(frame: Frame) {
   live nails = frame.nails()
 
   <g class="nails">
@@ -46,8 +74,19 @@ fn is_labeled(number: Int, nail_count: Int) -> Bool {
   number == 1 or (number % interval == 0 and number < nail_count - interval / 4)
 }
 
-// Each step is drawn as it's listed, so the picture can't have a thread that the list hasn't.
-pub view Threads(nails: List<Point>, steps: List<Step>, count: Int, materials: Materials) {
+// With a `count`, only that many of the first steps are drawn.
+pub view Threads(plan: Plan, materials: Materials, count: Int? = none) {
+  <Strands
+    nails={plan.nails}
+    steps={plan.winding.steps}
+    count={count else plan.steps().size}
+    materials={materials}
+  />
+}
+
+// Each step is drawn as it's listed, so the picture can't have a thread that the list hasn't. It's
+// given only these parts of a plan, which makes a large design quicker to redraw.
+view Strands(nails: List<Point>, steps: List<Step>, count: Int, materials: Materials) {
   live paints = Color.all.map(color => materials.paint(color))
 
   <g class="threads">
@@ -69,9 +108,16 @@ fn path_of(step: Step, nails: [Point]) -> List<Vector> {
   step.route(nails.size).map(nail => outside_of(nails, nail, outward))
 }
 
-// The step that's being taken, with its thread pulled this fraction of the way. The thread and the
-// tag are edged, since they may be the very shade of the board.
-pub view NextStep(nails: List<Point>, step: Step, fraction: F64, paint: Paint) {
+// The step after those that are `done`, if there is one, with its thread pulled this fraction of
+// the way.
+pub view NextStep(plan: Plan, materials: Materials, done: Int, fraction: F64) {
+  if plan.steps().get(done) is some(step) {
+    <Pull nails={plan.nails} step={step} fraction={fraction} paint={materials.paint(step.color)}/>
+  }
+}
+
+// The thread and the tag are edged, since they may be the very shade of the board.
+view Pull(nails: List<Point>, step: Step, fraction: F64, paint: Paint) {
   live pulled = divide(path_of(step, nails), 60)[..=(fraction * 60.0).to_int_clamped(0, 60)].list()
   live tip = @pulled[@pulled.size - 1]
 

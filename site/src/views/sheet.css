@@ -10,7 +10,7 @@ h3 { margin: 1.2rem 0 0.4rem; break-after: avoid; }
   margin-top: 1rem;
 }
 
-svg { width: 100%; height: auto; }
+.overview > :global(svg) { width: 100%; height: auto; }
 
 ol {
   columns: 14.5rem;

@@ -12,7 +12,7 @@ import ../rules/measure { Skein }
 import ../rules/plan { Plan }
 import ./controls { Dot }
 import ./paged_template { PagedTemplate }
-import ./picture
+import ./picture { Picture, Threads }
 
 pub view Sheet(plan: Plan, materials: Materials, on.close) {
   var shows_pages = false
@@ -28,21 +28,14 @@ pub view Sheet(plan: Plan, materials: Materials, on.close) {
       </button>
     </header>
     <div class="overview">
-      <svg
-        class="on-{materials.board.name}"
-        viewBox={picture.view_box}
+      <Picture
+        frame={plan.frame}
+        board={materials.board}
         role="img"
         aria-label="The finished picture"
       >
-        <picture.Backing frame={plan.frame}/>
-        <picture.Threads
-          nails={plan.nails}
-          steps={plan.winding.steps}
-          count={plan.steps().size}
-          materials={materials}
-        />
-        <picture.Nails frame={plan.frame}/>
-      </svg>
+        view threads() { <Threads plan={plan} materials={materials}/> }
+      </Picture>
       <div class="stack">
         <p><strong>"{handouts.describe_frame(plan.frame)}."</strong></p>
         <p>{handouts.describe_landmarks(plan.frame)}</p>

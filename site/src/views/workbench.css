@@ -1,5 +1,5 @@
 .viewer { flex: 1; min-height: 14rem; }
-.viewer svg { width: 100%; height: 100%; aspect-ratio: auto; }
+.viewer .board { width: 100%; height: 100%; aspect-ratio: auto; }
 .to-come { opacity: 0.14; }
 
 .step-card { display: grid; align-content: center; min-height: 9rem; text-align: center; }

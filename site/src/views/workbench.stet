@@ -10,7 +10,7 @@ import ../rules/plan { Plan }
 import ../state/bookmark
 import ../state/studio
 import ./controls { Dot }
-import ./picture
+import ./picture { NextStep, Picture, Threads }
 
 pub view Workbench() {
   <div class="stage">
@@ -35,39 +35,19 @@ pub view Workbench() {
 }
 
 view Progress(plan: Plan, materials: Materials, done: Int) {
-  <svg
-    class="board on-{materials.board.name}"
-    viewBox={picture.view_box}
+  <Picture
+    class="board"
+    frame={plan.frame}
+    board={materials.board}
     role="img"
     aria-label="The first {done} steps"
   >
-    <picture.Backing frame={plan.frame}/>
-    <g class="to-come">
-      <picture.Threads
-        nails={plan.nails}
-        steps={plan.winding.steps}
-        count={plan.steps().size}
-        materials={materials}
-      />
-    </g>
-    <g class="wound">
-      <picture.Threads
-        nails={plan.nails}
-        steps={plan.winding.steps}
-        count={done}
-        materials={materials}
-      />
-    </g>
-    <picture.Nails frame={plan.frame}/>
-    if plan.steps().get(done) is some(step) {
-      <picture.NextStep
-        nails={plan.nails}
-        step={step}
-        fraction={1.0}
-        paint={materials.paint(step.color)}
-      />
+    view threads() {
+      <g class="to-come"><Threads plan={plan} materials={materials}/></g>
+      <g class="wound"><Threads plan={plan} materials={materials} count={done}/></g>
     }
-  </svg>
+    <NextStep plan={plan} materials={materials} done={done} fraction={1.0}/>
+  </Picture>
 }
 
 view StepCard() {
