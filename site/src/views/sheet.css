@@ -26,8 +26,7 @@ li { display: grid; grid-template-columns: auto 1fr; gap: 0 0.5rem; margin: 0; b
 li:nth-child(5n) { padding-bottom: 0.5rem; }
 li strong { grid-column: 1 / -1; }
 h3, li strong, .overview :global(td:first-child) { overflow-wrap: anywhere; white-space: pre-wrap; }
-.ordinal { min-width: 1.8em; color: var(--muted-foreground); text-align: end; }
-.detour { font-style: italic; }
+li :global(.ordinal) { min-width: 1.8em; text-align: end; }
 
 @media screen and (max-width: 52rem) {
   .overview { grid-template-columns: minmax(0, 1fr); }

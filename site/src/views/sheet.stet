@@ -13,6 +13,7 @@ import ../rules/plan { Plan }
 import ./controls { Dot }
 import ./paged_template { PagedTemplate }
 import ./picture { Picture, Threads }
+import ./step_line { StepLine }
 
 pub view Sheet(plan: Plan, materials: Materials, on.close) {
   var shows_pages = false
@@ -114,8 +115,7 @@ view ColorSteps(color: Color, lines: List<Instruction>, materials: Materials) {
     for line in lines {
       <li>
         if line.note_before(materials) is some(note) { <strong>{note}</strong> }
-        <span class="ordinal">"{line.number}."</span>
-        <span class="sentence" class.detour={line.way != :across}>{line.sentence()}</span>
+        <StepLine line={line}/>
         if line.note_after(materials) is some(note) { <strong>{note}</strong> }
       </li>
     }

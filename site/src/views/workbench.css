@@ -56,9 +56,8 @@ progress { width: 100%; }
 
 .steps button:hover, .steps button[aria-current] { background: var(--paper); }
 .steps button[aria-current] { box-shadow: inset 0 0 0 1px var(--primary); font-weight: 700; }
-.ordinal { color: var(--muted-foreground); font-size: 0.8rem; }
-.detour { font-style: italic; }
-.done .sentence { color: var(--muted-foreground); text-decoration: line-through; }
+.steps :global(.ordinal) { font-size: 0.8rem; }
+.done :global(.sentence) { color: var(--muted-foreground); text-decoration: line-through; }
 
 .knot {
   display: flex;

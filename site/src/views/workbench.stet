@@ -11,6 +11,7 @@ import ../state/bookmark
 import ../state/studio
 import ./controls { Dot }
 import ./picture { NextStep, Picture, Threads }
+import ./step_line { StepLine }
 
 pub view Workbench() {
   <div class="stage">
@@ -143,8 +144,7 @@ view StepList() {
           aria-current={if line.number == bookmark.steps_done + 1 { "step" } else { none }}
           on.click={bookmark.jump_to(line.number - 1)}
         >
-          <span class="ordinal">"{line.number}."</span>
-          <span class="sentence" class.detour={line.way != :across}>{line.sentence()}</span>
+          <StepLine line={line}/>
         </button>
         if line.note_after(studio.materials) is some(note) {
           <Knot color={line.color} note={note}/>

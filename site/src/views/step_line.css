@@ -1,0 +1,2 @@
+.ordinal { color: var(--muted-foreground); }
+.detour { font-style: italic; }
