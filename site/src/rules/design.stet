@@ -10,8 +10,13 @@ import ./materials { Materials }
 
 pub const most_motifs = 12
 
-pub type Copies = Int where 1 <= it <= 8
-pub type TenthsOfMillimeter = Int where 5 <= it <= 50
+pub const fewest_copies = 1
+pub const most_copies = 8
+pub type Copies = Int where fewest_copies <= it <= most_copies
+
+pub const tightest_tolerance = 5
+pub const loosest_tolerance = 50
+pub type TenthsOfMillimeter = Int where tightest_tolerance <= it <= loosest_tolerance
 
 // The copies are spread evenly around the middle of the frame.
 pub data Style is Json {

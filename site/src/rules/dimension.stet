@@ -1,11 +1,11 @@
 // The numbers of a frame that a crafter can slide or type.
-import ./frame { Frame, Sides }
+import ./frame { Frame, Sides, fewest_nails, largest_size, most_nails, smallest_size }
 
-pub table Dimension | label: Str | field_name: Str   | unit: Str | least: Int | most: Int {
-  nails             | "Nails"    | "Number of nails" | ""        | 48         | 360
-  size              | "Size"     | "Size in cm"      | " cm"     | 20         | 120
-  width             | "Width"    | "Width in cm"     | " cm"     | 20         | 120
-  height            | "Height"   | "Height in cm"    | " cm"     | 20         | 120
+pub table Dimension | label: Str | field_name: Str   | unit: Str | least: Int    | most: Int {
+  nails             | "Nails"    | "Number of nails" | ""        | fewest_nails  | most_nails
+  size              | "Size"     | "Size in cm"      | " cm"     | smallest_size | largest_size
+  width             | "Width"    | "Width in cm"     | " cm"     | smallest_size | largest_size
+  height            | "Height"   | "Height in cm"    | " cm"     | smallest_size | largest_size
 }
 
 // Returns none for anything but a whole number in range.

@@ -10,8 +10,11 @@ pub data Thread { low: Int, high: Int } where 0 <= low < high
 
 pub fn Thread.ends_at(self, nail: Int) -> Bool { @low == nail or @high == nail }
 
+pub const lowest_density = 10
+pub const highest_density = 120
+
 // How many threads are tried while a curve turns through half a circle.
-pub type Density = Int where 10 <= it <= 120
+pub type Density = Int where lowest_density <= it <= highest_density
 
 // A line that touches the curve at `place`.
 data Ruler { place: Vector, direction: Vector }

@@ -13,8 +13,13 @@ pub table Shape | label: Str {
 
 pub Shape is Json
 
-pub type NailCount = Int where 48 <= it <= 360
-pub type Centimeters = Int where 20 <= it <= 120
+pub const fewest_nails = 48
+pub const most_nails = 360
+pub type NailCount = Int where fewest_nails <= it <= most_nails
+
+pub const smallest_size = 20
+pub const largest_size = 120
+pub type Centimeters = Int where smallest_size <= it <= largest_size
 
 pub data Sides is Json { width: Centimeters, height: Centimeters }
 
@@ -49,7 +54,7 @@ pub fn Frame.with_shape(self, shape: Shape) -> Frame {
 
   if shape == @shape { return self }
   if shape != :rectangle { return Frame { ..self, shape, sides: none } }
-  @with_sides(Sides { width: @size, height: max((2 * @size + 1) / 3, 20) })
+  @with_sides(Sides { width: @size, height: max((2 * @size + 1) / 3, smallest_size) })
 }
 
 // Trying other shapes and coming back never costs a crafter their place in a winding.

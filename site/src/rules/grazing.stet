@@ -4,7 +4,8 @@
 // turns back. A curve that cuts straight across a thread is close to it too, but isn't grazed.
 import ./geometry { Point }
 
-// The tolerance, in the board's units.
+// The tolerance, in the board's units. It has room for the loosest one on the smallest frame, which
+// design.tests checks.
 pub type Tolerance = Int where 0 <= it <= 200
 
 // This is the rule, written to be read. It's never run.

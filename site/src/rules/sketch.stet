@@ -1,5 +1,5 @@
 // Turns a shaky stroke of the hand into the sweeping curve that was meant.
-import ./curve { Curve, most_handles }
+import ./curve { Curve, fewest_handles, most_handles }
 import ./geometry { Vector, distance, distance_to_path, divide, nearest_point, path_length }
 
 // These are in the board's units, of which a screen shows about ten to a pixel.
@@ -18,7 +18,7 @@ pub fn fit(stroke: [Vector]) -> Curve? {
   is_closed = closed is not none
   steady = steadied(closed else samples)
 
-  for count in (if is_closed { 5 } else { 3 })..most_handles {
+  for count in (if is_closed { 5 } else { fewest_handles })..most_handles {
     curve = spread_along(steady, count, is_closed)
     path = curve.path()
     if steady.all(place => distance_to_path(place, path) <= forgiven_wobble) { return curve }

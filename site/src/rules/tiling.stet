@@ -16,6 +16,8 @@ pub const legend_height = 140
 // any that the cut goes through is whole on both pages.
 pub const overlap = 240
 
+pub fn Paper.window_width(self) -> Int { @width - 2 * margin }
+
 pub data Area { left: Int, top: Int, right: Int, bottom: Int }
 
 pub fn Area.holds(self, other: Area) -> Bool {
@@ -76,7 +78,7 @@ pub fn tiles(things: [Area], paper: Paper) -> List<Tile> {
     reach_y = max(reach_y, max(-thing.top, thing.bottom))
   }
 
-  (width, height) = (paper.width - 2 * margin, paper.height - 2 * margin - legend_height)
+  (width, height) = (paper.window_width(), paper.height - 2 * margin - legend_height)
   (lefts, tops) = (window_starts(reach_x, width), window_starts(reach_y, height))
   var found = List<Tile>()
   for row, top in tops {

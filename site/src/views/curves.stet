@@ -3,7 +3,8 @@ import icons { Icon }
 
 import ../rules/color { Color }
 import ../rules/curve { Curve, fewest_handles, most_handles }
-import ../rules/design { Style }
+import ../rules/design { Style, fewest_copies, most_copies }
+import ../rules/fan { Density, highest_density, lowest_density }
 import ../state/editing
 import ../state/history
 import ../state/selection
@@ -136,8 +137,8 @@ view StyleControls(style: Style) {
       label="Density"
       reading={describe_density(style.density)}
       amount={style.density}
-      least={10}
-      most={120}
+      least={lowest_density}
+      most={highest_density}
       step={10}
       on.slide={editing.restyle(Style { ..style, density: value }, is_sliding: true)}
       on.settle={history.settle()}
@@ -146,16 +147,16 @@ view StyleControls(style: Style) {
       label="Copies"
       reading={if style.copies == 1 { "just one" } else { "{style.copies} around" }}
       amount={style.copies}
-      least={1}
-      most={8}
+      least={fewest_copies}
+      most={most_copies}
       on.slide={editing.restyle(Style { ..style, copies: value }, is_sliding: true)}
       on.settle={history.settle()}
     />
   </div>
 }
 
-table describe_density(density: Int) -> Str {
-  10..=30 => "airy"
+table describe_density(density: Density) -> Str {
+  ..=30   => "airy"
   31..=60 => "light"
   61..=90 => "full"
   else    => "dense"

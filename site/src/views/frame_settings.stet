@@ -1,4 +1,4 @@
-import ../rules/design { Design }
+import ../rules/design { Design, loosest_tolerance, tightest_tolerance }
 import ../rules/dimension { Dimension }
 import ../rules/frame { Shape, Spacing }
 import ../rules/materials { Board, Materials }
@@ -53,8 +53,8 @@ pub view FrameSettings(design: Design) {
       label="Tolerance"
       reading="{design.tolerance / 10}.{design.tolerance % 10} mm"
       amount={design.tolerance}
-      least={5}
-      most={50}
+      least={tightest_tolerance}
+      most={loosest_tolerance}
       on.slide={studio.change(Design { ..design, tolerance: value }, is_sliding: true)}
       on.settle={history.settle()}
     />

@@ -10,7 +10,7 @@ ol { display: grid; gap: 1.5mm; margin: 0; padding-left: 7mm; }
 .map rect { fill: #0000000d; stroke: black; }
 .map text { fill: black; font-size: 32px; text-anchor: middle; }
 
-.guide-legend { display: block; width: 188mm; height: 14mm; margin-top: 3mm; }
+.guide-legend { display: block; width: var(--width); margin-top: 3mm; }
 
 @media screen {
   .map { height: 16rem; }
@@ -18,5 +18,5 @@ ol { display: grid; gap: 1.5mm; margin: 0; padding-left: 7mm; }
 }
 
 @media print {
-  .guide-page { width: 188mm; margin: 1mm; }
+  .guide-page { width: var(--width); margin: 1mm; }
 }

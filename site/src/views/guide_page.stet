@@ -2,11 +2,15 @@
 import ../rules/frame { Frame }
 import ../rules/handouts
 import ../rules/pages { Page, checks, millimeters, true_outline }
-import ../rules/tiling { Paper, overlap }
+import ../rules/tiling { Paper, legend_height, overlap }
 import ./template_page { Legend, exact_points }
 
+// On any paper, the guide is as wide as the narrowest paper's window. This is in millimeters.
+const guide_width =
+  millimeters(Paper.all.map(paper => paper.window_width()).min() else panic("no paper"))
+
 pub view GuidePage(frame: Frame, paper: Paper, all_pages: List<Page>) {
-  <div class="guide-page">
+  <div class="guide-page" style.--width="{guide_width}mm">
     <h3>"Nail template"</h3>
     <p class="board-in-words">
       <strong>"{handouts.describe_frame(frame)}."</strong>
@@ -37,7 +41,12 @@ pub view GuidePage(frame: Frame, paper: Paper, all_pages: List<Page>) {
       </li>
       <li>"Tape the template to your board, and drive a nail through each dot."</li>
     </ol>
-    <svg class="guide-legend" viewBox="0 0 188 14" aria-hidden="true">
+    <svg
+      class="guide-legend"
+      style.height="{millimeters(legend_height)}mm"
+      viewBox="0 0 {guide_width} {millimeters(legend_height)}"
+      aria-hidden="true"
+    >
       <Legend name="Guide page"/>
     </svg>
   </div>

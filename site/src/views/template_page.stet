@@ -74,6 +74,7 @@ view Outline(window: Area, points: Str) {
 }
 
 // It has a strip of its own under the window, and begins to the right of where the page is cut.
+// It's laid out by hand, to fit `legend_height` and the narrowest `window_width` in tiling.stet.
 pub view Legend(name: Str) {
   <g class="legend">
     <path d="M19 13V4m-2.5 3L19 4l2.5 3"/>
