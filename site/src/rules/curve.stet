@@ -10,6 +10,10 @@ pub const most_handles = 24
 pub data Curve is Json { handles: List<Point>, is_closed: Bool = false }
   where fewest_handles <= handles.size <= most_handles
 
+pub fn through(handles: [(Int, Int)]) -> Curve {
+  Curve { handles: handles.map(((x, y)) => Point { x, y }) }
+}
+
 // A curve is drawn, and judged, as a path of straight pieces that are about this long.
 const piece_length = 50.0
 

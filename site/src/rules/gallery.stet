@@ -1,10 +1,10 @@
 // Designs to start from.
 import ./color { Color }
-import ./curve { Curve }
+import ./curve { Curve, through }
 import ./design { Copies, Design, Motif, Style }
 import ./fan { Density }
 import ./frame { Frame }
-import ./geometry { Point, clock_hand, nearest_point }
+import ./geometry { clock_hand, nearest_point }
 
 pub table Example | label: Str {
   whirl           | "Whirl"
@@ -85,20 +85,6 @@ fn sails() -> Design {
 
 fn motif(curve: Curve, color: Color, density: Density = 80, copies: Copies = 1) -> Motif {
   Motif { curve, style: Style { color, density, copies } }
-}
-
-// How much smaller the plain arc has to be, to fit. That's 1 for any frame but a thin rectangle.
-pub fn arc_scale(frame: Frame) -> F64 {
-  min(1.0, min(frame.extent().x / 2000.0, frame.extent().y / 1200.0))
-}
-
-pub fn plain_arc(frame: Frame) -> Curve {
-  arc = through([(-1800, 600), (0, -1000), (1800, 600)])
-  Curve { handles: arc.handles.map(handle => nearest_point(handle.vector() * arc_scale(frame))) }
-}
-
-fn through(handles: [(Int, Int)]) -> Curve {
-  Curve { handles: handles.map(((x, y)) => Point { x, y }) }
 }
 
 fn ring(radius: F64) -> Curve {

@@ -105,3 +105,8 @@ pub fn Plan.thread_count(self) -> Int { @steps().count(step => step.way == :acro
 pub fn Plan.thread_count_for(self, motif: Int) -> Int {
   Set.of(@fans.filter(fan => fan.trace.motif == motif).flat_map(fan => fan.threads)).size
 }
+
+const fewest_clear_threads = 6
+
+// Whether a motif with this many threads has no edge to see.
+pub fn is_too_few_to_show(thread_count: Int) -> Bool { thread_count < fewest_clear_threads }

@@ -1,7 +1,7 @@
 // The edits that the controls make, to the design or to the pen.
+import ../rules/arc { plain_arc }
 import ../rules/curve { Curve }
 import ../rules/design { Design, Motif, Style }
-import ../rules/gallery { plain_arc }
 import ../rules/materials { Materials }
 import ./selection
 import ./studio

@@ -30,6 +30,12 @@ pub const drawing_commands: List<Command<Action>> = [
   Command { id: :play, label: "Play or pause the preview", keys: "p" },
 ]
 
+// Delete does what Backspace does. A command has only one key, so this is a second command, which
+// the help leaves out so as not to list the same thing twice.
+const unlisted_commands: List<Command<Action>> = [
+  Command { id: :delete, label: "Delete", keys: "delete" },
+]
+
 pub const winding_commands: List<Command<Action>> = [
   Command { id: :next_step, label: "Next step, when winding", keys: "n" },
   Command { id: :previous_step, label: "Back a step, when winding", keys: "b" },
@@ -39,7 +45,7 @@ var listener = shortcuts.Listener()
 
 pub fn press(key: KeyEvent) {
   commands = match @screen {
-    :draw => drawing_commands + [Command { id: Action.delete, label: "Delete", keys: "delete" }]
+    :draw => drawing_commands + unlisted_commands
     :wind => winding_commands
   }
 

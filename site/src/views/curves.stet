@@ -5,11 +5,11 @@ import ../rules/color { Color }
 import ../rules/curve { Curve, fewest_handles, most_handles }
 import ../rules/design { Style, fewest_copies, most_copies }
 import ../rules/fan { Density, highest_density, lowest_density }
+import ../rules/plan { is_too_few_to_show }
 import ../state/editing
 import ../state/history
 import ../state/selection
 import ../state/studio
-import ./drawing_board { fewest_clear_threads }
 import ./controls { Dot, Slider }
 import ./own_thread { OwnThread }
 
@@ -62,7 +62,7 @@ view CurveRow(index: Int, color: Color, count: Int) {
     >
       <Icon name={icons.x}/>
     </button>
-    if count < fewest_clear_threads {
+    if is_too_few_to_show(count) {
       <small class="warning">
         "Too few to show. Bend it more inside the frame, add nails, or raise the tolerance."
       </small>

@@ -1,16 +1,15 @@
 // The frame that's drawn on, with the guides that show over its threads.
+import ../rules/arc { has_room_for_full_arc }
 import ../rules/curve { Curve }
-import ../rules/gallery { arc_scale }
+import ../rules/frame { Frame }
 import ../rules/geometry { Vector, vector }
+import ../rules/plan { is_too_few_to_show }
 import ../state/drawing
 import ../state/editing
 import ../state/hand
 import ../state/player
 import ../state/studio
 import ./picture { NextStep, Picture, Threads, svg_points }
-
-// A motif with fewer threads than this has no edge to see, so its curve is drawn as a guide.
-pub const fewest_clear_threads = 6
 
 const arrow_key_distance = 40.0
 const shifted_arrow_key_distance = 5.0
@@ -48,8 +47,8 @@ pub view DrawingBoard(shows_sketch: Bool) {
     <Guides shows_all={shows_sketch}/>
     if hand.gesture is some(gesture) and gesture.grip == :pencil {
       <Line kind="stroke" places={gesture.stroke}/>
-    } else if drawing.draft.motifs.is_empty() and arc_scale(studio.plan.frame) == 1.0 {
-      <Invitation/>
+    } else if drawing.draft.motifs.is_empty() {
+      <Invitation frame={studio.plan.frame}/>
     }
     if editing.selected is some(motif) {
       <Handles motif={motif} curve={drawing.draft.motifs[motif].curve}/>
@@ -75,10 +74,11 @@ view Line(kind: Literal, places: List<Vector>) {
   <polyline class={kind} points={@points}/>
 }
 
+// A curve that its threads don't show is always drawn, or there'd be nothing to click.
 view Guides(shows_all: Bool) {
   for i, fan in studio.plan.fans key i {
     if drawing.lifted == fan.trace.motif { continue }
-    is_faint = studio.thread_counts[fan.trace.motif] < fewest_clear_threads
+    is_faint = is_too_few_to_show(studio.thread_counts[fan.trace.motif])
     if shows_all or is_faint or editing.selected == fan.trace.motif {
       <Line kind="guide" places={fan.trace.path.map(point => point.vector())}/>
     }
@@ -116,9 +116,13 @@ fn arrow_direction(key: Str) -> Vector? {
   }
 }
 
-view Invitation() {
-  <g class="invitation">
-    <path d="M-1700 500 C-1100 -1500 1100 -1500 1700 500"/>
-    <text y="450">"Draw a sweeping curve"</text>
-  </g>
+// It's about as large as the plain arc, and its words couldn't be read if it shrank as that does.
+// So it's left out where it would run over the nails.
+view Invitation(frame: Frame) {
+  if has_room_for_full_arc(frame) {
+    <g class="invitation">
+      <path d="M-1700 500 C-1100 -1500 1100 -1500 1700 500"/>
+      <text y="450">"Draw a sweeping curve"</text>
+    </g>
+  }
 }
