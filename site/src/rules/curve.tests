@@ -1,11 +1,11 @@
 import ./geometry { clock_hand, distance_to_path, vector }
 
-fn arch() -> Curve {
+fn parabola() -> Curve {
   Curve { handles: [Point { x: -1000, y: 0 }, Point { x: 0, y: -1000 }, Point { x: 1000, y: 0 }] }
 }
 
 test "three handles make a parabola" {
-  path = arch().path()
+  path = parabola().path()
   expect path[0] == vector(-1000.0, 0.0) and path[path.size - 1] == vector(1000.0, 0.0)
   for place in path {
     expect place.y.is_near(place.x * place.x / 1000.0 - 1000.0, 2.0)
@@ -28,13 +28,13 @@ test "any curve passes its handles" (a: Point, b: Point, c: Point, d: Point, is_
 }
 
 test "a curve that's pushed against the edge of the board keeps its shape" {
-  moved = arch().moved(vector(9000.0, 100.0))
+  moved = parabola().moved(vector(9000.0, 100.0))
   expect moved.handles.map(handle => (handle.x, handle.y))
     == [(1300, 100), (2300, -900), (3300, 100)]
 }
 
 test "a new handle is on the curve, in the widest gap, and the most crowded is the one to go" {
-  lopsided = arch().with_handle(2, vector(3000.0, 0.0))
+  lopsided = parabola().with_handle(2, vector(3000.0, 0.0))
   more = lopsided.with_one_more_handle()
   expect more.handles[..2] + more.handles[3..] == lopsided.handles
   expect distance_to_path(more.handles[2].vector(), lopsided.path()) <= 2.0
