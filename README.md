@@ -269,7 +269,7 @@ curve somewhere else, as it must for a spiral or an S.
 | site/src/rules | Plain functions, with their limits, claims and tests. Start at plan.stet, which joins grazing.stet, fan.stet and winding.stet |
 | site/src/state | The design, its history, the selection, the edits, the gesture, the preview, the kept designs, the place, links and keys. Start at studio.stet, which carries out every change to the design |
 | site/src/views | The screens, and their styles. picture.stet draws every picture of a design |
-| site/src/page_tests | The tests that open the page, in one file for each subject |
+| site/src/page_tests | The tests that open the page, in one file for each subject. Those of the page as a whole are in site/src/app.tests |
 | site/src/test_helpers | The tests' helpers, sample designs and model of the kept designs |
 | site/src/golden | The examples as the page has saved them, for site/src/lasting.tests |
 | test | Scripts that print the built site and check its contrast |

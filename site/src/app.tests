@@ -1,10 +1,10 @@
 // The page opens, fits any screen, keeps its controls within reach, and survives whatever is
 // pressed.
 import test_tabs { BrowserTab, css, open_tab }
-import ../rules/design { Design }
-import ../test_helpers/driving { open_with, slider }
-import ../test_helpers/reading { refusals, threads_drawn }
-import ../test_helpers/samples { rectangle, two_rings }
+import ./rules/design { Design }
+import ./test_helpers/driving { open_with, slider }
+import ./test_helpers/reading { refusals, threads_drawn }
+import ./test_helpers/samples { rectangle, two_rings }
 
 with test_tabs
 
